@@ -1,0 +1,3 @@
+# The Traveling Starter
+
+A TCP game of emigrating bakers and their sourdough starters. SPEC.md describes it.

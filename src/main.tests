@@ -1,0 +1,77 @@
+// These tests run the real main on a simulated network, disk and clock.
+import tasks
+import server/scenarios { power_loss, set_disk_fault, start, write_bytes }
+
+with scenarios
+
+fn with_server(scenario: fn()) {
+  scenarios.run(main, settings: ["--listen", "127.0.0.1:8090"], scenario)
+}
+
+// Sends a line on the named connection, which stays open, and returns what comes back.
+fn send(connection: Str, line: Str) -> Text {
+  write_bytes(connection, "{line}\n", 10s).bytes().utf8_lossy().trim_end()
+}
+
+fn receive(connection: Str) -> Text {
+  write_bytes(connection, "", 1s).bytes().utf8_lossy().trim_end()
+}
+
+fn connect(connection: Str) {
+  expect receive(connection).starts_with("THE TRAVELING STARTER")
+}
+
+// Founds a household on a connection named after it, and returns the line to come back with.
+fn found(family: Str) -> Text {
+  connect(family)
+  reply = send(family, "new {family}")
+  reply.lines().first_where(line => line.starts_with("  return {family} "))
+    else panic("no key in {reply}")
+}
+
+test "a household survives a power failure, and only its own key opens it" {
+  with_server(() => {
+    (anns_key, bos_key) = (found("ann"), found("bo"))
+    power_loss()
+    start([])
+
+    for line in [bos_key.replace(" bo ", " ann "), anns_key.replace(" ann ", " cy ")] {
+      connect(line)
+      refused = write_bytes(line, "{line}\n{anns_key}\n", 1s)
+      expect refused.bytes() == "! That key doesn't fit that family's door.\n\n"
+      expect refused.is_closed()
+    }
+
+    connect("again")
+    expect send("again", anns_key).starts_with("Welcome back to the kitchen of the Ann family.")
+  })
+}
+
+test "when several visitors want the same name at once, one gets it" {
+  with_server(() => {
+    for i in 0..3 { connect("visitor-{i}") }
+    replies = simulate(only: [], () => tasks.map_index(3, i => send("visitor-{i}", "NEW Ann")))
+    expect replies.count(reply => reply.contains("return ann ")) == 1
+    expect replies.count(reply => reply == "! There's already a household of the Ann family.") == 2
+  })
+}
+
+test "a visitor is told about a typo or a full disk, and can try again" {
+  with_server(() => {
+    connect("visitor")
+    expect send("visitor", "nwe ann") == "! That isn't a command here. Try: help"
+    expect send("visitor", "new 9lives").starts_with("! A name is")
+    set_disk_fault(:full)
+    expect send("visitor", "new ann") == "! That couldn't be saved, so it didn't happen."
+    set_disk_fault(:ok)
+    expect send("visitor", "new ann\r").contains("return ann ")
+  })
+}
+
+test "one address can't found households without limit" {
+  with_server(() => {
+    for i in 0..100 { _ = found("family-{i}") }
+    connect("late")
+    expect send("late", "new late").starts_with("! Many households have come from your address")
+  })
+}

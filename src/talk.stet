@@ -1,0 +1,108 @@
+// Handles one connection. A change is confirmed only once it's on disk.
+import codec
+import error
+import net
+import sha256
+import tasks
+import server/listener
+import server/rate
+import server/rules
+import ./household { Household }
+import ./names { Name, the_family }
+import ./protocol
+import ./refusal { Refusal }
+import ./world { database }
+
+const max_line_size = 256
+const foundings = rate.Rate { name: "foundings", n: 100, per: 1h, burst: 100 }
+
+pub const options: listener.Options = listener.Options {
+  idle_timeout: 5m,
+  request_read_timeout: 5m,
+  shutdown_timeout: 4s,
+  files_per_connection: 0,
+}
+
+const welcome = """
+  THE TRAVELING STARTER
+  You left home with one jar of flour and water, and the memory of a loaf.
+    new FAMILY           step ashore as a new household
+    return FAMILY KEY    come back to your kitchen
+    quit
+  """
+
+pub fn handle_connection(edit connection: listener.Connection) { _ = sign_in(edit connection) }
+
+// Returns the visitor's family, or none if the connection should end.
+fn sign_in(edit connection: listener.Connection) -> Name? {
+  reply(edit connection, welcome)
+  loop {
+    connection.mark_idle()
+    line = connection.read_line(max_line_size).utf8_lossy()
+    (text, door) = answer_visitor(line, connection.source()) catch e {
+      match e {
+        Refusal(refusal) => (report_refusal(refusal), Door.shut)
+        error.Error(failure) => (report_unsaved(failure), Door.shut)
+      }
+    }
+
+    reply(edit connection, text)
+    match door {
+      :open(family) => return family
+      :shut => {}
+      :turned_away => return none
+    }
+  }
+}
+
+type Door = open(family: Name) | shut | turned_away
+
+fn answer_visitor(line: Str, address: u64) -> (Text, Door) {
+  match protocol.parse_arrival(line) {
+    :help => (welcome, :shut)
+    :quit => ("Fair winds.", :turned_away)
+    :found(family) => {
+      if not rate.spend(foundings, "{address}", 1) { fail Refusal.founding_too_fast }
+      (found(family), :open(family))
+    }
+    :come_back(family, key) if is_key_of(family, key) =>
+      ("Welcome back to the kitchen of {the_family(family)}.", :open(family))
+    :come_back(..) => ("! That key doesn't fit that family's door.", :turned_away)
+  }
+}
+
+fn found(family: Name) -> Text {
+  key = codec.hex(Random.bytes(16))
+  household = Household(sha256.sha256(key))
+  database.change(rules.no_caller(), (world, _) => world.found(family, household))
+  "Keep this line. It's the only way back to your kitchen:\n  return {family} {key}"
+}
+
+// A key is 16 random bytes, so there's no need to slow down guesses.
+fn is_key_of(family: Name, key: Str) -> Bool {
+  household = database.state().households.get(family) else return false
+  household.key_hash == sha256.sha256(key)
+}
+
+fn report_refusal(refusal: Refusal) -> Text { "! {refusal.explain()}" }
+
+fn report_unsaved(failure: error.Error) -> Text {
+  Log.line("can't save a change: {failure}")
+  if failure.had_no_effect() { return "! That couldn't be saved, so it didn't happen." }
+  "! That may not have been saved. Look before you try it again."
+}
+
+// An empty line marks the end of each reply.
+fn reply(edit connection: listener.Connection, text: Str) { connection.send("{text}\n\n") }
+
+pub fn send_goodbye(socket: net.Conn, reason: listener.EndReason) {
+  message = match reason {
+    :full => "! The harbor is full. Try again soon."
+    :draining => "! The harbor is closing for now. Your jars will keep."
+    :idle => "! You've been quiet for a while, so goodbye. Your jars will keep."
+    :too_long => "! That line was too long."
+    :stopped(_) | :closed | :aborted => return
+  }
+
+  _ = Net.write(socket, "{message}\n\n")
+}

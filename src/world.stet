@@ -1,0 +1,26 @@
+// The saved world that all players share.
+import server/saved_state
+import server/store
+import ./household { Household }
+import ./names { Name }
+import ./refusal { Refusal }
+
+const max_households = 100_000
+
+pub type World {
+  pub readonly households: store.Table<Name, Household> = store.Table(max_rows: max_households),
+}
+
+pub World is store.Tables
+
+pub const database = saved_state.Database<World>.new()
+
+pub World is saved_state.Stored {
+  fn rules(_before: World, _after: World, edit _tx: saved_state.Tx) {}
+}
+
+pub fn World.found(edit self, family: Name, take household: Household) {
+  if @households.has(family) { fail Refusal.family_exists(family) }
+  if @households.size() >= max_households { fail Refusal.world_full }
+  @households.insert(family, household)
+}
