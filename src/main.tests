@@ -75,3 +75,13 @@ test "one address can't found households without limit" {
     expect send("late", "new late").starts_with("! Many households have come from your address")
   })
 }
+
+test "a player reads the almanac, survives a typo, and leaves" {
+  with_server(() => {
+    _ = found("ann")
+    expect send("ann", "prots") == "! That isn't a command here. Try: help"
+    expect send("ann", "  Ports ").starts_with("The ports, from north to south:")
+    last = write_bytes("ann", "quit\nports\n", 1s)
+    expect last.bytes() == "Fair winds.\n\n" and last.is_closed()
+  })
+}

@@ -15,4 +15,19 @@ pub fn parse_arrival(line: Str) -> Arrival {
   }
 }
 
+// What a player can ask once they have a household.
+pub type Request = query(Query) | quit
+
+pub type Query = help | ports | strains
+
+pub fn parse(line: Str) -> Request {
+  match line.lower_ascii().words().list() {
+    ["help"] => :query(:help)
+    ["ports"] => :query(:ports)
+    ["strains"] => :query(:strains)
+    ["quit"] => :quit
+    else => fail Refusal.unknown_command
+  }
+}
+
 fn parse_name(word: Str) -> Name { Name.of(word) else fail Refusal.bad_name }

@@ -10,6 +10,7 @@ import server/rules
 import ./household { Household }
 import ./names { Name, the_family }
 import ./protocol
+import ./queries
 import ./refusal { Refusal }
 import ./world { database }
 
@@ -23,6 +24,8 @@ pub const options: listener.Options = listener.Options {
   files_per_connection: 0,
 }
 
+const farewell = "Fair winds."
+
 const welcome = """
   THE TRAVELING STARTER
   You left home with one jar of flour and water, and the memory of a loaf.
@@ -31,7 +34,24 @@ const welcome = """
     quit
   """
 
-pub fn handle_connection(edit connection: listener.Connection) { _ = sign_in(edit connection) }
+pub fn handle_connection(edit connection: listener.Connection) {
+  _ = sign_in(edit connection) else return
+  connection.idle_timeout = 1h
+  loop {
+    connection.mark_idle()
+    line = connection.read_line(max_line_size).utf8_lossy()
+    answer = answer_player(line) catch refusal { report_refusal(refusal) }
+    reply(edit connection, answer else return reply(edit connection, farewell))
+  }
+}
+
+// Returns none if the player is leaving.
+fn answer_player(line: Str) -> Text? {
+  match protocol.parse(line) {
+    :query(query) => queries.run(query)
+    :quit => none
+  }
+}
 
 // Returns the visitor's family, or none if the connection should end.
 fn sign_in(edit connection: listener.Connection) -> Name? {
@@ -60,7 +80,7 @@ type Door = open(family: Name) | shut | turned_away
 fn answer_visitor(line: Str, address: u64) -> (Text, Door) {
   match protocol.parse_arrival(line) {
     :help => (welcome, :shut)
-    :quit => ("Fair winds.", :turned_away)
+    :quit => (farewell, :turned_away)
     :found(family) => {
       if not rate.spend(foundings, "{address}", 1) { fail Refusal.founding_too_fast }
       (found(family), :open(family))

@@ -1,0 +1,52 @@
+// The pages that are the same for every player.
+import ./almanac { Port, Strain }
+import ./flavor { Quality }
+import ./layout { columns }
+import ./names { capitalized }
+
+pub const help = """
+  Looking around
+    ports                    each port's warmth and flour
+    strains                  what each strain likes, and how it tastes
+    help, quit
+  """
+
+pub fn ports() -> Text {
+  var rows: List<List<Text>> = [["port", "warmth", "flour", "which carries"]]
+  for port in Port.all {
+    carried = "{port.flour.plenty.name}, and a trace of {port.flour.stray.name}"
+    rows.push([capitalized(port.name), "{port.warmth} C", port.flour.name, carried])
+  }
+
+  "The ports, from north to south:\n{columns(rows, [:left, :right])}"
+}
+
+pub fn strains() -> Text {
+  var rows: List<List<Text>> = [["strain", "kind", "likes", "dries", "gives"]]
+  for strain in Strain.all {
+    rows.push([
+      if strain.is_heirloom() { "{strain.name}*" } else { strain.name },
+      strain.kind.name,
+      "{"{strain.warmth}".pad_start(2)} C, {strain.flour.name}",
+      "{strain.hardiness}%",
+      main_qualities(strain),
+    ])
+  }
+
+  """
+    The strains. "Dries" is how much of each survives drying.
+    {columns(rows)}
+    * An heirloom. It lives in no flour, only in family jars.
+    """
+}
+
+fn main_qualities(strain: Strain) -> Text {
+  strong = Quality.all.filter(quality => strain.strength(quality) >= 3)
+  strong
+    .sorted_by(quality => -strain.strength(quality))
+    .map(quality => "{quality.name} {strain.strength(quality)}")
+    .join(", ")
+}
+
+expect ports().contains("\n  Skarvik       8 C  rye     ashwhisker, and a trace of vixen\n")
+expect strains().contains("\n  ashwhisker  yeast       5 C, rye     50%    smoke 10, rise 4\n")
