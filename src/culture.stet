@@ -1,0 +1,78 @@
+// The living contents of a jar, and how they change.
+import server/store
+import ./almanac { Flour, Port, Strain }
+
+pub const fed_size = 10_000   // How many cells a feeding grows a culture to, before rounding.
+pub const capacity = 100_000  // How many cells a jar holds.
+
+pub type Cells = Int where 0 <= it <= capacity
+
+// The counts are saved in the order of Strain's cases, so don't reorder those.
+pub type Culture { cells: [Cells; 10] }
+  claim @cells.sum() > 0
+
+pub Culture is store.Row
+
+// Returns none if there isn't a single cell.
+pub fn Culture.of(count: pure fn(Strain) -> Cells) -> Culture? {
+  cells = per_strain(count)
+  if cells.sum() > 0 { Culture { cells } } else { none }
+}
+
+pub fn per_strain<T: Plain>(value: pure fn(Strain) -> T) -> [T; 10] {
+  var values = [value(Strain.all[0]); 10]
+  for at, strain in Strain.all { values[at] = value(strain) }
+  values
+}
+
+pub fn Culture.count(self, strain: Strain) -> Cells { @cells[Int(strain)] }
+pub fn Culture.has(self, strain: Strain) -> Bool { @count(strain) > 0 }
+pub fn Culture.total(self) -> Int { @cells.sum() }
+
+// Returns the strains that are present, the commonest first.
+pub fn Culture.strains(self) -> List<Strain> {
+  Strain.all.filter(strain => @has(strain)).sorted_by(strain => -@count(strain))
+}
+
+// ## Feeding
+
+// Returns the culture after a day on a port's flour, in that port's warmth.
+pub fn Culture.fed(self, port: Port) -> Culture {
+  // A strain is there afterward only if it was there before, or came with the flour.
+  claim every strain: Strain {
+    if result.has(strain) { @has(strain) or port.flour.carries(strain) }
+  }
+
+  // The flour's strains always take hold, and an heirloom is never crowded out altogether.
+  claim every strain: Strain {
+    if port.flour.carries(strain) or (strain.is_heirloom() and @has(strain)) { result.has(strain) }
+  }
+
+  grown = per_strain(strain => @seed(strain, port.flour).total() * growth_rate(strain, port))
+  all_grown = grown.sum()
+  Culture {
+    cells: per_strain(strain => {
+      cells = Cells(grown[Int(strain)] * fed_size / all_grown)
+      clings_on = port.flour.carries(strain) or (strain.is_heirloom() and @has(strain))
+      if clings_on { max(cells, 1) } else { cells }
+    }),
+  }
+}
+
+// What one strain starts a feeding with. The units only matter relative to each other.
+pub data Seed { from_jar: Int, from_flour: Int }
+
+pub fn Seed.total(self) -> Int { @from_jar + @from_flour }
+
+// Of the cells that start a feeding, 96% are the jar's and 4% are the flour's.
+pub fn Culture.seed(self, strain: Strain, flour: Flour) -> Seed {
+  flour_percent = if strain == flour.plenty { 3 } else if strain == flour.stray { 1 } else { 0 }
+  Seed { from_jar: 96 * @count(strain), from_flour: flour_percent * @total() }
+}
+
+// A strain slows by 4% for each degree away from its favorite warmth, down to a fifth of its best,
+// and grows half as fast again on its favorite flour.
+fn growth_rate(strain: Strain, port: Port) -> Int {
+  rate = max(100 - 4 * (strain.warmth - port.warmth).abs(), 20)
+  if strain.flour == port.flour { rate * 3 / 2 } else { rate }
+}
