@@ -1,15 +1,28 @@
 // The pages that are the same for every player.
 import ./almanac { Port, Strain }
 import ./flavor { Quality }
-import ./layout { columns }
+import ./layout { columns, row }
 import ./names { capitalized }
 
-pub const help = """
-  Looking around
-    ports                    each port's warmth and flour
-    strains                  what each strain likes, and how it tastes
-    help, quit
-  """
+// Each command's form, and what it does.
+const commands: [(Str, Str); _] = [
+  ("look [JAR]", "see the port and your shelf, or what lives in one jar"),
+  ("ports", "each port's warmth and flour"),
+  ("strains", "what each strain likes, and how it tastes"),
+  ("feed JAR [DAYS]", "feed it the local flour, which brings its own strains"),
+  ("help", "this list"),
+  ("quit", "leave; your jars will keep"),
+]
+
+pub fn help() -> Text {
+  "Commands:\n{columns(commands.map(((form, meaning)) => row([form, meaning])))}"
+}
+
+// Returns the form of the command that begins with this word.
+pub fn usage(word: Str) -> Text? {
+  (form, _) = try commands.first_where(((form, _)) => form.cut(' ').0 == word)
+  form
+}
 
 pub fn ports() -> Text {
   var rows: List<List<Text>> = [["port", "warmth", "flour", "which carries"]]

@@ -1,4 +1,5 @@
 // Parses a line into a request. Case and extra spaces don't matter.
+import ./guide
 import ./names { Name }
 import ./refusal { Refusal }
 
@@ -16,18 +17,35 @@ pub fn parse_arrival(line: Str) -> Arrival {
 }
 
 // What a player can ask once they have a household.
-pub type Request = query(Query) | quit
+pub type Request = query(Query) | command(Command) | quit
 
-pub type Query = help | ports | strains
+pub type Query = help | ports | strains | look | look_at(jar: Name)
+
+pub type Command = feed(jar: Name, days: FeedingDays)
+
+const max_feeding_days = 14
+
+pub type FeedingDays = Int where 1 <= it <= max_feeding_days
 
 pub fn parse(line: Str) -> Request {
   match line.lower_ascii().words().list() {
+    [] | ["look"] => :query(:look)
+    ["look", jar] => :query(:look_at(parse_name(jar)))
     ["help"] => :query(:help)
     ["ports"] => :query(:ports)
     ["strains"] => :query(:strains)
+    ["feed", jar] => :command(:feed(parse_name(jar), 1))
+    ["feed", jar, days] => :command(:feed(parse_name(jar), parse_number(days, max_feeding_days)))
     ["quit"] => :quit
-    else => fail Refusal.unknown_command
+    [word, ..] => fail Refusal.usage(guide.usage(word) else fail Refusal.unknown_command)
   }
 }
 
 fn parse_name(word: Str) -> Name { Name.of(word) else fail Refusal.bad_name }
+
+fn parse_number(word: Str, most: Int) -> Int {
+  claim if succeeds { 1 <= result <= most }
+
+  if word.parse_digits(10) is some(number) and 1 <= number <= most { return number }
+  fail Refusal.bad_number(most)
+}

@@ -1,12 +1,18 @@
 // The requests that only read.
 import ./guide
+import ./kitchen
+import ./names { Name }
 import ./protocol { Query }
+import ./world { World }
 
 // Returns the reply.
-pub fn run(query: Query) -> Text {
+pub fn run(world: World, family: Name, query: Query) -> Text {
+  household = world.household(family)
   match query {
-    :help => guide.help
+    :help => guide.help()
     :ports => guide.ports()
     :strains => guide.strains()
+    :look => kitchen.look(household)
+    :look_at(name) => kitchen.census(household.jar(name))
   }
 }

@@ -7,6 +7,8 @@ import tasks
 import server/listener
 import server/rate
 import server/rules
+import ./commands
+import ./home
 import ./household { Household }
 import ./names { Name, the_family }
 import ./protocol
@@ -35,20 +37,28 @@ const welcome = """
   """
 
 pub fn handle_connection(edit connection: listener.Connection) {
-  _ = sign_in(edit connection) else return
+  family = sign_in(edit connection) else return
   connection.idle_timeout = 1h
   loop {
     connection.mark_idle()
     line = connection.read_line(max_line_size).utf8_lossy()
-    answer = answer_player(line) catch refusal { report_refusal(refusal) }
+    answer = answer_player(family, line) catch e {
+      match e {
+        Refusal(refusal) => report_refusal(refusal)
+        error.Error(failure) => report_unsaved(failure)
+      }
+    }
+
     reply(edit connection, answer else return reply(edit connection, farewell))
   }
 }
 
 // Returns none if the player is leaving.
-fn answer_player(line: Str) -> Text? {
+fn answer_player(family: Name, line: Str) -> Text? {
   match protocol.parse(line) {
-    :query(query) => queries.run(query)
+    :query(query) => queries.run(database.state(), family, query)
+    :command(command) =>
+      database.change(rules.no_caller(), (world, _) => commands.run(edit world, family, command))
     :quit => none
   }
 }
@@ -93,7 +103,7 @@ fn answer_visitor(line: Str, address: u64) -> (Text, Door) {
 
 fn found(family: Name) -> Text {
   key = codec.hex(Random.bytes(16))
-  household = Household(sha256.sha256(key))
+  household = Household(sha256.sha256(key), home.recipes[Random.below(home.recipes.size)])
   database.change(rules.no_caller(), (world, _) => world.found(family, household))
   "Keep this line. It's the only way back to your kitchen:\n  return {family} {key}"
 }

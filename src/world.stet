@@ -19,8 +19,19 @@ pub World is saved_state.Stored {
   fn rules(_before: World, _after: World, edit _tx: saved_state.Tx) {}
 }
 
+pub fn World.new() -> World { World {} }
+
 pub fn World.found(edit self, family: Name, take household: Household) {
   if @households.has(family) { fail Refusal.family_exists(family) }
   if @households.size() >= max_households { fail Refusal.world_full }
   @households.insert(family, household)
+}
+
+// The family has to exist, as a signed-in player's does.
+pub fn World.household(self, family: Name) -> Household {
+  @households.get(family) else panic("a household is never removed")
+}
+
+pub fn World.save(edit self, family: Name, take household: Household) {
+  @households.put(family, household)
 }

@@ -1,0 +1,69 @@
+// Describes a household's jars.
+import ./almanac { Strain }
+import ./culture { Culture }
+import ./household { Household }
+import ./jar { Jar }
+import ./layout { bar, columns, percent, row }
+import ./names { capitalized }
+
+pub fn look(household: Household) -> Text {
+  port = household.port
+  """
+    Day {household.day}, {capitalized(port.name)}. It's {port.warmth} C, and the flour is {port.flour.name}.
+    {port.scene}
+    {shelf(household)}
+    """
+}
+
+pub fn shelf(household: Household) -> Text {
+  rows = household.jars.map(jar => row([jar.name, cells(jar.culture), summary(jar.culture)]))
+  columns(rows, [:left, :right])
+}
+
+fn cells(culture: Culture) -> Text { "{culture.total().with_commas()} cells" }
+
+// Names the two commonest strains, and counts the rest.
+pub fn summary(culture: Culture) -> Text {
+  strains = culture.strains()
+  named = strains.first_items(2)
+    .map(strain => "{strain.name} {percent(culture.count(strain), culture.total())}")
+    .join(", ")
+  if strains.size > 2 { "{named}, {strains.size - 2} more" } else { named }
+}
+
+pub fn census(jar: Jar) -> Text {
+  total = jar.culture.total()
+  rows = jar.culture.strains().map(strain => {
+    count = jar.culture.count(strain)
+    row([strain.name, count.with_commas(), percent(count, total), bar(count, total)])
+  })
+
+  "{jar.name}: {cells(jar.culture)}\n{columns(rows, [:left, :right, :right])}"
+}
+
+// Says what became of a culture's strains, in a sentence or a few.
+pub fn changes(before: Culture, after: Culture) -> Text {
+  gain = Strain.all.map(it => share(after, it) - share(before, it))
+  winner = Strain.all.max_by(strain => gain[Int(strain)]) else panic("there are strains")
+  var sentences: List<Text> = [
+    if gain[Int(winner)] < 10 {
+      "The balance hardly shifts."
+    } else {
+      "{capitalized(winner.name)} gains ground."
+    },
+  ]
+  for strain in Strain.all {
+    if after.has(strain) and not before.has(strain) {
+      sentences.push("{capitalized(strain.name)} moves in from the flour.")
+    } else if before.has(strain) and not after.has(strain) {
+      sentences.push("The last of the {strain.name} dies out.")
+    }
+  }
+
+  sentences.join(" ")
+}
+
+// In thousandths.
+fn share(culture: Culture, strain: Strain) -> Int {
+  1_000 * culture.count(strain) / culture.total()
+}

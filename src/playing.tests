@@ -1,0 +1,51 @@
+// Helpers for tests that play the game without a network or a disk.
+import ./commands
+import ./home { Recipe }
+import ./household { Household }
+import ./jar { Jar }
+import ./names { Name }
+import ./protocol
+import ./queries
+import ./world { World }
+
+pub data Game { world: World = World.new() }
+
+// These families land with embermoss 3,000, bellows 1,500 and tawnycap 1,500.
+pub const usual_recipe = Recipe { homeland: :ulmark, major: :milkmaid, minor: :ashwhisker }
+
+pub fn new_game(families: [Name], recipe: Recipe = usual_recipe) -> Game {
+  var game = Game {}
+  for family in families {
+    game.world.found(family, Household([0; 32], recipe)) catch e { panic("{e.explain()}") }
+  }
+
+  game
+}
+
+// Handles a line as talk.stet does, and returns the reply.
+pub fn Game.send(edit self, family: Name, line: Str) -> Text {
+  var draft = copy @world
+  reply = answer(edit draft, family, line) catch refusal { return "! {refusal.explain()}" }
+  @world = draft
+  reply
+}
+
+fn answer(edit world: World, family: Name, line: Str) -> Text {
+  match protocol.parse(line) {
+    :query(query) => queries.run(world, family, query)
+    :command(command) => commands.run(edit world, family, command)
+    :quit => ""
+  }
+}
+
+// Sends lines that mustn't be refused.
+pub fn Game.play(edit self, family: Name, lines: [Str]) {
+  for line in lines {
+    reply = @send(family, line)
+    if reply.starts_with("!") { panic("{line}: {reply}") }
+  }
+}
+
+pub fn Game.jar(self, family: Name, name: Name) -> Jar {
+  @world.household(family).jar(name) catch e { panic("{e.explain()}") }
+}
