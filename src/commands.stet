@@ -11,6 +11,22 @@ pub fn run(edit world: World, family: Name, command: Command) -> Text {
   var household = world.household(family)
   reply = match command {
     :feed(name, days) => feed(edit household, name, days)
+    :divide(name, new_name, portion) => {
+      household.divide(name, new_name, portion)
+      "You spoon {portion}% of {name} into {new_name}.\n{kitchen.shelf(household)}"
+    }
+    :blend(name, poured) => {
+      household.blend(name, poured)
+      "You stir {poured} into {name}.\n{kitchen.census(household.jar(name))}"
+    }
+    :rename(name, new_name) => {
+      household.rename(name, new_name)
+      "You scratch out {name}, and write {new_name}."
+    }
+    :toss(name) => {
+      _ = household.part_with(name)
+      "You tip {name} off the quay, and the gulls take an interest."
+    }
   }
 
   world.save(family, household)

@@ -33,3 +33,52 @@ test "a bad request to feed is told why" {
   days = each("0", "15", "-1", "x", "99999999999999999999")
   expect game.send("ann", "feed mother {days}") == "! That needs a number from 1 to 14."
 }
+
+test "dividing an odd count leaves the spare cell behind, and blending undoes it" {
+  var game = new_game(["ann"])
+  game.play("ann", ["feed mother"])
+  whole = game.jar("ann", "mother").culture
+  game.play("ann", ["divide mother small 1%", "divide mother half"])
+  expect game.jar("ann", "small").culture.count(:bellows) == whole.count(:bellows) / 100
+  expect game.jar("ann", "half").culture.total() < game.jar("ann", "mother").culture.total()
+
+  game.play("ann", ["blend mother into small", "blend half small", "rename small mother"])
+  expect game.world.household("ann").jars.map(jar => jar.culture) == [whole]
+}
+
+test "a bad request about the shelf is told why" {
+  var game = new_game(["ann"])
+  game.play("ann", ["divide mother pinch 1"])
+  for (line, refusal) in [
+    ("divide mother pinch", "You already have a jar called pinch."),
+    ("rename mother pinch", "You already have a jar called pinch."),
+    ("divide mother all 100", "That needs a number from 1 to 99."),
+    ("divide pinch speck 1", "There's too little in pinch to spoon that out. Feed it first."),
+    ("blend mother into mother", "A jar can't be poured into itself."),
+    ("blend aunt into mother", "You have no jar called aunt."),
+  ] {
+    expect game.send("ann", line) == "! {refusal}"
+  }
+
+  for i in 2..8 { game.play("ann", ["divide mother jar-{i}"]) }
+  expect game.send("ann", "divide mother ninth") == "! Your shelf holds only 8 jars."
+}
+
+test "a jar holds ten feedings, and no more" {
+  var game = new_game(["ann"])
+  game.play("ann", ["divide mother crock", "feed crock"])
+  for _ in 0..9 {
+    game.play("ann", ["divide mother more", "feed more", "feed mother", "blend more crock"])
+  }
+
+  expect game.send("ann", "blend mother crock") == "! That would make crock overflow."
+}
+
+test "any jar can be tossed but the last with the heirloom" {
+  var game = new_game(["ann"])
+  game.play("ann", ["feed mother 14", "divide mother wild 1", "divide mother spare", "toss spare"])
+  expect not game.jar("ann", "wild").culture.has(:embermoss)
+  expect game.send("ann", "toss mother")
+    == "! mother has the last of your embermoss. Divide it first."
+  game.play("ann", ["toss wild"])
+}

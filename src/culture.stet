@@ -34,6 +34,39 @@ pub fn Culture.strains(self) -> List<Strain> {
   Strain.all.filter(strain => @has(strain)).sorted_by(strain => -@count(strain))
 }
 
+// ## Dividing and blending
+
+pub type Portion = Int where 1 <= it <= 99  // In percent.
+
+// Returns what stays behind and what's spooned out, or none if there'd be nothing in the spoon. A
+// cell that can't be shared stays behind.
+pub fn Culture.divided(self, portion: Portion) -> (Culture, Culture)? {
+  claim if result is some((kept, spooned)) {
+    every strain: Strain {
+      kept.count(strain) + spooned.count(strain) == @count(strain)
+        and spooned.count(strain) == @count(strain) * portion / 100
+    }
+  }
+
+  claim (result is none) == Strain.all.all(strain => @count(strain) * portion < 100)
+
+  spooned = try Culture.of(strain => @count(strain) * portion / 100)
+  kept = Culture { cells: per_strain(strain => Cells(@count(strain) - spooned.count(strain))) }
+  (kept, spooned)
+}
+
+// Returns none if the two wouldn't fit in one jar.
+pub fn Culture.blended(self, other: Culture) -> Culture? {
+  claim if result is some(blend) {
+    every strain: Strain { blend.count(strain) == @count(strain) + other.count(strain) }
+  }
+
+  claim (result is none) == (@total() + other.total() > capacity)
+
+  if @total() + other.total() > capacity { return none }
+  Culture { cells: per_strain(strain => Cells(@count(strain) + other.count(strain))) }
+}
+
 // ## Feeding
 
 // Returns the culture after a day on a port's flour, in that port's warmth.

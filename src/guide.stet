@@ -10,6 +10,10 @@ const commands: [(Str, Str); _] = [
   ("ports", "each port's warmth and flour"),
   ("strains", "what each strain likes, and how it tastes"),
   ("feed JAR [DAYS]", "feed it the local flour, which brings its own strains"),
+  ("divide JAR NEW [PERCENT]", "spoon half of it, or that much, into a new jar"),
+  ("blend JAR into OTHER", "pour all of one jar into another"),
+  ("rename JAR NEW", "change a jar's label"),
+  ("toss JAR", "throw a jar away"),
   ("help", "this list"),
   ("quit", "leave; your jars will keep"),
 ]

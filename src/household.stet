@@ -1,10 +1,13 @@
 // One player's household, and the rules for changing it. Other modules can't write its fields.
 import server/store
 import ./almanac { Port, Strain }
+import ./culture { Portion }
 import ./home { Recipe }
 import ./jar { Jar }
 import ./names { Name }
 import ./refusal { Refusal }
+
+pub const shelf_size = 8
 
 // The SHA-256 of the key that a player returns with. The key itself is never saved.
 pub type KeyHash = [u8; 32]
@@ -30,6 +33,71 @@ pub fn Household.jar(self, name: Name) -> Jar { @jars[@position(name)] }
 fn Household.position(self, name: Name) -> Size {
   @jars.find_where(jar => jar.name == name) else fail Refusal.no_such_jar(name)
 }
+
+fn Household.check_name_is_free(self, name: Name) {
+  if @jars.any(jar => jar.name == name) { fail Refusal.jar_exists(name) }
+}
+
+fn Household.check_room_for(self, name: Name) {
+  @check_name_is_free(name)
+  if @jars.size >= shelf_size { fail Refusal.shelf_full(shelf_size) }
+}
+
+// How many cells of a strain there are on the whole shelf.
+pub spec fn Household.total(self, strain: Strain) -> Int {
+  @jars.sum(jar => jar.culture.count(strain))
+}
+
+// ## The shelf
+
+pub fn Household.divide(edit self, name: Name, new_name: Name, portion: Portion) {
+  claim every strain: Strain { @total(strain) == (old self).total(strain) }
+
+  // The new jar has only strains that its parent had.
+  claim if succeeds {
+    @jars.size == old @jars.size + 1 and every strain: Strain {
+      if @jars[@jars.size - 1].culture.has(strain) { (old self).jar(name).culture.has(strain) }
+    }
+  }
+
+  at = @position(name)
+  @check_room_for(new_name)
+  var parent = @jars[at]
+  child = parent.divide(new_name, portion)
+  @jars[at] = parent
+  @jars.push(child)
+}
+
+// Empties the jar called `poured` into the one called `name`.
+pub fn Household.blend(edit self, name: Name, poured: Name) {
+  claim every strain: Strain { @total(strain) == (old self).total(strain) }
+  claim if succeeds { @jars.size == old @jars.size - 1 }
+
+  (at, poured_at) = (@position(name), @position(poured))
+  if at == poured_at { fail Refusal.same_jar }
+  var blend = @jars[at]
+  blend.blend(@jars[poured_at])
+  @jars[at] = blend
+  _ = @jars.remove(poured_at)
+}
+
+pub fn Household.rename(edit self, name: Name, new_name: Name) {
+  at = @position(name)
+  @check_name_is_free(new_name)
+  @jars[at].name = new_name
+}
+
+// Takes a jar off the shelf for good, unless it has the last of the family's heirloom.
+pub fn Household.part_with(edit self, name: Name) -> Jar {
+  var rest = copy @jars
+  jar = rest.remove(@position(name))
+  heirloom = @recipe.homeland.heirloom
+  if not rest.any(it => it.culture.has(heirloom)) { fail Refusal.last_heirloom(name, heirloom) }
+  @jars = rest
+  jar
+}
+
+// ## Tending
 
 // Feeds a jar on the local flour, which takes a day.
 pub fn Household.feed(edit self, name: Name) {

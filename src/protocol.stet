@@ -1,4 +1,5 @@
 // Parses a line into a request. Case and extra spaces don't matter.
+import ./culture { Portion }
 import ./guide
 import ./names { Name }
 import ./refusal { Refusal }
@@ -21,7 +22,12 @@ pub type Request = query(Query) | command(Command) | quit
 
 pub type Query = help | ports | strains | look | look_at(jar: Name)
 
-pub type Command = feed(jar: Name, days: FeedingDays)
+pub type Command =
+  | feed(jar: Name, days: FeedingDays)
+  | divide(jar: Name, new_jar: Name, portion: Portion)
+  | blend(jar: Name, poured: Name)
+  | rename(jar: Name, new_name: Name)
+  | toss(jar: Name)
 
 const max_feeding_days = 14
 
@@ -36,12 +42,21 @@ pub fn parse(line: Str) -> Request {
     ["strains"] => :query(:strains)
     ["feed", jar] => :command(:feed(parse_name(jar), 1))
     ["feed", jar, days] => :command(:feed(parse_name(jar), parse_number(days, max_feeding_days)))
+    ["divide", jar, new_jar] => :command(:divide(parse_name(jar), parse_name(new_jar), 50))
+    ["divide", jar, new_jar, percent] =>
+      :command(:divide(parse_name(jar), parse_name(new_jar), parse_portion(percent)))
+    ["blend", poured, jar] | ["blend", poured, "into", jar] =>
+      :command(:blend(parse_name(jar), parse_name(poured)))
+    ["rename", jar, new_name] => :command(:rename(parse_name(jar), parse_name(new_name)))
+    ["toss", jar] => :command(:toss(parse_name(jar)))
     ["quit"] => :quit
     [word, ..] => fail Refusal.usage(guide.usage(word) else fail Refusal.unknown_command)
   }
 }
 
 fn parse_name(word: Str) -> Name { Name.of(word) else fail Refusal.bad_name }
+
+fn parse_portion(word: Str) -> Portion { parse_number(word.trim_suffix("%"), 99) }
 
 fn parse_number(word: Str, most: Int) -> Int {
   claim if succeeds { 1 <= result <= most }

@@ -1,4 +1,5 @@
 // Why a command was refused. A refused command changes nothing.
+import ./almanac { Strain }
 import ./names { Name, the_family }
 
 pub type Refusal =
@@ -10,6 +11,12 @@ pub type Refusal =
   | world_full
   | founding_too_fast
   | no_such_jar(Name)
+  | jar_exists(Name)
+  | shelf_full(size: Int)
+  | too_little(jar: Name)
+  | same_jar
+  | would_overflow(jar: Name)
+  | last_heirloom(jar: Name, heirloom: Strain)
 
 pub fn Refusal.explain(self) -> Text {
   match self {
@@ -21,5 +28,11 @@ pub fn Refusal.explain(self) -> Text {
     :world_full => "The ports have no room for another household."
     :founding_too_fast => "Many households have come from your address lately. Try again later."
     :no_such_jar(name) => "You have no jar called {name}."
+    :jar_exists(name) => "You already have a jar called {name}."
+    :shelf_full(size) => "Your shelf holds only {size} jars."
+    :too_little(jar) => "There's too little in {jar} to spoon that out. Feed it first."
+    :same_jar => "A jar can't be poured into itself."
+    :would_overflow(jar) => "That would make {jar} overflow."
+    :last_heirloom(jar, heirloom) => "{jar} has the last of your {heirloom.name}. Divide it first."
   }
 }
