@@ -1,14 +1,14 @@
 // The requests that change the world. Each edits a draft, which is discarded if it's refused.
 import ./household { Household }
 import ./kitchen
-import ./layout { paragraph }
 import ./names { Name }
 import ./protocol { Command, FeedingDays }
 import ./world { World }
 
 // Returns the reply.
-pub fn run(edit world: World, family: Name, command: Command) -> Text {
-  var household = world.household(family)
+pub fn run(edit world: World, family: Name, command: Command, now: Moment) -> Text {
+  var household = world.household(family, now)
+  household.mark_active(now)
   reply = match command {
     :feed(name, days) => feed(edit household, name, days)
     :divide(name, new_name, portion) => {
@@ -23,6 +23,9 @@ pub fn run(edit world: World, family: Name, command: Command) -> Text {
       household.rename(name, new_name)
       "You scratch out {name}, and write {new_name}."
     }
+    :dry(name) => dry(edit household, name)
+    :revive(name) => revive(edit household, name)
+    :revive_dormant => revive_dormant(edit household)
     :toss(name) => {
       _ = household.part_with(name)
       "You tip {name} off the quay, and the gulls take an interest."
@@ -36,7 +39,32 @@ pub fn run(edit world: World, family: Name, command: Command) -> Text {
 fn feed(edit household: Household, name: Name, days: FeedingDays) -> Text {
   before = household.jar(name)
   for _ in 0..days { household.feed(name) }
-  after = household.jar(name)
   story = "You feed {name} on {household.port.flour.name} for {days.with_noun("day", "days")}."
-  "{paragraph("{story} {kitchen.changes(before.culture, after.culture)}")}\n{kitchen.census(after)}"
+  kitchen.outcome(story, before, household.jar(name))
+}
+
+fn dry(edit household: Household, name: Name) -> Text {
+  before = household.jar(name)
+  household.dry(name)
+  kitchen.outcome(
+    "You spread {name} on a cloth, and it dries to flakes.",
+    before,
+    household.jar(name),
+  )
+}
+
+fn revive(edit household: Household, name: Name) -> Text {
+  condition = household.jar(name).condition
+  household.revive(name)
+  match condition {
+    :lively => "{name} is already bubbling."
+    :dormant => "You pour off the gray liquor and stir. {name} wakes, just as you left it."
+    :dried => "You soak the flakes overnight, and by morning {name} is bubbling."
+  }
+}
+
+fn revive_dormant(edit household: Household) -> Text {
+  dormant = household.jars.filter(jar => jar.condition is :dormant)
+  if dormant.is_empty() { return "No jar is dormant. To wake a dried one, name it." }
+  dormant.map(jar => revive(edit household, jar.name)).join("\n")
 }

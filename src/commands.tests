@@ -5,10 +5,10 @@ test "a household lands in Bellhaven with one jar" {
   expect game.send("ann", "look") == """
     Day 1, Bellhaven. It's 18 C, and the flour is wheat.
     Trunks crowd the quay, and nobody here was born here.
-      mother  6,000 cells  embermoss 50%, bellows 25%, 1 more
+      mother  lively  6,000 cells  embermoss 50%, bellows 25%, 1 more
     """
   expect game.send("ann", "look mother") == """
-    mother: 6,000 cells
+    mother: lively, 6,000 cells
       embermoss  3,000  50%  ##########
       bellows    1,500  25%  #####
       tawnycap   1,500  25%  #####
@@ -23,7 +23,7 @@ test "feeding takes a day each time, and says what changed" {
     """)
   game.play("bo", ["feed mother", "feed mother", "feed mother"])
   expect game.jar("ann", "mother").culture == game.jar("bo", "mother").culture
-  expect game.world.household("ann").day == 4
+  expect game.household("ann").day == 4
 }
 
 test "a bad request to feed is told why" {
@@ -43,7 +43,7 @@ test "dividing an odd count leaves the spare cell behind, and blending undoes it
   expect game.jar("ann", "half").culture.total() < game.jar("ann", "mother").culture.total()
 
   game.play("ann", ["blend mother into small", "blend half small", "rename small mother"])
-  expect game.world.household("ann").jars.map(jar => jar.culture) == [whole]
+  expect game.household("ann").jars.map(jar => jar.culture) == [whole]
 }
 
 test "a bad request about the shelf is told why" {
@@ -81,4 +81,40 @@ test "any jar can be tossed but the last with the heirloom" {
   expect game.send("ann", "toss mother")
     == "! mother has the last of your embermoss. Divide it first."
   game.play("ann", ["toss wild"])
+}
+
+test "drying favors the heirloom, and flakes have to be soaked before they're used" {
+  var game = new_game(["ann"])
+  game.play("ann", ["divide mother wet", "dry mother"])
+  flakes = game.jar("ann", "mother").culture
+  expect flakes.strains().map(strain => flakes.count(strain)) == [1_425, 450, 413]
+  for line in ["feed mother", "dry mother", "blend wet mother", "blend mother wet"] {
+    expect game.send("ann", line) == "! mother is dried. First: revive mother"
+  }
+
+  game.play("ann", ["divide mother pinch", "revive", "revive mother", "revive mother"])
+  expect game.jar("ann", "pinch").condition is :dried
+  expect game.jar("ann", "mother").condition is :lively and game.household("ann").day == 3
+}
+
+test "after any absence the jars are dormant, and reviving them restores everything" {
+  var game = new_game(["ann"])
+  game.play("ann", ["divide mother flakes", "dry flakes", "divide mother spare", "feed mother"])
+  left = game.household("ann")
+  game.now += each(24h, 24h * 365 * 1_000)
+  expect game.household("ann").jars.map(jar => jar.condition) == [:dormant, :dried, :dormant]
+  expect game.send("ann", "feed mother") == "! mother is dormant. First: revive mother"
+
+  game.play("ann", ["revive spare"])
+  expect game.jar("ann", "mother").condition is :dormant
+  game.play("ann", ["revive"])
+  expect game.household("ann").jars == left.jars and game.household("ann").day == left.day
+}
+
+test "a player who keeps coming back isn't absent, even if the clock is set back" {
+  var game = new_game(["ann"])
+  for step in [24h - 1ms, 24h - 1ms, -1_000h] {
+    game.now += step
+    game.play("ann", ["feed mother"])
+  }
 }

@@ -1,6 +1,6 @@
 // The living contents of a jar, and how they change.
 import server/store
-import ./almanac { Flour, Port, Strain }
+import ./almanac { Flour, Percent, Port, Strain }
 
 pub const fed_size = 10_000   // How many cells a feeding grows a culture to, before rounding.
 pub const capacity = 100_000  // How many cells a jar holds.
@@ -65,6 +65,17 @@ pub fn Culture.blended(self, other: Culture) -> Culture? {
 
   if @total() + other.total() > capacity { return none }
   Culture { cells: per_strain(strain => Cells(@count(strain) + other.count(strain))) }
+}
+
+// ## Hardship
+
+// Returns what's left when only some of each strain survives. Hardship never wipes one out.
+pub fn Culture.thinned(self, survival: pure fn(Strain) -> Percent) -> Culture {
+  claim every strain: Strain {
+    result.has(strain) == @has(strain) and result.count(strain) <= @count(strain)
+  }
+
+  Culture { cells: per_strain(strain => Cells((@count(strain) * survival(strain)).ceil_div(100))) }
 }
 
 // ## Feeding

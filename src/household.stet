@@ -8,6 +8,7 @@ import ./names { Name }
 import ./refusal { Refusal }
 
 pub const shelf_size = 8
+const absence = 24h  // After this long with nobody in the kitchen, its jars go dormant.
 
 // The SHA-256 of the key that a player returns with. The key itself is never saved.
 pub type KeyHash = [u8; 32]
@@ -16,6 +17,7 @@ pub type Household {
   pub readonly key_hash: KeyHash,
   pub readonly recipe: Recipe,
   pub readonly jars: List<Jar>,
+  pub readonly last_active: Moment,
   pub readonly port: Port = :bellhaven,
   pub readonly day: Int = 1,  // Each household has its own calendar.
 }
@@ -24,8 +26,9 @@ pub type Household {
 
 pub Household is store.Row
 
-pub fn Household.new(key_hash: KeyHash, recipe: Recipe) -> Household {
-  Household { key_hash, recipe, jars: [Jar("mother", recipe.after_the_crossing())] }
+pub fn Household.new(key_hash: KeyHash, recipe: Recipe, now: Moment) -> Household {
+  mother = Jar("mother", recipe.after_the_crossing())
+  Household { key_hash, recipe, jars: [mother], last_active: now }
 }
 
 pub fn Household.jar(self, name: Name) -> Jar { @jars[@position(name)] }
@@ -115,3 +118,62 @@ pub fn Household.feed(edit self, name: Name) {
   @jars[at].feed(@port)
   @day += 1
 }
+
+// Dries a jar to flakes, which takes a day.
+pub fn Household.dry(edit self, name: Name) {
+  claim @has_same_strains_as(old self)
+
+  at = @position(name)
+  @jars[at].dry()
+  @day += 1
+}
+
+// Soaking flakes takes a day. Waking a dormant jar takes none, so being away costs nothing.
+pub fn Household.revive(edit self, name: Name) {
+  // Any jar on the shelf can be revived, whatever its condition and wherever it is.
+  claim succeeds == (old @jars).any(jar => jar.name == name)
+  claim if succeeds {
+    @jars.any(jar => jar.name == name and jar.condition is :lively)
+  }
+
+  claim @has_same_cultures_as(old self)
+
+  at = @position(name)
+  if @jars[at].condition is :dried { @day += 1 }
+  @jars[at].revive()
+}
+
+spec fn Household.has_same_strains_as(self, other: Household) -> Bool {
+  @jars.size == other.jars.size and every at, jar in @jars {
+    every strain: Strain {
+      jar.culture.has(strain) == other.jars[at].culture.has(strain)
+    }
+  }
+}
+
+spec fn Household.has_same_cultures_as(self, other: Household) -> Bool {
+  @jars.size == other.jars.size and every at, jar in @jars {
+    jar.name == other.jars[at].name and jar.culture == other.jars[at].culture
+  }
+}
+
+// ## Absence
+
+pub fn Household.is_absent(self, now: Moment) -> Bool { now - @last_active >= absence }
+
+// Brings a saved household up to the present. No timer is needed, as nothing else happens with
+// time.
+pub fn Household.catch_up(edit self, now: Moment) {
+  // However long it's been, no jar and no cell is lost.
+  claim @has_same_cultures_as(old self) and @day == old @day
+  claim if now - old @last_active >= 24h {
+    every jar in @jars { jar.condition is not :lively }
+  } else {
+    @jars == old @jars
+  }
+
+  if not @is_absent(now) { return }
+  @jars = @jars.map(jar => jar.at_rest())
+}
+
+pub fn Household.mark_active(edit self, now: Moment) { @last_active = now }

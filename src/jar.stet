@@ -5,13 +5,27 @@ import ./culture { Culture, Portion }
 import ./names { Name }
 import ./refusal { Refusal }
 
-pub type Jar { pub name: Name, pub readonly culture: Culture }
+// Only a lively jar can be fed, blended, dried or baked with. The others keep indefinitely.
+pub type Condition = lively | dormant | dried
+
+pub type Jar {
+  pub name: Name,
+  pub readonly culture: Culture,
+  pub readonly condition: Condition = :lively,
+}
 
 pub Jar is store.Row
 
 pub fn Jar.new(name: Name, culture: Culture) -> Jar { Jar { name, culture } }
 
-pub fn Jar.feed(edit self, port: Port) { @culture = @culture.fed(port) }
+pub fn Jar.check_is_lively(self) {
+  if @condition is not :lively { fail Refusal.not_lively(@name, @condition) }
+}
+
+pub fn Jar.feed(edit self, port: Port) {
+  @check_is_lively()
+  @culture = @culture.fed(port)
+}
 
 // Spoons part of this jar into a new one, and returns that.
 pub fn Jar.divide(edit self, name: Name, portion: Portion) -> Jar {
@@ -21,5 +35,20 @@ pub fn Jar.divide(edit self, name: Name, portion: Portion) -> Jar {
 }
 
 pub fn Jar.blend(edit self, other: Jar) {
+  @check_is_lively()
+  other.check_is_lively()
   @culture = @culture.blended(other.culture) else fail Refusal.would_overflow(@name)
 }
+
+pub fn Jar.dry(edit self) {
+  @check_is_lively()
+  @culture = @culture.thinned(strain => strain.hardiness)
+  @condition = :dried
+}
+
+// Returns the jar as it is when nobody tends it.
+pub fn Jar.at_rest(self) -> Jar {
+  if @condition is :lively { Jar { ..self, condition: :dormant } } else { self }
+}
+
+pub fn Jar.revive(edit self) { @condition = :lively }

@@ -3,7 +3,7 @@ import ./almanac { Strain }
 import ./culture { Culture }
 import ./household { Household }
 import ./jar { Jar }
-import ./layout { bar, columns, percent, row }
+import ./layout { bar, columns, paragraph, percent, row }
 import ./names { capitalized }
 
 pub fn look(household: Household) -> Text {
@@ -16,8 +16,18 @@ pub fn look(household: Household) -> Text {
 }
 
 pub fn shelf(household: Household) -> Text {
-  rows = household.jars.map(jar => row([jar.name, cells(jar.culture), summary(jar.culture)]))
-  columns(rows, [:left, :right])
+  rows = household.jars.map(jar => row([
+    jar.name,
+    jar.condition.name,
+    cells(jar.culture),
+    summary(jar.culture),
+  ]))
+  listing = columns(rows, [:left, :left, :right])
+  if household.jars.any(jar => jar.condition is :dormant) {
+    "{listing}\nA dormant jar has lost nothing. To wake them all: revive"
+  } else {
+    listing
+  }
 }
 
 fn cells(culture: Culture) -> Text { "{culture.total().with_commas()} cells" }
@@ -38,11 +48,16 @@ pub fn census(jar: Jar) -> Text {
     row([strain.name, count.with_commas(), percent(count, total), bar(count, total)])
   })
 
-  "{jar.name}: {cells(jar.culture)}\n{columns(rows, [:left, :right, :right])}"
+  "{jar.name}: {jar.condition.name}, {cells(jar.culture)}\n{columns(rows, [:left, :right, :right])}"
+}
+
+// Tells what was done to a jar, and what came of it.
+pub fn outcome(story: Str, before: Jar, after: Jar) -> Text {
+  "{paragraph("{story} {changes(before.culture, after.culture)}")}\n{census(after)}"
 }
 
 // Says what became of a culture's strains, in a sentence or a few.
-pub fn changes(before: Culture, after: Culture) -> Text {
+fn changes(before: Culture, after: Culture) -> Text {
   gain = Strain.all.map(it => share(after, it) - share(before, it))
   winner = Strain.all.max_by(strain => gain[Int(strain)]) else panic("there are strains")
   var sentences: List<Text> = [

@@ -1,6 +1,6 @@
 // These tests run the real main on a simulated network, disk and clock.
 import tasks
-import server/scenarios { power_loss, set_disk_fault, start, write_bytes }
+import server/scenarios { day, move_clock, power_loss, set_disk_fault, start, write_bytes }
 
 with scenarios
 
@@ -83,5 +83,22 @@ test "a player reads the almanac, survives a typo, and leaves" {
     expect send("ann", "  Ports ").starts_with("The ports, from north to south:")
     last = write_bytes("ann", "quit\nports\n", 1s)
     expect last.bytes() == "Fair winds.\n\n" and last.is_closed()
+  })
+}
+
+test "a starter goes dormant while the server is down, and revives" {
+  with_server(() => {
+    way_back = found("ann")
+    _ = send("ann", "feed mother 3")
+    left = send("ann", "look")
+    power_loss()
+    move_clock(day * 400)
+    start([])
+
+    connect("later")
+    _ = send("later", way_back)
+    expect send("later", "look").contains("mother  dormant")
+    expect send("later", "revive").ends_with("mother wakes, just as you left it.")
+    expect send("later", "look") == left
   })
 }

@@ -8,7 +8,7 @@ import ./protocol
 import ./queries
 import ./world { World }
 
-pub data Game { world: World = World.new() }
+pub data Game { world: World = World.new(), now: Moment = Moment.epoch() }
 
 // These families land with embermoss 3,000, bellows 1,500 and tawnycap 1,500.
 pub const usual_recipe = Recipe { homeland: :ulmark, major: :milkmaid, minor: :ashwhisker }
@@ -16,7 +16,9 @@ pub const usual_recipe = Recipe { homeland: :ulmark, major: :milkmaid, minor: :a
 pub fn new_game(families: [Name], recipe: Recipe = usual_recipe) -> Game {
   var game = Game {}
   for family in families {
-    game.world.found(family, Household([0; 32], recipe)) catch e { panic("{e.explain()}") }
+    game.world.found(family, Household([0; 32], recipe, game.now)) catch e {
+      panic("{e.explain()}")
+    }
   }
 
   game
@@ -25,27 +27,26 @@ pub fn new_game(families: [Name], recipe: Recipe = usual_recipe) -> Game {
 // Handles a line as talk.stet does, and returns the reply.
 pub fn Game.send(edit self, family: Name, line: Str) -> Text {
   var draft = copy @world
-  reply = answer(edit draft, family, line) catch refusal { return "! {refusal.explain()}" }
+  reply = answer(edit draft, family, line, @now) catch refusal { return "! {refusal.explain()}" }
   @world = draft
   reply
 }
 
-fn answer(edit world: World, family: Name, line: Str) -> Text {
+fn answer(edit world: World, family: Name, line: Str, now: Moment) -> Text {
   match protocol.parse(line) {
-    :query(query) => queries.run(world, family, query)
-    :command(command) => commands.run(edit world, family, command)
+    :query(query) => queries.run(world, family, query, now)
+    :command(command) => commands.run(edit world, family, command, now)
     :quit => ""
   }
 }
 
 // Sends lines that mustn't be refused.
 pub fn Game.play(edit self, family: Name, lines: [Str]) {
-  for line in lines {
-    reply = @send(family, line)
-    if reply.starts_with("!") { panic("{line}: {reply}") }
-  }
+  for line in lines { expect not @send(family, line).starts_with("!") }
 }
 
+pub fn Game.household(self, family: Name) -> Household { @world.household(family, @now) }
+
 pub fn Game.jar(self, family: Name, name: Name) -> Jar {
-  @world.household(family).jar(name) catch e { panic("{e.explain()}") }
+  @household(family).jar(name) catch e { panic("{e.explain()}") }
 }

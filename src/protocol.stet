@@ -28,6 +28,9 @@ pub type Command =
   | blend(jar: Name, poured: Name)
   | rename(jar: Name, new_name: Name)
   | toss(jar: Name)
+  | dry(jar: Name)
+  | revive(jar: Name)
+  | revive_dormant
 
 const max_feeding_days = 14
 
@@ -48,6 +51,9 @@ pub fn parse(line: Str) -> Request {
     ["blend", poured, jar] | ["blend", poured, "into", jar] =>
       :command(:blend(parse_name(jar), parse_name(poured)))
     ["rename", jar, new_name] => :command(:rename(parse_name(jar), parse_name(new_name)))
+    ["dry", jar] => :command(:dry(parse_name(jar)))
+    ["revive", jar] => :command(:revive(parse_name(jar)))
+    ["revive"] => :command(:revive_dormant)
     ["toss", jar] => :command(:toss(parse_name(jar)))
     ["quit"] => :quit
     [word, ..] => fail Refusal.usage(guide.usage(word) else fail Refusal.unknown_command)

@@ -6,8 +6,8 @@ import ./protocol { Query }
 import ./world { World }
 
 // Returns the reply.
-pub fn run(world: World, family: Name, query: Query) -> Text {
-  household = world.household(family)
+pub fn run(world: World, family: Name, query: Query, now: Moment) -> Text {
+  household = world.household(family, now)
   match query {
     :help => guide.help()
     :ports => guide.ports()

@@ -1,5 +1,6 @@
 // Why a command was refused. A refused command changes nothing.
 import ./almanac { Strain }
+import ./jar { Condition }
 import ./names { Name, the_family }
 
 pub type Refusal =
@@ -15,6 +16,7 @@ pub type Refusal =
   | shelf_full(size: Int)
   | too_little(jar: Name)
   | same_jar
+  | not_lively(jar: Name, condition: Condition)
   | would_overflow(jar: Name)
   | last_heirloom(jar: Name, heirloom: Strain)
 
@@ -31,6 +33,7 @@ pub fn Refusal.explain(self) -> Text {
     :jar_exists(name) => "You already have a jar called {name}."
     :shelf_full(size) => "Your shelf holds only {size} jars."
     :too_little(jar) => "There's too little in {jar} to spoon that out. Feed it first."
+    :not_lively(jar, condition) => "{jar} is {condition.name}. First: revive {jar}"
     :same_jar => "A jar can't be poured into itself."
     :would_overflow(jar) => "That would make {jar} overflow."
     :last_heirloom(jar, heirloom) => "{jar} has the last of your {heirloom.name}. Divide it first."

@@ -56,9 +56,11 @@ pub fn handle_connection(edit connection: listener.Connection) {
 // Returns none if the player is leaving.
 fn answer_player(family: Name, line: Str) -> Text? {
   match protocol.parse(line) {
-    :query(query) => queries.run(database.state(), family, query)
-    :command(command) =>
-      database.change(rules.no_caller(), (world, _) => commands.run(edit world, family, command))
+    :query(query) => queries.run(database.state(), family, query, Clock.now())
+    :command(command) => database.change(
+      rules.no_caller(),
+      (world, tx) => commands.run(edit world, family, command, tx.now),
+    )
     :quit => none
   }
 }
@@ -103,8 +105,12 @@ fn answer_visitor(line: Str, address: u64) -> (Text, Door) {
 
 fn found(family: Name) -> Text {
   key = codec.hex(Random.bytes(16))
-  household = Household(sha256.sha256(key), home.recipes[Random.below(home.recipes.size)])
-  database.change(rules.no_caller(), (world, _) => world.found(family, household))
+  key_hash = sha256.sha256(key)
+  recipe = home.recipes[Random.below(home.recipes.size)]
+  database.change(
+    rules.no_caller(),
+    (world, tx) => world.found(family, Household(key_hash, recipe, tx.now)),
+  )
   "Keep this line. It's the only way back to your kitchen:\n  return {family} {key}"
 }
 

@@ -27,9 +27,11 @@ pub fn World.found(edit self, family: Name, take household: Household) {
   @households.insert(family, household)
 }
 
-// The family has to exist, as a signed-in player's does.
-pub fn World.household(self, family: Name) -> Household {
-  @households.get(family) else panic("a household is never removed")
+// Returns a household as it is now. The family has to exist, as a signed-in player's does.
+pub fn World.household(self, family: Name, now: Moment) -> Household {
+  var household = @households.get(family) else panic("a household is never removed")
+  household.catch_up(now)
+  household
 }
 
 pub fn World.save(edit self, family: Name, take household: Household) {
