@@ -1,12 +1,21 @@
 // The requests that change the world. Each edits a draft, which is discarded if it's refused.
+import ./almanac { Port }
 import ./household { Household }
 import ./kitchen
-import ./names { Name }
+import ./layout { paragraph }
+import ./names { Name, capitalized }
 import ./protocol { Command, FeedingDays }
+import ./voyage { Weather }
 import ./world { World }
 
-// Returns the reply.
-pub fn run(edit world: World, family: Name, command: Command, now: Moment) -> Text {
+// Returns the reply. `weather` is what a voyage would meet if it began now.
+pub fn run(
+  edit world: World,
+  family: Name,
+  command: Command,
+  now: Moment,
+  weather: Weather,
+) -> Text {
   var household = world.household(family, now)
   household.mark_active(now)
   reply = match command {
@@ -26,6 +35,7 @@ pub fn run(edit world: World, family: Name, command: Command, now: Moment) -> Te
     :dry(name) => dry(edit household, name)
     :revive(name) => revive(edit household, name)
     :revive_dormant => revive_dormant(edit household)
+    :sail(to) => sail(edit household, to, weather)
     :toss(name) => {
       _ = household.part_with(name)
       "You tip {name} off the quay, and the gulls take an interest."
@@ -67,4 +77,21 @@ fn revive_dormant(edit household: Household) -> Text {
   dormant = household.jars.filter(jar => jar.condition is :dormant)
   if dormant.is_empty() { return "No jar is dormant. To wake a dried one, name it." }
   dormant.map(jar => revive(edit household, jar.name)).join("\n")
+}
+
+fn sail(edit household: Household, to: Port, weather: Weather) -> Text {
+  before = copy household.jars
+  voyage = household.sail(to, weather)
+  var story = [
+    "You board the {voyage.ship()} for {capitalized(to.name)}.",
+    weather.story,
+    "For {voyage.days()} days the hold stays near {voyage.warmth()} C.",
+  ].join(" ")
+  for at, jar in household.jars {
+    if jar.condition is :lively {
+      story.add(" Of {jar.name}, {kitchen.hardship(before[at].culture, jar.culture)}")
+    }
+  }
+
+  "{paragraph(story)}\n{kitchen.look(household)}"
 }

@@ -118,3 +118,26 @@ test "a player who keeps coming back isn't absent, even if the clock is set back
     game.play("ann", ["feed mother"])
   }
 }
+
+test "a voyage changes lively jars and spares dried ones" {
+  var game = new_game(["ann"])
+  game.play("ann", ["divide mother flakes", "dry flakes"])
+  flakes = game.jar("ann", "flakes")
+  game.weather = :gale
+  expect game.send("ann", "sail to Skarvik").starts_with("""
+    You board the Second Chance for Skarvik. A north gale drives icy water through
+    the deck seams. For 4 days the hold stays near 7 C. Of mother, 73% pulls
+    through, and tawnycap loses ground.
+    Day 6, Skarvik.
+    """)
+  expect game.jar("ann", "flakes") == flakes
+
+  game.play("ann", ["feed mother"])
+  expect game.jar("ann", "mother").culture.has(:ashwhisker)
+}
+
+test "no ship goes home, or to the port that it's in" {
+  var game = new_game(["ann"])
+  expect game.send("ann", "sail ulmark") == "! No ship goes there. Try: ports"
+  expect game.send("ann", "sail bellhaven") == "! You're already in Bellhaven."
+}

@@ -3,6 +3,7 @@ import ./almanac { Port, Strain }
 import ./flavor { Quality }
 import ./layout { columns, row }
 import ./names { capitalized }
+import ./voyage
 
 // Each command's form, and what it does.
 const commands: [(Str, Str); _] = [
@@ -16,6 +17,7 @@ const commands: [(Str, Str); _] = [
   ("revive [JAR]", "wake a dried or dormant jar, or all the dormant ones"),
   ("rename JAR NEW", "change a jar's label"),
   ("toss JAR", "throw a jar away"),
+  ("sail PORT", "take ship; the voyage is hard on lively jars"),
   ("help", "this list"),
   ("quit", "leave; your jars will keep"),
 ]
@@ -30,14 +32,19 @@ pub fn usage(word: Str) -> Text? {
   form
 }
 
-pub fn ports() -> Text {
-  var rows: List<List<Text>> = [["port", "warmth", "flour", "which carries"]]
+pub fn ports(here: Port) -> Text {
+  var rows: List<List<Text>> = [["port", "voyage", "warmth", "flour", "which carries"]]
   for port in Port.all {
-    carried = "{port.flour.plenty.name}, and a trace of {port.flour.stray.name}"
-    rows.push([capitalized(port.name), "{port.warmth} C", port.flour.name, carried])
+    rows.push([
+      capitalized(port.name),
+      if port == here { "here" } else { "{voyage.distance(here, port)} days" },
+      "{port.warmth} C",
+      port.flour.name,
+      "{port.flour.plenty.name}, and a trace of {port.flour.stray.name}",
+    ])
   }
 
-  "The ports, from north to south:\n{columns(rows, [:left, :right])}"
+  "The ports, from north to south:\n{columns(rows, [:left, :right, :right])}"
 }
 
 pub fn strains() -> Text {
@@ -67,5 +74,7 @@ fn main_qualities(strain: Strain) -> Text {
     .join(", ")
 }
 
-expect ports().contains("\n  Skarvik       8 C  rye     ashwhisker, and a trace of vixen\n")
+expect ports(:bellhaven)
+  .contains("\n  Skarvik    4 days     8 C  rye     ashwhisker, and a trace of vixen\n")
+
 expect strains().contains("\n  ashwhisker  yeast       5 C, rye     50%    smoke 10, rise 4\n")

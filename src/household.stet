@@ -6,6 +6,7 @@ import ./home { Recipe }
 import ./jar { Jar }
 import ./names { Name }
 import ./refusal { Refusal }
+import ./voyage { Voyage, Weather }
 
 pub const shelf_size = 8
 const absence = 24h  // After this long with nobody in the kitchen, its jars go dormant.
@@ -141,6 +142,22 @@ pub fn Household.revive(edit self, name: Name) {
   at = @position(name)
   if @jars[at].condition is :dried { @day += 1 }
   @jars[at].revive()
+}
+
+pub fn Household.sail(edit self, to: Port, weather: Weather) -> Voyage {
+  claim @has_same_strains_as(old self)
+
+  // The sea doesn't touch a jar that's dried or dormant.
+  claim every at, jar in old @jars {
+    if jar.condition is not :lively { @jars[at] == jar }
+  }
+
+  if to == @port { fail Refusal.already_there(to) }
+  voyage = Voyage { from: @port, to, weather }
+  @jars = @jars.map(jar => jar.after(voyage))
+  @port = to
+  @day += voyage.days()
+  voyage
 }
 
 spec fn Household.has_same_strains_as(self, other: Household) -> Bool {

@@ -4,6 +4,7 @@ import ./almanac { Port }
 import ./culture { Culture, Portion }
 import ./names { Name }
 import ./refusal { Refusal }
+import ./voyage { Voyage }
 
 // Only a lively jar can be fed, blended, dried or baked with. The others keep indefinitely.
 pub type Condition = lively | dormant | dried
@@ -44,6 +45,11 @@ pub fn Jar.dry(edit self) {
   @check_is_lively()
   @culture = @culture.thinned(strain => strain.hardiness)
   @condition = :dried
+}
+
+pub fn Jar.after(self, voyage: Voyage) -> Jar {
+  if @condition is not :lively { return self }
+  Jar { ..self, culture: @culture.thinned(strain => voyage.survival(strain)) }
 }
 
 // Returns the jar as it is when nobody tends it.

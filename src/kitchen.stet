@@ -78,6 +78,15 @@ fn changes(before: Culture, after: Culture) -> Text {
   sentences.join(" ")
 }
 
+// Says how a culture came through a voyage.
+pub fn hardship(before: Culture, after: Culture) -> Text {
+  survivors = "{percent(after.total(), before.total())} pulls through"
+  loser = before.strains().min_by(strain => share(after, strain) - share(before, strain))
+    else panic("a culture isn't empty")
+  if share(before, loser) - share(after, loser) < 10 { return "{survivors}." }
+  "{survivors}, and {loser.name} loses ground."
+}
+
 // In thousandths.
 fn share(culture: Culture, strain: Strain) -> Int {
   1_000 * culture.count(strain) / culture.total()

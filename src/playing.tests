@@ -6,9 +6,10 @@ import ./jar { Jar }
 import ./names { Name }
 import ./protocol
 import ./queries
+import ./voyage { Weather }
 import ./world { World }
 
-pub data Game { world: World = World.new(), now: Moment = Moment.epoch() }
+pub data Game { world: World = World.new(), now: Moment = Moment.epoch(), weather: Weather = :fair }
 
 // These families land with embermoss 3,000, bellows 1,500 and tawnycap 1,500.
 pub const usual_recipe = Recipe { homeland: :ulmark, major: :milkmaid, minor: :ashwhisker }
@@ -27,15 +28,15 @@ pub fn new_game(families: [Name], recipe: Recipe = usual_recipe) -> Game {
 // Handles a line as talk.stet does, and returns the reply.
 pub fn Game.send(edit self, family: Name, line: Str) -> Text {
   var draft = copy @world
-  reply = answer(edit draft, family, line, @now) catch refusal { return "! {refusal.explain()}" }
+  reply = @answer(edit draft, family, line) catch refusal { return "! {refusal.explain()}" }
   @world = draft
   reply
 }
 
-fn answer(edit world: World, family: Name, line: Str, now: Moment) -> Text {
+fn Game.answer(self, edit draft: World, family: Name, line: Str) -> Text {
   match protocol.parse(line) {
-    :query(query) => queries.run(world, family, query, now)
-    :command(command) => commands.run(edit world, family, command, now)
+    :query(query) => queries.run(draft, family, query, @now)
+    :command(command) => commands.run(edit draft, family, command, @now, @weather)
     :quit => ""
   }
 }

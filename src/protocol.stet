@@ -1,4 +1,5 @@
 // Parses a line into a request. Case and extra spaces don't matter.
+import ./almanac { Port }
 import ./culture { Portion }
 import ./guide
 import ./names { Name }
@@ -31,6 +32,7 @@ pub type Command =
   | dry(jar: Name)
   | revive(jar: Name)
   | revive_dormant
+  | sail(to: Port)
 
 const max_feeding_days = 14
 
@@ -54,6 +56,8 @@ pub fn parse(line: Str) -> Request {
     ["dry", jar] => :command(:dry(parse_name(jar)))
     ["revive", jar] => :command(:revive(parse_name(jar)))
     ["revive"] => :command(:revive_dormant)
+    ["sail", port] | ["sail", "to", port] =>
+      :command(:sail(Port.from_name(port) else fail Refusal.no_such_port))
     ["toss", jar] => :command(:toss(parse_name(jar)))
     ["quit"] => :quit
     [word, ..] => fail Refusal.usage(guide.usage(word) else fail Refusal.unknown_command)

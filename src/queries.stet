@@ -10,7 +10,7 @@ pub fn run(world: World, family: Name, query: Query, now: Moment) -> Text {
   household = world.household(family, now)
   match query {
     :help => guide.help()
-    :ports => guide.ports()
+    :ports => guide.ports(household.port)
     :strains => guide.strains()
     :look => kitchen.look(household)
     :look_at(name) => kitchen.census(household.jar(name))

@@ -1,7 +1,7 @@
 // Why a command was refused. A refused command changes nothing.
-import ./almanac { Strain }
+import ./almanac { Port, Strain }
 import ./jar { Condition }
-import ./names { Name, the_family }
+import ./names { Name, capitalized, the_family }
 
 pub type Refusal =
   | unknown_command
@@ -19,6 +19,8 @@ pub type Refusal =
   | not_lively(jar: Name, condition: Condition)
   | would_overflow(jar: Name)
   | last_heirloom(jar: Name, heirloom: Strain)
+  | no_such_port
+  | already_there(Port)
 
 pub fn Refusal.explain(self) -> Text {
   match self {
@@ -37,5 +39,7 @@ pub fn Refusal.explain(self) -> Text {
     :same_jar => "A jar can't be poured into itself."
     :would_overflow(jar) => "That would make {jar} overflow."
     :last_heirloom(jar, heirloom) => "{jar} has the last of your {heirloom.name}. Divide it first."
+    :no_such_port => "No ship goes there. Try: ports"
+    :already_there(port) => "You're already in {capitalized(port.name)}."
   }
 }

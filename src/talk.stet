@@ -14,6 +14,7 @@ import ./names { Name, the_family }
 import ./protocol
 import ./queries
 import ./refusal { Refusal }
+import ./voyage { Weather }
 import ./world { database }
 
 const max_line_size = 256
@@ -57,10 +58,13 @@ pub fn handle_connection(edit connection: listener.Connection) {
 fn answer_player(family: Name, line: Str) -> Text? {
   match protocol.parse(line) {
     :query(query) => queries.run(database.state(), family, query, Clock.now())
-    :command(command) => database.change(
-      rules.no_caller(),
-      (world, tx) => commands.run(edit world, family, command, tx.now),
-    )
+    :command(command) => {
+      weather = Weather.all[Random.below(Weather.all.size)]
+      database.change(
+        rules.no_caller(),
+        (world, tx) => commands.run(edit world, family, command, tx.now, weather),
+      )
+    }
     :quit => none
   }
 }
