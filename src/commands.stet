@@ -5,6 +5,7 @@ import ./kitchen
 import ./layout { paragraph }
 import ./names { Name, capitalized }
 import ./protocol { Command, FeedingDays }
+import ./tasting
 import ./voyage { Weather }
 import ./world { World }
 
@@ -36,6 +37,10 @@ pub fn run(
     :revive(name) => revive(edit household, name)
     :revive_dormant => revive_dormant(edit household)
     :sail(to) => sail(edit household, to, weather)
+    :bake(name) => {
+      bake = household.bake(name)
+      tasting.notes(household, household.jar(name), bake)
+    }
     :toss(name) => {
       _ = household.part_with(name)
       "You tip {name} off the quay, and the gulls take an interest."

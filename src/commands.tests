@@ -141,3 +141,25 @@ test "no ship goes home, or to the port that it's in" {
   expect game.send("ann", "sail ulmark") == "! No ship goes there. Try: ports"
   expect game.send("ann", "sail bellhaven") == "! You're already in Bellhaven."
 }
+
+test "a bake gives tasting notes, and is remembered" {
+  var game = new_game(["ann"])
+  expect game.send("ann", "bake mother") == """
+    You bake with mother. The loaf is tall and full of glossy holes, and tastes of
+    birch smoke, toasted hazelnuts and green apple sharpness.
+             loaf  home
+      rise     65    34  #######++++++
+      tang     25    29  #####.
+      cream     5    35  #......
+      fruit    17    12  ##+
+      malt     27     8  ##+++
+      smoke    32    49  ######....
+    It's 29% like home. Somebody's bread, but not yours. It wants more cream and
+    less rise.
+    """
+  expect game.send("ann", "home").ends_with("Your nearest so far was 29%.")
+  expect game.household("ann").day == 2
+
+  game.play("ann", ["dry mother"])
+  expect game.send("ann", "bake mother") == "! mother is dried. First: revive mother"
+}

@@ -8,8 +8,10 @@ import ./voyage
 // Each command's form, and what it does.
 const commands: [(Str, Str); _] = [
   ("look [JAR]", "see the port and your shelf, or what lives in one jar"),
+  ("home", "remember the loaf that you're trying to bake"),
   ("ports", "each port's warmth and flour"),
   ("strains", "what each strain likes, and how it tastes"),
+  ("bake JAR", "bake a loaf, and taste how near it comes"),
   ("feed JAR [DAYS]", "feed it the local flour, which brings its own strains"),
   ("divide JAR NEW [PERCENT]", "spoon half of it, or that much, into a new jar"),
   ("blend JAR into OTHER", "pour all of one jar into another"),

@@ -1,6 +1,7 @@
 // Where a family comes from, and what lived in its starter there.
 import ./almanac { Strain }
 import ./culture { Culture }
+import ./loaf { Loaf }
 
 // No ship goes back to these places.
 pub table Homeland | heirloom: Strain | place: Str                | loaf: Str {
@@ -31,6 +32,16 @@ fn all_recipes() -> List<Recipe> {
 
 fn wild_strains() -> List<Strain> { Strain.all.filter(strain => not strain.is_heirloom()) }
 
+// The loaf from home.
+pub fn Recipe.loaf(self) -> Loaf {
+  starter = Culture.of(strain => {
+    if strain == @homeland.heirloom { return 4_000 }
+    if strain == @major { 3_500 } else if strain == @minor { 2_500 } else { 0 }
+  })
+
+  loaf.bake(starter else panic("it has the heirloom"))
+}
+
 // The heirloom survived the long crossing, but two strangers took the place of its companions.
 pub fn Recipe.after_the_crossing(self) -> Culture {
   claim result.has(@homeland.heirloom)
@@ -45,9 +56,10 @@ pub fn Recipe.after_the_crossing(self) -> Culture {
 
 expect recipes.size == 4 * 6 * 5
 
-test "a family lands with its heirloom and two strangers" {
+test "a family lands with its heirloom and two strangers, which won't bake the loaf from home" {
   recipe = recipes[each(0..120)]
   landed = recipe.after_the_crossing()
   expect recipe.homeland.heirloom.is_heirloom() and landed.strains().size == 3
   expect not landed.has(recipe.major) and not landed.has(recipe.minor)
+  expect loaf.bake(landed).likeness(recipe.loaf()) < loaf.home_likeness
 }

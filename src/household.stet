@@ -4,6 +4,7 @@ import ./almanac { Port, Strain }
 import ./culture { Portion }
 import ./home { Recipe }
 import ./jar { Jar }
+import ./loaf { Likeness, Loaf, home_likeness }
 import ./names { Name }
 import ./refusal { Refusal }
 import ./voyage { Voyage, Weather }
@@ -21,6 +22,8 @@ pub type Household {
   pub readonly last_active: Moment,
   pub readonly port: Port = :bellhaven,
   pub readonly day: Int = 1,  // Each household has its own calendar.
+  pub readonly best_likeness: Likeness? = none,
+  pub readonly recovered_on: Int? = none,  // The day on which it first baked the loaf from home.
 }
   // A family never loses its heirloom.
   claim @jars.any(jar => jar.culture.has(@recipe.homeland.heirloom))
@@ -172,6 +175,26 @@ spec fn Household.has_same_cultures_as(self, other: Household) -> Bool {
   @jars.size == other.jars.size and every at, jar in @jars {
     jar.name == other.jars[at].name and jar.culture == other.jars[at].culture
   }
+}
+
+// ## Baking
+
+// `is_homecoming` is true the first time that a family bakes its loaf from home.
+pub data Bake { loaf: Loaf, likeness: Likeness, is_homecoming: Bool }
+
+// Baking takes a day, and too little of the starter to count.
+pub fn Household.bake(edit self, name: Name) -> Bake {
+  claim @jars == old @jars
+
+  jar = @jar(name)
+  jar.check_is_lively()
+  baked = loaf.bake(jar.culture)
+  likeness = baked.likeness(@recipe.loaf())
+  is_homecoming = likeness >= home_likeness and @recovered_on is none
+  @day += 1
+  @best_likeness = max(@best_likeness else 0, likeness)
+  if is_homecoming { @recovered_on = @day }
+  Bake { loaf: baked, likeness, is_homecoming }
 }
 
 // ## Absence

@@ -16,6 +16,12 @@ pub fn columns(rows: [List<Text>], alignments: [unicode.Align] = []) -> Text {
   unicode.format_table(rows, alignments).lines().map(line => "  {line}").join("\n")
 }
 
+// Joins items as in "a, b and c".
+pub fn in_words(items: [Text]) -> Text {
+  last = items.last() else return ""
+  if items.size == 1 { last } else { "{items[..items.size - 1].join(", ")} and {last}" }
+}
+
 // Rounds to the nearest percent, but never shows something as nothing, or a part as the whole.
 pub fn percent(part: Int, whole: Int) -> Text {
   rounded = (200 * part + whole) / (2 * whole)
@@ -31,3 +37,4 @@ expect [0, 1, 5, 994, 999, 1_000].map(it => percent(it, 1_000))
   == ["0%", "<1%", "1%", "99%", ">99%", "100%"]
 
 expect columns([["a", "b"], ["ccc", "d"]]) == "  a    b\n  ccc  d"
+expect in_words(["a"]) == "a" and in_words(["a", "b", "c"]) == "a, b and c"

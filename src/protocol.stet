@@ -21,7 +21,7 @@ pub fn parse_arrival(line: Str) -> Arrival {
 // What a player can ask once they have a household.
 pub type Request = query(Query) | command(Command) | quit
 
-pub type Query = help | ports | strains | look | look_at(jar: Name)
+pub type Query = help | ports | strains | home | look | look_at(jar: Name)
 
 pub type Command =
   | feed(jar: Name, days: FeedingDays)
@@ -33,6 +33,7 @@ pub type Command =
   | revive(jar: Name)
   | revive_dormant
   | sail(to: Port)
+  | bake(jar: Name)
 
 const max_feeding_days = 14
 
@@ -43,6 +44,7 @@ pub fn parse(line: Str) -> Request {
     [] | ["look"] => :query(:look)
     ["look", jar] => :query(:look_at(parse_name(jar)))
     ["help"] => :query(:help)
+    ["home"] => :query(:home)
     ["ports"] => :query(:ports)
     ["strains"] => :query(:strains)
     ["feed", jar] => :command(:feed(parse_name(jar), 1))
@@ -58,6 +60,7 @@ pub fn parse(line: Str) -> Request {
     ["revive"] => :command(:revive_dormant)
     ["sail", port] | ["sail", "to", port] =>
       :command(:sail(Port.from_name(port) else fail Refusal.no_such_port))
+    ["bake", jar] => :command(:bake(parse_name(jar)))
     ["toss", jar] => :command(:toss(parse_name(jar)))
     ["quit"] => :quit
     [word, ..] => fail Refusal.usage(guide.usage(word) else fail Refusal.unknown_command)

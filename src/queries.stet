@@ -3,6 +3,7 @@ import ./guide
 import ./kitchen
 import ./names { Name }
 import ./protocol { Query }
+import ./tasting
 import ./world { World }
 
 // Returns the reply.
@@ -12,6 +13,7 @@ pub fn run(world: World, family: Name, query: Query, now: Moment) -> Text {
     :help => guide.help()
     :ports => guide.ports(household.port)
     :strains => guide.strains()
+    :home => tasting.memory(household)
     :look => kitchen.look(household)
     :look_at(name) => kitchen.census(household.jar(name))
   }

@@ -14,6 +14,7 @@ import ./names { Name, the_family }
 import ./protocol
 import ./queries
 import ./refusal { Refusal }
+import ./tasting
 import ./voyage { Weather }
 import ./world { database }
 
@@ -111,11 +112,19 @@ fn found(family: Name) -> Text {
   key = codec.hex(Random.bytes(16))
   key_hash = sha256.sha256(key)
   recipe = home.recipes[Random.below(home.recipes.size)]
-  database.change(
-    rules.no_caller(),
-    (world, tx) => world.found(family, Household(key_hash, recipe, tx.now)),
-  )
-  "Keep this line. It's the only way back to your kitchen:\n  return {family} {key}"
+  memory = database.change(rules.no_caller(), (world, tx) => {
+    household = Household(key_hash, recipe, tx.now)
+    world.found(family, household)
+    tasting.memory(household)
+  })
+
+  """
+    You step ashore in Bellhaven with one jar, which is labeled mother.
+    {memory}
+    Keep this line. It's the only way back to your kitchen:
+      return {family} {key}
+    To begin, try: bake mother, then strains, ports and help
+    """
 }
 
 // A key is 16 random bytes, so there's no need to slow down guesses.
