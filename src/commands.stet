@@ -1,5 +1,6 @@
 // The requests that change the world. Each edits a draft, which is discarded if it's refused.
 import ./almanac { Port }
+import ./gifts
 import ./household { Household }
 import ./kitchen
 import ./layout { paragraph }
@@ -17,6 +18,9 @@ pub fn run(
   now: Moment,
   weather: Weather,
 ) -> Text {
+  // A player's command never changes another household.
+  claim world.households.differs_only_at(old world.households, family)
+
   var household = world.household(family, now)
   household.mark_active(now)
   reply = match command {
@@ -41,6 +45,9 @@ pub fn run(
       bake = household.bake(name)
       tasting.notes(household, household.jar(name), bake)
     }
+    :give(name, receiver, note) =>
+      gifts.give(edit world, edit household, family, name, receiver, note)
+    :collect(number, name) => gifts.collect(edit world, edit household, family, number, name)
     :toss(name) => {
       _ = household.part_with(name)
       "You tip {name} off the quay, and the gulls take an interest."

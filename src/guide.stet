@@ -20,6 +20,10 @@ const commands: [(Str, Str); _] = [
   ("rename JAR NEW", "change a jar's label"),
   ("toss JAR", "throw a jar away"),
   ("sail PORT", "take ship; the voyage is hard on lively jars"),
+  ("give JAR to FAMILY [NOTE]", "leave a jar on this port's quay for a family"),
+  ("leave JAR [NOTE]", "leave a jar on the quay for anyone"),
+  ("quay", "see the gifts that are waiting"),
+  ("take NUMBER [NAME]", "collect a gift, or take back your own"),
   ("help", "this list"),
   ("quit", "leave; your jars will keep"),
 ]

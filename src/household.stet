@@ -94,6 +94,13 @@ pub fn Household.rename(edit self, name: Name, new_name: Name) {
   @jars[at].name = new_name
 }
 
+// Adds a jar that has come from elsewhere.
+pub fn Household.shelve(edit self, take jar: Jar, name: Name) {
+  @check_room_for(name)
+  jar.name = name
+  @jars.push(jar)
+}
+
 // Takes a jar off the shelf for good, unless it has the last of the family's heirloom.
 pub fn Household.part_with(edit self, name: Name) -> Jar {
   var rest = copy @jars

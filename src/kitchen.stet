@@ -30,7 +30,7 @@ pub fn shelf(household: Household) -> Text {
   }
 }
 
-fn cells(culture: Culture) -> Text { "{culture.total().with_commas()} cells" }
+pub fn cells(culture: Culture) -> Text { "{culture.total().with_commas()} cells" }
 
 // Names the two commonest strains, and counts the rest.
 pub fn summary(culture: Culture) -> Text {

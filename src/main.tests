@@ -102,3 +102,31 @@ test "a starter goes dormant while the server is down, and revives" {
     expect send("later", "look") == left
   })
 }
+
+test "when several players reach for a gift at once, and its giver too, one gets it" {
+  with_server(() => {
+    families = ["ann", "bo", "cy"]
+    for family in families { _ = found(family) }
+    _ = send("ann", "divide mother spare")
+    _ = send("ann", "leave spare")
+    replies = simulate(only: [], () => tasks.map(families, family => send(family, "take 1")))
+    expect replies.count(reply => reply == "! There's no gift 1 waiting for you.") == 2
+    expect families.count(family => send(family, "look").contains("gift-1")) == 1
+  })
+}
+
+// This runs many times, with a crash, a power loss or a bad disk at each step of saving.
+test "whatever fails, a gift is on the shelf or on the quay, and a confirmed one stays given" {
+  with_server(() => {
+    way_back = found("ann")
+    _ = send("ann", "divide mother spare")
+    reply = simulate(() => send("ann", "leave spare"))
+
+    connect("later")
+    _ = send("later", way_back)
+    is_on_shelf = send("later", "look").contains("spare  ")
+    is_on_quay = send("later", "quay").contains("spare, lively, 3,000 cells")
+    expect is_on_shelf != is_on_quay
+    expect is_on_quay or not reply.starts_with("You leave")
+  })
+}

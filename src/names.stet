@@ -9,6 +9,13 @@ fn is_name(text: Str) -> Bool {
     and text.bytes.all(c => c is 'a'..='z' | '0'..='9' | '-')
 }
 
+// A few words that go with a gift. It may be empty.
+pub type Note = Text where is_note(it)
+
+fn is_note(text: Str) -> Bool {
+  text.char_count() <= 100 and not text.char_list().any(c => c.is_unsafe_to_print())
+}
+
 pub fn capitalized(text: Str) -> Text {
   first = text.first_bytes(1)
   "{first.upper_ascii()}{text[first.size..]}"

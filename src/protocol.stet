@@ -1,8 +1,9 @@
-// Parses a line into a request. Case and extra spaces don't matter.
+// Parses a line into a request. Extra spaces don't matter, and case only does in a gift's note.
 import ./almanac { Port }
 import ./culture { Portion }
 import ./guide
-import ./names { Name }
+import ./names { Name, Note }
+import ./quay { GiftNumber }
 import ./refusal { Refusal }
 
 // What a visitor can ask before they have a household.
@@ -21,7 +22,7 @@ pub fn parse_arrival(line: Str) -> Arrival {
 // What a player can ask once they have a household.
 pub type Request = query(Query) | command(Command) | quit
 
-pub type Query = help | ports | strains | home | look | look_at(jar: Name)
+pub type Query = help | ports | strains | home | look | look_at(jar: Name) | quay
 
 pub type Command =
   | feed(jar: Name, days: FeedingDays)
@@ -34,6 +35,8 @@ pub type Command =
   | revive_dormant
   | sail(to: Port)
   | bake(jar: Name)
+  | give(jar: Name, receiver: Name?, note: Note)
+  | collect(number: GiftNumber, jar: Name?)
 
 const max_feeding_days = 14
 
@@ -45,6 +48,7 @@ pub fn parse(line: Str) -> Request {
     ["look", jar] => :query(:look_at(parse_name(jar)))
     ["help"] => :query(:help)
     ["home"] => :query(:home)
+    ["quay"] => :query(:quay)
     ["ports"] => :query(:ports)
     ["strains"] => :query(:strains)
     ["feed", jar] => :command(:feed(parse_name(jar), 1))
@@ -61,6 +65,13 @@ pub fn parse(line: Str) -> Request {
     ["sail", port] | ["sail", "to", port] =>
       :command(:sail(Port.from_name(port) else fail Refusal.no_such_port))
     ["bake", jar] => :command(:bake(parse_name(jar)))
+    ["give", jar, "to", family, ..] =>
+      :command(:give(parse_name(jar), parse_name(family), parse_note(line, 4)))
+    ["give", jar, family, ..] =>
+      :command(:give(parse_name(jar), parse_name(family), parse_note(line, 3)))
+    ["leave", jar, ..] => :command(:give(parse_name(jar), none, parse_note(line, 2)))
+    ["take", number] => :command(:collect(parse_gift_number(number), none))
+    ["take", number, jar] => :command(:collect(parse_gift_number(number), parse_name(jar)))
     ["toss", jar] => :command(:toss(parse_name(jar)))
     ["quit"] => :quit
     [word, ..] => fail Refusal.usage(guide.usage(word) else fail Refusal.unknown_command)
@@ -68,6 +79,16 @@ pub fn parse(line: Str) -> Request {
 }
 
 fn parse_name(word: Str) -> Name { Name.of(word) else fail Refusal.bad_name }
+
+// The note is all that follows the command's own words.
+fn parse_note(line: Str, command_words: Size) -> Note {
+  Note.of(line.words().list()[command_words..].join(" ")) else fail Refusal.bad_note
+}
+
+fn parse_gift_number(word: Str) -> GiftNumber {
+  number = word.parse_digits(10) else fail Refusal.bad_gift_number
+  GiftNumber.of(number) else fail Refusal.bad_gift_number
+}
 
 fn parse_portion(word: Str) -> Portion { parse_number(word.trim_suffix("%"), 99) }
 

@@ -1,4 +1,5 @@
 // The requests that only read.
+import ./gifts
 import ./guide
 import ./kitchen
 import ./names { Name }
@@ -14,6 +15,7 @@ pub fn run(world: World, family: Name, query: Query, now: Moment) -> Text {
     :ports => guide.ports(household.port)
     :strains => guide.strains()
     :home => tasting.memory(household)
+    :quay => gifts.listing(world, family, household)
     :look => kitchen.look(household)
     :look_at(name) => kitchen.census(household.jar(name))
   }

@@ -21,6 +21,13 @@ pub type Refusal =
   | last_heirloom(jar: Name, heirloom: Strain)
   | no_such_port
   | already_there(Port)
+  | bad_note
+  | bad_gift_number
+  | gift_to_self
+  | no_such_family(Name)
+  | too_many_parcels(most: Int)
+  | no_such_parcel(number: Int)
+  | parcel_elsewhere(Port)
 
 pub fn Refusal.explain(self) -> Text {
   match self {
@@ -39,6 +46,13 @@ pub fn Refusal.explain(self) -> Text {
     :same_jar => "A jar can't be poured into itself."
     :would_overflow(jar) => "That would make {jar} overflow."
     :last_heirloom(jar, heirloom) => "{jar} has the last of your {heirloom.name}. Divide it first."
+    :bad_note => "A note is up to 100 printable characters."
+    :gift_to_self => "That's your own family."
+    :no_such_family(name) => "Nobody has heard of {the_family(name)}."
+    :too_many_parcels(most) => "You already have {most} gifts waiting to be collected."
+    :no_such_parcel(number) => "There's no gift {number} waiting for you."
+    :parcel_elsewhere(port) => "That gift is waiting in {capitalized(port.name)}."
+    :bad_gift_number => "That needs a gift's number."
     :no_such_port => "No ship goes there. Try: ports"
     :already_there(port) => "You're already in {capitalized(port.name)}."
   }

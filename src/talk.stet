@@ -18,7 +18,7 @@ import ./tasting
 import ./voyage { Weather }
 import ./world { database }
 
-const max_line_size = 256
+const max_line_size = 1_024
 const foundings = rate.Rate { name: "foundings", n: 100, per: 1h, burst: 100 }
 
 pub const options: listener.Options = listener.Options {

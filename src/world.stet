@@ -3,12 +3,14 @@ import server/saved_state
 import server/store
 import ./household { Household }
 import ./names { Name }
+import ./quay { Quays }
 import ./refusal { Refusal }
 
 const max_households = 100_000
 
 pub type World {
   pub readonly households: store.Table<Name, Household> = store.Table(max_rows: max_households),
+  pub quays: Quays = Quays.new(),
 }
 
 pub World is store.Tables

@@ -1,0 +1,92 @@
+// The commands that pass jars between households.
+import ./household { Household }
+import ./kitchen
+import ./layout { paragraph }
+import ./names { Name, Note, capitalized, the_family }
+import ./quay { GiftNumber, Parcel }
+import ./refusal { Refusal }
+import ./world { World }
+
+const max_listed = 20
+
+pub fn give(
+  edit world: World,
+  edit household: Household,
+  family: Name,
+  jar: Name,
+  receiver: Name?,
+  note: Note,
+) -> Text {
+  if receiver is some(name) {
+    if name == family { fail Refusal.gift_to_self }
+    if not world.households.has(name) { fail Refusal.no_such_family(name) }
+  }
+
+  number = world.quays.leave(edit household, family, jar, receiver, note)
+  "You leave {jar} on the quay for {addressee(receiver)}, as gift {number}."
+}
+
+pub fn collect(
+  edit world: World,
+  edit household: Household,
+  family: Name,
+  number: GiftNumber,
+  chosen_name: Name?,
+) -> Text {
+  // A number that's too long for a name is far beyond any gift's.
+  name = chosen_name else Name.of("gift-{number}") else fail Refusal.no_such_parcel(number)
+  parcel = world.quays.collect(edit household, family, number, name)
+  story = if parcel.giver == family {
+    "You take back your own gift."
+  } else {
+    "You unwrap a jar from {the_family(parcel.giver)}.{quoted(parcel.note)}"
+  }
+
+  "{paragraph(story)}\n{kitchen.census(household.jar(name))}"
+}
+
+// Lists the parcels that a family could collect.
+pub fn listing(world: World, family: Name, household: Household) -> Text {
+  parcels = world.quays.parcels
+  sections = [
+    section(
+      "Waiting for you",
+      parcels.all_with_key(it => it.receiver, family).reversed().limit(max_listed + 1).to_list(),
+    ),
+    section(
+      "Free to anyone here",
+      parcels
+        .all_with_key(it => it.free_in_port, household.port.name)
+        .reversed()
+        .limit(max_listed + 1)
+        .to_list(),
+    ),
+    section("Left by you", parcels.all_with_key(it => it.giver, family).reversed().to_list()),
+  ].filter_map(it => it)
+  if sections.is_empty() { return "There's nothing on the quay but rope and gulls." }
+  "{sections.join("\n")}\nTo collect one in this port: take NUMBER [NAME]"
+}
+
+fn section(title: Str, parcels: [(GiftNumber, Parcel)]) -> Text? {
+  if parcels.is_empty() { return none }
+  var text = "{title}:"
+  for (number, parcel) in parcels.first_items(max_listed) {
+    jar = parcel.jar
+    text.add("\n  {number}. In {capitalized(parcel.port.name)}, from {the_family(parcel.giver)}")
+    text.add(" for {addressee(parcel.receiver)}")
+    text.add(
+      "\n     {jar.name}, {jar.condition.name}, {kitchen.cells(jar.culture)}: {kitchen.summary(jar.culture)}"
+    )
+    if not parcel.note.is_empty() { text.add("\n    {quoted(parcel.note)}") }
+  }
+
+  if parcels.size > max_listed { text.add("\n  Older ones lie underneath.") }
+  text
+}
+
+fn addressee(receiver: Name?) -> Text { the_family(receiver else return "anyone") }
+
+// Returns the note in quotes after a space, or nothing if it's empty.
+pub fn quoted(note: Note) -> Text {
+  if note.is_empty() { "" } else { " \"{note}\"" }
+}

@@ -1,0 +1,66 @@
+import ./playing { new_game }
+
+test "a gift waits in the giver's port for the family that it's addressed to" {
+  var game = new_game(["ann", "bo", "cy"])
+  game.play("ann", ["divide mother spare", "dry spare", "sail dunmere"])
+  given = game.jar("ann", "spare")
+  expect game.send("ann", "give spare to Bo Keep it  COOL, café")
+    == "You leave spare on the quay for the Bo family, as gift 1."
+  expect game.send("bo", "quay") == """
+    Waiting for you:
+      1. In Dunmere, from the Ann family for the Bo family
+         spare, dried, 2,288 cells: embermoss 62%, bellows 20%, 1 more
+         "Keep it COOL, café"
+    To collect one in this port: take NUMBER [NAME]
+    """
+  expect game.send("bo", "take 1") == "! That gift is waiting in Dunmere."
+
+  game.play("cy", ["sail dunmere"])
+  expect game.send("cy", "quay") == "There's nothing on the quay but rope and gulls."
+  expect game.send("cy", "take 1") == "! There's no gift 1 waiting for you."
+
+  game.play("bo", ["sail dunmere", "take 1 anns"])
+  expect game.jar("bo", "anns").culture == given.culture
+  expect game.jar("bo", "anns").condition is :dried
+  for family in ["ann", "bo"] {
+    expect game.send(family, "take 1") == "! There's no gift 1 waiting for you."
+  }
+}
+
+test "a jar that's left for anyone goes to a stranger, or back to its giver" {
+  var game = new_game(["ann", "bo"])
+  game.play("ann", ["divide mother a", "divide mother b", "leave a", "give b bo"])
+  expect game.send("bo", "quay").contains("Free to anyone here:\n  1. In Bellhaven")
+  expect game.send("bo", "take 1").starts_with("You unwrap a jar from the Ann family.\ngift-1:")
+  expect game.send("ann", "take 2").starts_with("You take back your own gift.")
+}
+
+test "a gift that can't be given or shelved stays where it is" {
+  var game = new_game(["ann", "bo"])
+  expect game.send("ann", "leave mother").starts_with("! mother has the last of your embermoss.")
+  game.play("ann", ["divide mother spare"])
+  expect game.send("ann", "give spare to ann") == "! That's your own family."
+  expect game.send("ann", "give spare to cy") == "! Nobody has heard of the Cy family."
+  for note in ["a\u{1b}[2Jb", "x".repeat(101)] {
+    expect game.send("ann", "leave spare {note}") == "! A note is up to 100 printable characters."
+  }
+
+  game.play("ann", ["leave spare"])
+  expect game.send("bo", "take 1 mother") == "! You already have a jar called mother."
+  for i in 1..8 { game.play("bo", ["divide mother jar-{i}"]) }
+  expect game.send("bo", "take 1") == "! Your shelf holds only 8 jars."
+  game.play("bo", ["toss jar-7", "take 1"])
+}
+
+test "a household has at most eight gifts waiting, and a quay lists its newest twenty" {
+  var game = new_game(["ann", "bo", "cy", "di"])
+  for family in ["ann", "bo", "cy"] {
+    for _ in 0..8 { game.play(family, ["divide mother spare 10", "leave spare"]) }
+  }
+
+  game.play("ann", ["divide mother spare"])
+  expect game.send("ann", "leave spare") == "! You already have 8 gifts waiting to be collected."
+  listed = game.send("di", "quay")
+  expect listed.contains("\n  5. ") and not listed.contains("\n  4. ")
+  expect listed.contains("Older ones lie underneath.")
+}

@@ -1,0 +1,113 @@
+// The jars that households have left on the quays as gifts. They keep there, unchanged.
+import server/store
+import ./almanac { Port, Strain }
+import ./household { Household }
+import ./jar { Jar }
+import ./names { Name, Note }
+import ./refusal { Refusal }
+
+pub const max_waiting = 8  // The most parcels that one household may have waiting.
+
+// Gifts are numbered from 1, in the order that they were left.
+pub type GiftNumber = Int where it >= 1
+
+// With no `receiver`, it's for whoever comes first.
+pub data Parcel { jar: Jar, giver: Name, receiver: Name?, port: Port, note: Note }
+
+pub data ParcelIndexes {
+  giver: store.Index<Text>,
+  receiver: store.Index<Text>,
+  free_in_port: store.Index<Text>,
+}
+
+pub ParcelIndexes is store.Indexes<GiftNumber, Parcel> {
+  fn add_keys(edit self, _number: GiftNumber, parcel: Parcel) {
+    @giver.add(parcel.giver)
+    match parcel.receiver {
+      some(receiver) => @receiver.add(receiver)
+      none => @free_in_port.add(parcel.port.name)
+    }
+  }
+}
+
+pub type Quays {
+  pub readonly parcels: store.Table<GiftNumber, Parcel, store.InMemory, ParcelIndexes> =
+    store.Table(),
+  next_number: GiftNumber = 1,
+}
+
+pub Quays is store.Tables
+
+pub fn Quays.new() -> Quays { Quays {} }
+
+// Moves a jar from a household's shelf to the quay of the port that it's in.
+pub fn Quays.leave(
+  edit self,
+  edit household: Household,
+  giver: Name,
+  jar_name: Name,
+  receiver: Name?,
+  note: Note,
+) -> GiftNumber {
+  // The parcel holds exactly what left the shelf, and no other parcel is disturbed.
+  claim if succeeds {
+    (old @parcels).row(result) is none
+      and @parcels.differs_only_at(old @parcels, result)
+      and @parcels.row(result) is some(parcel)
+      and parcel.giver == giver
+      and parcel.receiver == receiver
+      and every strain: Strain {
+        household.total(strain) + parcel.jar.culture.count(strain) == (old household).total(strain)
+      }
+  }
+
+  if @parcels.count_by(it => it.giver, giver) >= max_waiting {
+    fail Refusal.too_many_parcels(max_waiting)
+  }
+
+  jar = household.part_with(jar_name)
+  number = @next_number
+  @next_number += 1
+  @parcels.insert(number, Parcel { jar, giver, receiver, port: household.port, note })
+  number
+}
+
+// The giver may always take a parcel back.
+fn Parcel.may_go_to(self, family: Name) -> Bool {
+  @receiver is none or @receiver == some(family) or @giver == family
+}
+
+// Moves a parcel's jar to a household's shelf, under the given name, and returns the parcel.
+pub fn Quays.collect(
+  edit self,
+  edit household: Household,
+  family: Name,
+  number: GiftNumber,
+  jar_name: Name,
+) -> Parcel {
+  // A parcel is collected once, and no other is disturbed.
+  claim if succeeds {
+    (old @parcels).row(number) == some(result)
+      and @parcels.row(number) is none
+      and @parcels.differs_only_at(old @parcels, number)
+  }
+
+  // A parcel that's addressed to a family goes only to them, or back to its giver.
+  claim if succeeds and result.receiver is some(receiver) {
+    family == receiver or family == result.giver
+  }
+
+  // The shelf gains exactly what the parcel held.
+  claim if succeeds {
+    every strain: Strain {
+      household.total(strain) == (old household).total(strain) + result.jar.culture.count(strain)
+    }
+  }
+
+  parcel = @parcels.get(number) else fail Refusal.no_such_parcel(number)
+  if not parcel.may_go_to(family) { fail Refusal.no_such_parcel(number) }
+  if parcel.port != household.port { fail Refusal.parcel_elsewhere(parcel.port) }
+  household.shelve(parcel.jar, jar_name)
+  @parcels.remove(number)
+  parcel
+}
