@@ -24,6 +24,7 @@ const commands: [(Str, Str); _] = [
   ("leave JAR [NOTE]", "leave a jar on the quay for anyone"),
   ("quay", "see the gifts that are waiting"),
   ("take NUMBER [NAME]", "collect a gift, or take back your own"),
+  ("tree JAR", "see whose gifts live on in a jar"),
   ("help", "this list"),
   ("quit", "leave; your jars will keep"),
 ]

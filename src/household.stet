@@ -30,8 +30,8 @@ pub type Household {
 
 pub Household is store.Row
 
-pub fn Household.new(key_hash: KeyHash, recipe: Recipe, now: Moment) -> Household {
-  mother = Jar("mother", recipe.after_the_crossing())
+pub fn Household.new(family: Name, key_hash: KeyHash, recipe: Recipe, now: Moment) -> Household {
+  mother = Jar("mother", recipe.after_the_crossing(), :starter(family))
   Household { key_hash, recipe, jars: [mother], last_active: now }
 }
 
@@ -69,9 +69,7 @@ pub fn Household.divide(edit self, name: Name, new_name: Name, portion: Portion)
 
   at = @position(name)
   @check_room_for(new_name)
-  var parent = @jars[at]
-  child = parent.divide(new_name, portion)
-  @jars[at] = parent
+  child = @jars[at].divide(new_name, portion)
   @jars.push(child)
 }
 
@@ -82,9 +80,8 @@ pub fn Household.blend(edit self, name: Name, poured: Name) {
 
   (at, poured_at) = (@position(name), @position(poured))
   if at == poured_at { fail Refusal.same_jar }
-  var blend = @jars[at]
-  blend.blend(@jars[poured_at])
-  @jars[at] = blend
+  other = copy @jars[poured_at]
+  @jars[at].blend(other)
   _ = @jars.remove(poured_at)
 }
 

@@ -2,7 +2,9 @@
 import server/store
 import ./almanac { Port }
 import ./culture { Culture, Portion }
+import ./descent { Ancestor, Descent }
 import ./names { Name }
+import ./quay { GiftNumber }
 import ./refusal { Refusal }
 import ./voyage { Voyage }
 
@@ -12,12 +14,21 @@ pub type Condition = lively | dormant | dried
 pub type Jar {
   pub name: Name,
   pub readonly culture: Culture,
+  pub readonly descent: Descent,
   pub readonly condition: Condition = :lively,
 }
 
 pub Jar is store.Row
 
-pub fn Jar.new(name: Name, culture: Culture) -> Jar { Jar { name, culture } }
+// Makes a jar whose cells all come from one ancestor.
+pub fn Jar.new(name: Name, culture: Culture, ancestor: Ancestor) -> Jar {
+  Jar { name, culture, descent: descent.wholly_from(ancestor) }
+}
+
+// Returns the jar as another family receives it. Its earlier descent stays with the gift's record.
+pub fn Jar.as_gift(self, number: GiftNumber) -> Jar {
+  Jar { ..self, descent: descent.wholly_from(:gift(number)) }
+}
 
 pub fn Jar.check_is_lively(self) {
   if @condition is not :lively { fail Refusal.not_lively(@name, @condition) }
@@ -25,6 +36,7 @@ pub fn Jar.check_is_lively(self) {
 
 pub fn Jar.feed(edit self, port: Port) {
   @check_is_lively()
+  @descent = @descent.fed(@culture, port.flour)
   @culture = @culture.fed(port)
 }
 
@@ -38,7 +50,9 @@ pub fn Jar.divide(edit self, name: Name, portion: Portion) -> Jar {
 pub fn Jar.blend(edit self, other: Jar) {
   @check_is_lively()
   other.check_is_lively()
-  @culture = @culture.blended(other.culture) else fail Refusal.would_overflow(@name)
+  blend = @culture.blended(other.culture) else fail Refusal.would_overflow(@name)
+  @descent = @descent.blended(@culture, other.descent, other.culture)
+  @culture = blend
 }
 
 pub fn Jar.dry(edit self) {

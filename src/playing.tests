@@ -17,7 +17,7 @@ pub const usual_recipe = Recipe { homeland: :ulmark, major: :milkmaid, minor: :a
 pub fn new_game(families: [Name], recipe: Recipe = usual_recipe) -> Game {
   var game = Game {}
   for family in families {
-    game.world.found(family, Household([0; 32], recipe, game.now)) catch e {
+    game.world.found(family, Household(family, [0; 32], recipe, game.now)) catch e {
       panic("{e.explain()}")
     }
   }

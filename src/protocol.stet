@@ -22,7 +22,16 @@ pub fn parse_arrival(line: Str) -> Arrival {
 // What a player can ask once they have a household.
 pub type Request = query(Query) | command(Command) | quit
 
-pub type Query = help | ports | strains | home | look | look_at(jar: Name) | quay
+pub type Query =
+  | help
+  | ports
+  | strains
+  | home
+  | look
+  | look_at(jar: Name)
+  | quay
+  | tree_of_jar(jar: Name)
+  | tree_of_gift(number: GiftNumber)
 
 pub type Command =
   | feed(jar: Name, days: FeedingDays)
@@ -49,6 +58,8 @@ pub fn parse(line: Str) -> Request {
     ["help"] => :query(:help)
     ["home"] => :query(:home)
     ["quay"] => :query(:quay)
+    ["tree", number] if number[0].is_digit() => :query(:tree_of_gift(parse_gift_number(number)))
+    ["tree", jar] => :query(:tree_of_jar(parse_name(jar)))
     ["ports"] => :query(:ports)
     ["strains"] => :query(:strains)
     ["feed", jar] => :command(:feed(parse_name(jar), 1))

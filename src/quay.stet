@@ -1,4 +1,5 @@
 // The jars that households have left on the quays as gifts. They keep there, unchanged.
+// Once one is collected, its record is kept for the family trees.
 import server/store
 import ./almanac { Port, Strain }
 import ./household { Household }
@@ -6,7 +7,8 @@ import ./jar { Jar }
 import ./names { Name, Note }
 import ./refusal { Refusal }
 
-pub const max_waiting = 8  // The most parcels that one household may have waiting.
+pub const max_waiting = 8   // The most parcels that one household may have waiting.
+const max_received = 1_000  // This bounds the number of ancestors that a jar has to list.
 
 // Gifts are numbered from 1, in the order that they were left.
 pub type GiftNumber = Int where it >= 1
@@ -30,9 +32,19 @@ pub ParcelIndexes is store.Indexes<GiftNumber, Parcel> {
   }
 }
 
+// A parcel that has changed hands, with its jar as it was then.
+pub data Gift { jar: Jar, giver: Name, receiver: Name, port: Port, note: Note }
+
+pub data GiftIndexes { receiver: store.Index<Text> }
+
+pub GiftIndexes is store.Indexes<GiftNumber, Gift> {
+  fn add_keys(edit self, _number: GiftNumber, gift: Gift) { @receiver.add(gift.receiver) }
+}
+
 pub type Quays {
   pub readonly parcels: store.Table<GiftNumber, Parcel, store.InMemory, ParcelIndexes> =
     store.Table(),
+  pub readonly gifts: store.Table<GiftNumber, Gift, store.InMemory, GiftIndexes> = store.Table(),
   next_number: GiftNumber = 1,
 }
 
@@ -107,7 +119,18 @@ pub fn Quays.collect(
   parcel = @parcels.get(number) else fail Refusal.no_such_parcel(number)
   if not parcel.may_go_to(family) { fail Refusal.no_such_parcel(number) }
   if parcel.port != household.port { fail Refusal.parcel_elsewhere(parcel.port) }
-  household.shelve(parcel.jar, jar_name)
+  if parcel.giver == family {
+    household.shelve(parcel.jar, jar_name)
+  } else {
+    if @gifts.count_by(it => it.receiver, family) >= max_received {
+      fail Refusal.too_many_gifts(max_received)
+    }
+
+    household.shelve(parcel.jar.as_gift(number), jar_name)
+    Parcel { jar, giver, port, note, .. } = parcel
+    @gifts.insert(number, Gift { jar, giver, receiver: family, port, note })
+  }
+
   @parcels.remove(number)
   parcel
 }

@@ -5,6 +5,7 @@ import ./kitchen
 import ./names { Name }
 import ./protocol { Query }
 import ./tasting
+import ./tree
 import ./world { World }
 
 // Returns the reply.
@@ -16,6 +17,8 @@ pub fn run(world: World, family: Name, query: Query, now: Moment) -> Text {
     :strains => guide.strains()
     :home => tasting.memory(household)
     :quay => gifts.listing(world, family, household)
+    :tree_of_jar(name) => tree.of_jar(world, household.jar(name))
+    :tree_of_gift(number) => tree.of_gift(world, number)
     :look => kitchen.look(household)
     :look_at(name) => kitchen.census(household.jar(name))
   }

@@ -28,6 +28,8 @@ pub type Refusal =
   | too_many_parcels(most: Int)
   | no_such_parcel(number: Int)
   | parcel_elsewhere(Port)
+  | too_many_gifts(most: Int)
+  | no_such_gift(number: Int)
 
 pub fn Refusal.explain(self) -> Text {
   match self {
@@ -52,6 +54,8 @@ pub fn Refusal.explain(self) -> Text {
     :too_many_parcels(most) => "You already have {most} gifts waiting to be collected."
     :no_such_parcel(number) => "There's no gift {number} waiting for you."
     :parcel_elsewhere(port) => "That gift is waiting in {capitalized(port.name)}."
+    :too_many_gifts(most) => "Your family tree has room for only {most.with_commas()} gifts."
+    :no_such_gift(number) => "No gift {number} has changed hands."
     :bad_gift_number => "That needs a gift's number."
     :no_such_port => "No ship goes there. Try: ports"
     :already_there(port) => "You're already in {capitalized(port.name)}."

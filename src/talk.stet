@@ -113,7 +113,7 @@ fn found(family: Name) -> Text {
   key_hash = sha256.sha256(key)
   recipe = home.recipes[Random.below(home.recipes.size)]
   memory = database.change(rules.no_caller(), (world, tx) => {
-    household = Household(key_hash, recipe, tx.now)
+    household = Household(family, key_hash, recipe, tx.now)
     world.found(family, household)
     tasting.memory(household)
   })

@@ -1,0 +1,107 @@
+// Draws a jar's family tree. Each line says how much of the jar descends from one ancestor.
+import ./almanac { Strain }
+import ./culture { per_strain }
+import ./descent { Ancestor, Descent, whole }
+import ./gifts { quoted }
+import ./jar { Jar }
+import ./layout { percent }
+import ./names { capitalized, the_family }
+import ./quay { GiftNumber }
+import ./refusal { Refusal }
+import ./world { World }
+
+// A gift's own ancestors are drawn only while the tree stays this small. Otherwise the player is
+// told how to see them.
+const max_branches = 60
+const max_depth = 6
+
+// `parts` is how much of the jar at the root is of each strain and came by this branch.
+type Branch { ancestor: Ancestor, parts: [Int; 10] }
+
+fn Branch.size(self) -> Int { @parts.sum() }
+
+type Drawing { text: Text, room: Int, root_size: Int }
+
+pub fn of_jar(world: World, jar: Jar) -> Text {
+  draw(world, "What lives in {jar.name} came from:", jar)
+}
+
+// Draws a gift as it was when it changed hands.
+pub fn of_gift(world: World, number: GiftNumber) -> Text {
+  gift = world.quays.gifts.get(number) else fail Refusal.no_such_gift(number)
+  draw(
+    world,
+    "Gift {number}, from {the_family(gift.giver)} to {the_family(gift.receiver)}, came from:",
+    gift.jar,
+  )
+}
+
+fn draw(world: World, title: Str, jar: Jar) -> Text {
+  parts = per_strain(strain => whole * jar.culture.count(strain) / jar.culture.total())
+  branches = branches_of(jar.descent, parts)
+  var drawing = Drawing {
+    text: title,
+    room: max_branches - branches.size,
+    root_size: branches.sum(branch => branch.size()),
+  }
+
+  drawing.add(world, branches, "", 1)
+  drawing.text
+}
+
+// Returns the ancestors of which something is left, the largest first.
+fn branches_of(descent: Descent, parts: [Int; 10]) -> List<Branch> {
+  descent.sources
+    .map(source => Branch {
+      ancestor: source.ancestor,
+      parts: per_strain(strain => parts[Int(strain)] * source.share(strain) / whole),
+    })
+    .filter(branch => branch.size() > 0)
+    .sorted_by(branch => -branch.size())
+}
+
+// allow(may-not-terminate): each level adds one to `depth`, and add_gift stops at max_depth.
+fn Drawing.add(edit self, world: World, branches: [Branch], indent: Str, depth: Int) {
+  for at, branch in branches {
+    is_last = at == branches.size - 1
+    @text.add(
+      "\n{indent}{if is_last { "`--" } else { "|--" }} {percent(branch.size(), @root_size)} "
+    )
+    match branch.ancestor {
+      :starter(family) =>
+        @text.add("{the_family(family)}'s starter from home ({strains_of(branch)})")
+      :flour(flour) => @text.add("{flour.name} flour ({strains_of(branch)})")
+      :gift(number) =>
+        @add_gift(world, number, branch, "{indent}{if is_last { "    " } else { "|   " }}", depth)
+    }
+  }
+}
+
+fn Drawing.add_gift(
+  edit self,
+  world: World,
+  number: GiftNumber,
+  branch: Branch,
+  indent: Str,
+  depth: Int,
+) {
+  gift = world.quays.gifts.get(number) else panic("a gift is never forgotten")
+  @text.add("gift {number}, from {the_family(gift.giver)} in {capitalized(gift.port.name)}")
+  @text.add(quoted(gift.note))
+
+  branches = branches_of(gift.jar.descent, branch.parts)
+  if depth >= max_depth or branches.size > @room {
+    return @text.add("\n{indent}`-- for what came before: tree {number}")
+  }
+
+  @room -= branches.size
+  @add(world, branches, indent, depth + 1)
+}
+
+fn strains_of(branch: Branch) -> Text {
+  Strain.all
+    .filter(strain => branch.parts[Int(strain)] > 0)
+    .sorted_by(strain => -branch.parts[Int(strain)])
+    .map(strain => "{strain.name}")
+    .join(", ")
+}

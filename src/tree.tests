@@ -1,0 +1,65 @@
+import ./playing { new_game }
+
+test "a tree follows a gift back through each family that passed it on" {
+  var game = new_game(["ann", "bo", "cy"])
+  game.play("ann", ["divide mother spare", "give spare to bo For the road"])
+  game.play("bo", [
+    "take 1",
+    "blend gift-1 into mother",
+    "divide mother spare 50",
+    "give spare to cy",
+  ])
+  game.play("cy", ["take 2", "blend gift-2 into mother"])
+
+  // Cy has 6,000 cells of his own and 4,500 from Bo, a third of which were Ann's.
+  expect game.send("cy", "tree mother") == """
+    What lives in mother came from:
+    |-- 57% the Cy family's starter from home (embermoss, bellows, tawnycap)
+    `-- 43% gift 2, from the Bo family in Bellhaven
+        |-- 29% the Bo family's starter from home (embermoss, bellows, tawnycap)
+        `-- 14% gift 1, from the Ann family in Bellhaven "For the road"
+            `-- 14% the Ann family's starter from home (embermoss, bellows, tawnycap)
+    """
+  expect game.send("ann", "tree mother").lines().size == 2
+}
+
+test "a gift leaves the tree when its strains die out" {
+  var game = new_game(["ann", "bo"])
+  game.play("ann", ["feed mother 14", "divide mother wild 1", "give wild to bo"])
+  game.play("bo", ["take 1", "blend gift-1 into mother", "sail skarvik", "feed mother"])
+  expect game.send("bo", "tree mother").contains("gift 1, from the Ann family")
+
+  game.play("bo", ["feed mother 14"])
+  expect game.send("bo", "tree mother") == """
+    What lives in mother came from:
+    |-- 81% the Bo family's starter from home (embermoss)
+    `-- 19% rye flour (ashwhisker, vixen)
+    """
+}
+
+test "a gift that's taken back isn't part of any tree" {
+  var game = new_game(["ann"])
+  game.play("ann", ["divide mother spare", "leave spare", "take 1"])
+  expect game.send("ann", "tree gift-1").contains("`-- 100% the Ann family's starter")
+  expect game.send("ann", "tree 1") == "! No gift 1 has changed hands."
+}
+
+test "a jar that's passed to and fro has a long tree, read in parts, until the quota stops it" {
+  var game = new_game(["ann", "bo"])
+  game.play("ann", ["divide mother ball"])
+  for round in 0..1_000 {
+    game.play("ann", ["give ball to bo"])
+    game.play("bo", ["take {2 * round + 1} ball", "give ball to ann"])
+    game.play("ann", ["take {2 * round + 2} ball"])
+  }
+
+  expect game.send("ann", "tree ball").ends_with("`-- for what came before: tree 1995")
+  expect game.send("bo", "tree 1995").starts_with("""
+    Gift 1995, from the Ann family to the Bo family, came from:
+    `-- 100% gift 1994, from the Bo family in Bellhaven
+    """)
+
+  game.play("ann", ["give ball to bo"])
+  expect game.send("bo", "take 2001") == "! Your family tree has room for only 1,000 gifts."
+  game.play("ann", ["take 2001"])
+}
