@@ -43,11 +43,13 @@ pub fn run(
     :sail(to) => sail(edit household, to, weather)
     :bake(name) => {
       bake = household.bake(name)
-      tasting.notes(household, household.jar(name), bake)
+      jar = household.jar(name)
+      if bake.is_homecoming { gifts.thank_givers(edit world, family, household, jar, now) }
+      tasting.notes(household, jar, bake)
     }
     :give(name, receiver, note) =>
-      gifts.give(edit world, edit household, family, name, receiver, note)
-    :collect(number, name) => gifts.collect(edit world, edit household, family, number, name)
+      gifts.give(edit world, edit household, family, name, receiver, note, now)
+    :collect(number, name) => gifts.collect(edit world, edit household, family, number, name, now)
     :toss(name) => {
       _ = household.part_with(name)
       "You tip {name} off the quay, and the gulls take an interest."

@@ -163,3 +163,15 @@ test "a bake gives tasting notes, and is remembered" {
   game.play("ann", ["dry mother"])
   expect game.send("ann", "bake mother") == "! mother is dried. First: revive mother"
 }
+
+test "who shows where each household is, and what it longs for" {
+  var game = new_game(["ann", "bo"])
+  game.now += 24h
+  game.play("bo", ["revive", "bake mother", "sail zafira"])
+  expect game.send("ann", "who") == """
+    Households, the latest to be active first:
+      family  port       heirloom   longs for           nearest
+      Bo      Zafira     embermoss  smoke, cream, tang      29%
+      Ann     Bellhaven  embermoss  smoke, cream, tang        -  away
+    """
+}

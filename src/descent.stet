@@ -17,6 +17,10 @@ pub data Source { ancestor: Ancestor, shares: [Share; 10] }
 
 pub fn Source.share(self, strain: Strain) -> Share { @shares[Int(strain)] }
 
+pub fn Source.lives_on_in(self, culture: Culture) -> Bool {
+  Strain.all.any(strain => culture.has(strain) and @share(strain) > 0)
+}
+
 // For each strain that's in the jar, the shares add up to `whole`, less a little for rounding.
 // Dividing, drying and voyages treat all of a strain's cells alike, so they don't change it.
 pub data Descent { sources: List<Source> }

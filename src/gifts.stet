@@ -1,5 +1,6 @@
 // The commands that pass jars between households.
 import ./household { Household }
+import ./jar { Jar }
 import ./kitchen
 import ./layout { paragraph }
 import ./names { Name, Note, capitalized, the_family }
@@ -16,6 +17,7 @@ pub fn give(
   jar: Name,
   receiver: Name?,
   note: Note,
+  now: Moment,
 ) -> Text {
   if receiver is some(name) {
     if name == family { fail Refusal.gift_to_self }
@@ -23,6 +25,11 @@ pub fn give(
   }
 
   number = world.quays.leave(edit household, family, jar, receiver, note)
+  if receiver is some(name) {
+    news = "{capitalized(the_family(family))} left gift {number} for you in {capitalized(household.port.name)}."
+    world.write_to(name, "{news}{quoted(note)}", now)
+  }
+
   "You leave {jar} on the quay for {addressee(receiver)}, as gift {number}."
 }
 
@@ -32,6 +39,7 @@ pub fn collect(
   family: Name,
   number: GiftNumber,
   chosen_name: Name?,
+  now: Moment,
 ) -> Text {
   // A number that's too long for a name is far beyond any gift's.
   name = chosen_name else Name.of("gift-{number}") else fail Refusal.no_such_parcel(number)
@@ -39,10 +47,29 @@ pub fn collect(
   story = if parcel.giver == family {
     "You take back your own gift."
   } else {
+    world.write_to(
+      parcel.giver,
+      "{capitalized(the_family(family))} collected your gift {number}.",
+      now,
+    )
     "You unwrap a jar from {the_family(parcel.giver)}.{quoted(parcel.note)}"
   }
 
   "{paragraph(story)}\n{kitchen.census(household.jar(name))}"
+}
+
+// Tells each family whose gift is in the jar that baked a household's loaf from home.
+pub fn thank_givers(edit world: World, family: Name, household: Household, jar: Jar, now: Moment) {
+  var givers = Set<Name>()
+  for source in jar.descent.sources {
+    if source.ancestor is :gift(number) and source.lives_on_in(jar.culture) {
+      givers.add(world.quays.gift(number).giver)
+    }
+  }
+
+  loaf = household.recipe.homeland.loaf
+  news = "{capitalized(the_family(family))} baked their {loaf} at last, and your gift was in it."
+  for giver in givers { world.write_to(giver, news, now) }
 }
 
 // Lists the parcels that a family could collect.

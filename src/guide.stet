@@ -20,11 +20,14 @@ const commands: [(Str, Str); _] = [
   ("rename JAR NEW", "change a jar's label"),
   ("toss JAR", "throw a jar away"),
   ("sail PORT", "take ship; the voyage is hard on lively jars"),
+  ("who", "see the other households, and what they long for"),
   ("give JAR to FAMILY [NOTE]", "leave a jar on this port's quay for a family"),
   ("leave JAR [NOTE]", "leave a jar on the quay for anyone"),
   ("quay", "see the gifts that are waiting"),
   ("take NUMBER [NAME]", "collect a gift, or take back your own"),
   ("tree JAR", "see whose gifts live on in a jar"),
+  ("letters", "reread your latest news"),
+  ("homecomings", "see who has found their loaf again"),
   ("help", "this list"),
   ("quit", "leave; your jars will keep"),
 ]

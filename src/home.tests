@@ -73,3 +73,27 @@ test "every family can recover its loaf alone, even from the last cell of its he
   expect game.send("ann", "bake part-0").contains("It's gone by noon.")
   expect game.send("ann", "home").ends_with("You baked it again on day {day}.")
 }
+
+test "a family hears, once, that its gift helped to bake another's loaf" {
+  var game = new_game(["ann", "bo", "cy"])
+  expect game.send("cy", "homecomings") == "No family has baked its loaf from home yet."
+  game.go_astray(:embermoss)
+  _ = game.recover(playing.usual_recipe)
+  game.play("ann", ["divide part-0 spare", "leave spare"])
+  game.play("bo", ["sail {game.household("ann").port.name}", "take 1", "bake mother"])
+  expect not game.send("ann", "letters").contains("at last")
+
+  game.play("bo", ["bake gift-1", "bake gift-1"])
+  expect game.send("ann", "letters") == """
+    * The Bo family collected your gift 1.
+    * The Bo family baked their hearthround at last, and your gift was in it.
+    """
+  expect game.send("cy", "letters") == "No letters yet."
+
+  // With Ann's help, Bo got there far sooner than she did.
+  expect game.send("cy", "homecomings") == """
+    Loaves that were found again, the soonest first:
+      day 7    Bo   the hearthround of the Ulmark fells
+      day {game.household("ann").day}  Ann  the hearthround of the Ulmark fells
+    """
+}

@@ -110,7 +110,10 @@ test "when several players reach for a gift at once, and its giver too, one gets
     _ = send("ann", "divide mother spare")
     _ = send("ann", "leave spare")
     replies = simulate(only: [], () => tasks.map(families, family => send(family, "take 1")))
-    expect replies.count(reply => reply == "! There's no gift 1 waiting for you.") == 2
+
+    // The giver may get a letter too, before or after the reply.
+    refusal = "! There's no gift 1 waiting for you."
+    expect replies.count(reply => reply.lines().has(refusal)) == 2
     expect families.count(family => send(family, "look").contains("gift-1")) == 1
   })
 }
@@ -128,5 +131,26 @@ test "whatever fails, a gift is on the shelf or on the quay, and a confirmed one
     is_on_quay = send("later", "quay").contains("spare, lively, 3,000 cells")
     expect is_on_shelf != is_on_quay
     expect is_on_quay or not reply.starts_with("You leave")
+  })
+}
+
+test "letters come at once to a player who is there, and wait for one who isn't" {
+  with_server(() => {
+    _ = found("ann")
+    way_back = found("bo")
+    for line in ["divide mother a", "divide mother b", "give a to bo Hello"] {
+      _ = send("ann", line)
+    }
+
+    expect receive("bo") == "* The Ann family left gift 1 for you in Bellhaven. \"Hello\""
+    expect send("bo", "take 1").starts_with("You unwrap")
+    expect receive("ann") == "* The Bo family collected your gift 1."
+
+    _ = send("bo", "quit")
+    _ = send("ann", "give b to bo")
+    connect("later")
+    expect send("later", way_back)
+      .ends_with("family.\n\n* The Ann family left gift 2 for you in Bellhaven.")
+    expect send("later", "letters").lines().size == 2
   })
 }

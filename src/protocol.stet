@@ -30,6 +30,9 @@ pub type Query =
   | look
   | look_at(jar: Name)
   | quay
+  | letters
+  | who
+  | homecomings
   | tree_of_jar(jar: Name)
   | tree_of_gift(number: GiftNumber)
 
@@ -60,6 +63,9 @@ pub fn parse(line: Str) -> Request {
     ["quay"] => :query(:quay)
     ["tree", number] if number[0].is_digit() => :query(:tree_of_gift(parse_gift_number(number)))
     ["tree", jar] => :query(:tree_of_jar(parse_name(jar)))
+    ["letters"] => :query(:letters)
+    ["who"] => :query(:who)
+    ["homecomings"] => :query(:homecomings)
     ["ports"] => :query(:ports)
     ["strains"] => :query(:strains)
     ["feed", jar] => :command(:feed(parse_name(jar), 1))

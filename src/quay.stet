@@ -134,3 +134,8 @@ pub fn Quays.collect(
   @parcels.remove(number)
   parcel
 }
+
+// The number has to come from a jar's descent.
+pub fn Quays.gift(self, number: GiftNumber) -> Gift {
+  @gifts.get(number) else panic("a gift is never forgotten")
+}

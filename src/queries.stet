@@ -2,7 +2,9 @@
 import ./gifts
 import ./guide
 import ./kitchen
+import ./mailbox
 import ./names { Name }
+import ./neighbors
 import ./protocol { Query }
 import ./tasting
 import ./tree
@@ -19,6 +21,12 @@ pub fn run(world: World, family: Name, query: Query, now: Moment) -> Text {
     :quay => gifts.listing(world, family, household)
     :tree_of_jar(name) => tree.of_jar(world, household.jar(name))
     :tree_of_gift(number) => tree.of_gift(world, number)
+    :letters => {
+      letters = world.mailbox(family).latest
+      if letters.is_empty() { "No letters yet." } else { mailbox.show(letters) }
+    }
+    :who => neighbors.who(world, now)
+    :homecomings => neighbors.homecomings(world)
     :look => kitchen.look(household)
     :look_at(name) => kitchen.census(household.jar(name))
   }

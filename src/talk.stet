@@ -10,6 +10,7 @@ import server/rules
 import ./commands
 import ./home
 import ./household { Household }
+import ./mailbox
 import ./names { Name, the_family }
 import ./protocol
 import ./queries
@@ -41,9 +42,9 @@ const welcome = """
 pub fn handle_connection(edit connection: listener.Connection) {
   family = sign_in(edit connection) else return
   connection.idle_timeout = 1h
+  var letters_seen = letters_before_last_visit(family)
   loop {
-    connection.mark_idle()
-    line = connection.read_line(max_line_size).utf8_lossy()
+    line = next_line(edit connection, family, edit letters_seen)
     answer = answer_player(family, line) catch e {
       match e {
         Refusal(refusal) => report_refusal(refusal)
@@ -52,6 +53,31 @@ pub fn handle_connection(edit connection: listener.Connection) {
     }
 
     reply(edit connection, answer else return reply(edit connection, farewell))
+  }
+}
+
+fn letters_before_last_visit(family: Name) -> Int {
+  world = database.state()
+  world.mailbox(family).received_before(world.household(family, Clock.now()).last_active)
+}
+
+// Waits for the player's next line, and meanwhile sends them each letter that comes.
+fn next_line(edit connection: listener.Connection, family: Name, edit letters_seen: Int) -> Text {
+  loop {
+    letters = database.state().mailbox(family)
+    if letters.received > letters_seen {
+      reply(edit connection, mailbox.show(letters.after(letters_seen)))
+    }
+
+    letters_seen = letters.received
+
+    post = database.watch(world => world.mailbox(family).received > letters.received) catch _ {
+      fail listener.EndReason.aborted
+    }
+
+    connection.mark_idle()
+    line = connection.read_line_or(max_line_size, post.key, () => post.is_due()) else continue
+    return line.utf8_lossy()
   }
 }
 

@@ -62,11 +62,14 @@ fn crumb(loaf: Loaf) -> Str {
   }
 }
 
-// Names up to three tastes, the strongest first.
-fn tastes(loaf: Loaf) -> Text {
+// Returns up to three tastes that are strong enough to notice, the strongest first.
+pub fn main_tastes(loaf: Loaf) -> List<Quality> {
   noticed = Quality.all.filter(quality => quality is not :rise and loaf.level(quality) >= 10)
-  if noticed.is_empty() { return "little but flour" }
-  words = noticed.sorted_by(quality => -loaf.level(quality)).first_items(3).map(quality => {
+  copy noticed.sorted_by(quality => -loaf.level(quality)).first_items(3)
+}
+
+fn tastes(loaf: Loaf) -> Text {
+  words = main_tastes(loaf).map(quality => {
     match loaf.level(quality) {
       0..=24 => "{quality.faint}"
       25..=49 => "{quality.clear}"
@@ -74,7 +77,7 @@ fn tastes(loaf: Loaf) -> Text {
     }
   })
 
-  in_words(words)
+  if words.is_empty() { "little but flour" } else { in_words(words) }
 }
 
 fn verdict(household: Household, bake: Bake) -> Text {

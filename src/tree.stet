@@ -85,7 +85,7 @@ fn Drawing.add_gift(
   indent: Str,
   depth: Int,
 ) {
-  gift = world.quays.gifts.get(number) else panic("a gift is never forgotten")
+  gift = world.quays.gift(number)
   @text.add("gift {number}, from {the_family(gift.giver)} in {capitalized(gift.port.name)}")
   @text.add(quoted(gift.note))
 

@@ -2,15 +2,27 @@
 import server/saved_state
 import server/store
 import ./household { Household }
+import ./mailbox { Letter, Mailbox }
 import ./names { Name }
 import ./quay { Quays }
 import ./refusal { Refusal }
 
 const max_households = 100_000
 
+pub data HouseholdIndexes { last_active: store.Index<Moment>, recovered_on: store.Index<Int> }
+
+pub HouseholdIndexes is store.Indexes<Name, Household> {
+  fn add_keys(edit self, _family: Name, household: Household) {
+    @last_active.add(household.last_active)
+    if household.recovered_on is some(day) { @recovered_on.add(day) }
+  }
+}
+
 pub type World {
-  pub readonly households: store.Table<Name, Household> = store.Table(max_rows: max_households),
+  pub readonly households: store.Table<Name, Household, store.InMemory, HouseholdIndexes> =
+    store.Table(max_rows: max_households),
   pub quays: Quays = Quays.new(),
+  mailboxes: store.Table<Name, Mailbox> = store.Table(),
 }
 
 pub World is store.Tables
@@ -38,4 +50,12 @@ pub fn World.household(self, family: Name, now: Moment) -> Household {
 
 pub fn World.save(edit self, family: Name, take household: Household) {
   @households.put(family, household)
+}
+
+pub fn World.mailbox(self, family: Name) -> Mailbox { @mailboxes.get(family) else Mailbox {} }
+
+pub fn World.write_to(edit self, family: Name, text: Str, now: Moment) {
+  var mailbox = @mailbox(family)
+  mailbox.add(Letter { text, sent: now })
+  @mailboxes.put(family, mailbox)
 }

@@ -1,0 +1,40 @@
+// Shows a player the other households.
+import ./almanac { Port }
+import ./household { Household }
+import ./layout { columns, row }
+import ./names { Name, capitalized }
+import ./tasting
+import ./world { World }
+
+const max_listed = 20
+
+// Lists the households that were active most recently, with what would be a useful gift for each.
+pub fn who(world: World, now: Moment) -> Text {
+  var rows: List<List<Text>> = [["family", "port", "heirloom", "longs for", "nearest", ""]]
+  for entry in world.households.all_by(it => it.last_active).reversed().limit(max_listed) {
+    household = entry.value()
+    rows.push([
+      capitalized(entry.key()),
+      capitalized(household.port.name),
+      household.recipe.homeland.heirloom.name,
+      tasting.main_tastes(household.recipe.loaf()).map(quality => "{quality.name}").join(", "),
+      if household.best_likeness is some(best) { "{best}%" } else { "-" },
+      if household.is_absent(now) { "away" } else { "" },
+    ])
+  }
+
+  "Households, the latest to be active first:\n{columns(rows, [:left, :left, :left, :left, :right])}"
+}
+
+// Lists the households that recovered their loaves in the fewest days.
+pub fn homecomings(world: World) -> Text {
+  rows = world.households.all_by(it => it.recovered_on).limit(max_listed).map(entry => {
+    household = entry.value()
+    day = household.recovered_on else panic("only those who have recovered it are in the index")
+    homeland = household.recipe.homeland
+    row(["day {day}", capitalized(entry.key()), "the {homeland.loaf} of {homeland.place}"])
+  })
+
+  if rows.is_empty() { return "No family has baked its loaf from home yet." }
+  "Loaves that were found again, the soonest first:\n{columns(rows)}"
+}
