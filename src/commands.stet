@@ -33,6 +33,10 @@ pub fn run(
       household.blend(name, poured)
       "You stir {poured} into {name}.\n{kitchen.census(household.jar(name))}"
     }
+    :spoon(name, source, portion) => {
+      household.spoon(name, source, portion)
+      "You stir {portion}% of {source} into {name}.\n{kitchen.census(household.jar(name))}"
+    }
     :rename(name, new_name) => {
       household.rename(name, new_name)
       "You scratch out {name}, and write {new_name}."

@@ -175,3 +175,16 @@ test "who shows where each household is, and what it longs for" {
       Ann     Bellhaven  embermoss  smoke, cream, tang        -  away
     """
 }
+
+test "spooning is dividing and then blending, with no need for a spare jar" {
+  var game = new_game(["ann", "bo"])
+  for family in ["ann", "bo"] { game.play(family, ["divide mother dough", "feed dough"]) }
+  game.play("ann", ["spoon 15% of mother into dough"])
+  game.play("bo", ["divide mother spare 15", "blend spare into dough"])
+  expect game.household("ann").jars.map(it => it.culture)
+    == game.household("bo").jars.map(it => it.culture)
+
+  expect game.send("ann", "spoon 5 dough into dough") == "! A jar can't be poured into itself."
+  game.play("ann", ["dry mother"])
+  expect game.send("ann", "spoon 5 mother into dough") == "! mother is dried. First: revive mother"
+}

@@ -15,6 +15,7 @@ const commands: [(Str, Str); _] = [
   ("feed JAR [DAYS]", "feed it the local flour, which brings its own strains"),
   ("divide JAR NEW [PERCENT]", "spoon half of it, or that much, into a new jar"),
   ("blend JAR into OTHER", "pour all of one jar into another"),
+  ("spoon N% of JAR into OTHER", "blend in only part of a jar"),
   ("dry JAR", "dry it to flakes, which keep; frail strains suffer"),
   ("revive [JAR]", "wake a dried or dormant jar, or all the dormant ones"),
   ("rename JAR NEW", "change a jar's label"),

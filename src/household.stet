@@ -85,6 +85,20 @@ pub fn Household.blend(edit self, name: Name, poured: Name) {
   _ = @jars.remove(poured_at)
 }
 
+// Moves part of the jar called `source` into the one called `name`.
+pub fn Household.spoon(edit self, name: Name, source: Name, portion: Portion) {
+  claim if succeeds {
+    every strain: Strain { @total(strain) == (old self).total(strain) }
+  }
+
+  (at, source_at) = (@position(name), @position(source))
+  if at == source_at { fail Refusal.same_jar }
+  var jars = copy @jars
+  spoonful = jars[source_at].divide(source, portion)
+  jars[at].blend(spoonful)
+  @jars = jars
+}
+
 pub fn Household.rename(edit self, name: Name, new_name: Name) {
   at = @position(name)
   @check_name_is_free(new_name)

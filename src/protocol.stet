@@ -40,6 +40,7 @@ pub type Command =
   | feed(jar: Name, days: FeedingDays)
   | divide(jar: Name, new_jar: Name, portion: Portion)
   | blend(jar: Name, poured: Name)
+  | spoon(jar: Name, source: Name, portion: Portion)
   | rename(jar: Name, new_name: Name)
   | toss(jar: Name)
   | dry(jar: Name)
@@ -75,6 +76,8 @@ pub fn parse(line: Str) -> Request {
       :command(:divide(parse_name(jar), parse_name(new_jar), parse_portion(percent)))
     ["blend", poured, jar] | ["blend", poured, "into", jar] =>
       :command(:blend(parse_name(jar), parse_name(poured)))
+    ["spoon", portion, "of", source, "into", jar] | ["spoon", portion, source, "into", jar] =>
+      :command(:spoon(parse_name(jar), parse_name(source), parse_portion(portion)))
     ["rename", jar, new_name] => :command(:rename(parse_name(jar), parse_name(new_name)))
     ["dry", jar] => :command(:dry(parse_name(jar)))
     ["revive", jar] => :command(:revive(parse_name(jar)))

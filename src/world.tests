@@ -15,6 +15,7 @@ type Act =
   | feed
   | divide
   | blend
+  | spoon
   | dry
   | revive
   | sail
@@ -31,6 +32,7 @@ fn line_for(act: Act, game: Game) -> Text {
     :feed => "feed {jar} {1 + Sim.below(14)}"
     :divide => "divide {jar} {other} {1 + Sim.below(99)}"
     :blend => "blend {jar} into {other}"
+    :spoon => "spoon {1 + Sim.below(99)}% of {jar} into {other}"
     :dry | :revive | :bake | :toss | :leave => "{act.name} {jar}"
     :sail => "sail {Port.all[1 + Sim.below(2)].name}"
     :give => "give {jar} to {families[Sim.below(3)]}"
