@@ -18,8 +18,8 @@ test "a household lands in Bellhaven with one jar" {
 test "feeding takes a day each time, and says what changed" {
   var game = new_game(["ann", "bo"])
   expect game.send("ann", "feed mother 3").starts_with("""
-    You feed mother on wheat for 3 days. Bellows gains ground. Milkmaid moves in
-    from the flour.
+    You feed mother on wheat for 3 days. The flour brings milkmaid. Bellows gains
+    ground.
     """)
   game.play("bo", ["feed mother", "feed mother", "feed mother"])
   expect game.jar("ann", "mother").culture == game.jar("bo", "mother").culture

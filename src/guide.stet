@@ -7,17 +7,17 @@ import ./voyage
 
 // Each command's form, and what it does.
 const commands: [(Str, Str); _] = [
-  ("look [JAR]", "see the port and your shelf, or what lives in one jar"),
+  ("look [JAR]", "see your shelf, or what lives in one jar"),
   ("home", "remember the loaf that you're trying to bake"),
   ("ports", "each port's warmth and flour"),
   ("strains", "what each strain likes, and how it tastes"),
   ("bake JAR", "bake a loaf, and taste how near it comes"),
-  ("feed JAR [DAYS]", "feed it the local flour, which brings its own strains"),
+  ("feed JAR [DAYS]", "feed it the local flour, and its wild strains"),
   ("divide JAR NEW [PERCENT]", "spoon half of it, or that much, into a new jar"),
   ("blend JAR into OTHER", "pour all of one jar into another"),
   ("spoon N% of JAR into OTHER", "blend in only part of a jar"),
   ("dry JAR", "dry it to flakes, which keep; frail strains suffer"),
-  ("revive [JAR]", "wake a dried or dormant jar, or all the dormant ones"),
+  ("revive [JAR]", "wake one jar, or all the dormant ones"),
   ("rename JAR NEW", "change a jar's label"),
   ("toss JAR", "throw a jar away"),
   ("sail PORT", "take ship; the voyage is hard on lively jars"),
@@ -89,3 +89,4 @@ expect ports(:bellhaven)
   .contains("\n  Skarvik    4 days     8 C  rye     ashwhisker, and a trace of vixen\n")
 
 expect strains().contains("\n  ashwhisker  yeast       5 C, rye     50%    smoke 10, rise 4\n")
+expect help().lines().all(line => line.size <= 80)

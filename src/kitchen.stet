@@ -3,8 +3,10 @@ import ./almanac { Strain }
 import ./culture { Culture }
 import ./household { Household }
 import ./jar { Jar }
-import ./layout { bar, columns, paragraph, percent, row }
+import ./layout { bar, columns, in_words, paragraph, percent, row }
 import ./names { capitalized }
+
+const noticeable_shift = 10  // In thousandths of a jar.
 
 pub fn look(household: Household) -> Text {
   port = household.port
@@ -58,32 +60,34 @@ pub fn outcome(story: Str, before: Jar, after: Jar) -> Text {
 
 // Says what became of a culture's strains, in a sentence or a few.
 fn changes(before: Culture, after: Culture) -> Text {
-  gain = Strain.all.map(it => share(after, it) - share(before, it))
-  winner = Strain.all.max_by(strain => gain[Int(strain)]) else panic("there are strains")
-  var sentences: List<Text> = [
-    if gain[Int(winner)] < 10 {
-      "The balance hardly shifts."
-    } else {
-      "{capitalized(winner.name)} gains ground."
-    },
-  ]
-  for strain in Strain.all {
-    if after.has(strain) and not before.has(strain) {
-      sentences.push("{capitalized(strain.name)} moves in from the flour.")
-    } else if before.has(strain) and not after.has(strain) {
-      sentences.push("The last of the {strain.name} dies out.")
-    }
-  }
+  var sentences = List<Text>()
+  arrived = after.strains().filter(strain => not before.has(strain))
+  if not arrived.is_empty() { sentences.push("The flour brings {names_of(arrived)}.") }
 
+  winner = after.strains().max_by(strain => share(after, strain) - share(before, strain))
+    else panic("a culture isn't empty")
+  has_shifted = share(after, winner) - share(before, winner) >= noticeable_shift
+  sentences.push(
+    if has_shifted {
+      "{capitalized(winner.name)} gains ground."
+    } else {
+      "The balance hardly shifts."
+    }
+  )
+
+  lost = before.strains().filter(strain => not after.has(strain))
+  if not lost.is_empty() { sentences.push("That's the last of the {names_of(lost)}.") }
   sentences.join(" ")
 }
+
+fn names_of(strains: [Strain]) -> Text { in_words(strains.map(strain => "{strain.name}")) }
 
 // Says how a culture came through a voyage.
 pub fn hardship(before: Culture, after: Culture) -> Text {
   survivors = "{percent(after.total(), before.total())} pulls through"
   loser = before.strains().min_by(strain => share(after, strain) - share(before, strain))
     else panic("a culture isn't empty")
-  if share(before, loser) - share(after, loser) < 10 { return "{survivors}." }
+  if share(before, loser) - share(after, loser) < noticeable_shift { return "{survivors}." }
   "{survivors}, and {loser.name} loses ground."
 }
 

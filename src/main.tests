@@ -96,8 +96,7 @@ test "a starter goes dormant while the server is down, and revives" {
     start([])
 
     connect("later")
-    _ = send("later", way_back)
-    expect send("later", "look").contains("mother  dormant")
+    expect send("later", way_back).contains("mother  dormant")
     expect send("later", "revive").ends_with("mother wakes, just as you left it.")
     expect send("later", "look") == left
   })
@@ -150,7 +149,7 @@ test "letters come at once to a player who is there, and wait for one who isn't"
     _ = send("ann", "give b to bo")
     connect("later")
     expect send("later", way_back)
-      .ends_with("family.\n\n* The Ann family left gift 2 for you in Bellhaven.")
+      .ends_with(" more\n\n* The Ann family left gift 2 for you in Bellhaven.")
     expect send("later", "letters").lines().size == 2
   })
 }

@@ -10,6 +10,7 @@ import server/rules
 import ./commands
 import ./home
 import ./household { Household }
+import ./kitchen
 import ./mailbox
 import ./names { Name, the_family }
 import ./protocol
@@ -128,8 +129,7 @@ fn answer_visitor(line: Str, address: u64) -> (Text, Door) {
       if not rate.spend(foundings, "{address}", 1) { fail Refusal.founding_too_fast }
       (found(family), :open(family))
     }
-    :come_back(family, key) if is_key_of(family, key) =>
-      ("Welcome back to the kitchen of {the_family(family)}.", :open(family))
+    :come_back(family, key) if is_key_of(family, key) => (welcome_back(family), :open(family))
     :come_back(..) => ("! That key doesn't fit that family's door.", :turned_away)
   }
 }
@@ -151,6 +151,11 @@ fn found(family: Name) -> Text {
       return {family} {key}
     To begin, try: bake mother, then strains, ports and help
     """
+}
+
+fn welcome_back(family: Name) -> Text {
+  household = database.state().household(family, Clock.now())
+  "Welcome back to the kitchen of {the_family(family)}.\n{kitchen.look(household)}"
 }
 
 // A key is 16 random bytes, so there's no need to slow down guesses.

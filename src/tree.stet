@@ -87,7 +87,7 @@ fn Drawing.add_gift(
 ) {
   gift = world.quays.gift(number)
   @text.add("gift {number}, from {the_family(gift.giver)} in {capitalized(gift.port.name)}")
-  @text.add(quoted(gift.note))
+  if not gift.note.is_empty() { @text.add("\n{indent}|{quoted(gift.note)}") }
 
   branches = branches_of(gift.jar.descent, branch.parts)
   if depth >= max_depth or branches.size > @room {

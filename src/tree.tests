@@ -17,7 +17,8 @@ test "a tree follows a gift back through each family that passed it on" {
     |-- 57% the Cy family's starter from home (embermoss, bellows, tawnycap)
     `-- 43% gift 2, from the Bo family in Bellhaven
         |-- 29% the Bo family's starter from home (embermoss, bellows, tawnycap)
-        `-- 14% gift 1, from the Ann family in Bellhaven "For the road"
+        `-- 14% gift 1, from the Ann family in Bellhaven
+            | "For the road"
             `-- 14% the Ann family's starter from home (embermoss, bellows, tawnycap)
     """
   expect game.send("ann", "tree mother").lines().size == 2
