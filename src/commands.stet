@@ -1,5 +1,5 @@
 // The requests that change the world. Each edits a draft, which is discarded if it's refused.
-import ./almanac { Port }
+import ./almanac { Port, Strain }
 import ./gifts
 import ./household { Household }
 import ./kitchen
@@ -20,6 +20,29 @@ pub fn run(
 ) -> Text {
   // A player's command never changes another household.
   claim world.households.differs_only_at(old world.households, family)
+
+  // What's saved after dividing or blending has exactly as much of every strain as before.
+  claim if succeeds and command is :divide(..) | :blend(..) | :spoon(..) {
+    every strain: Strain {
+      world.on_shelf(family, strain) == (old world).on_shelf(family, strain)
+    }
+  }
+
+  // Reviving a jar is never refused, however long it has been.
+  claim if command is :revive(name) and (old world).households.row(family) is some(before) {
+    succeeds == before.jars.any(jar => jar.name == name)
+  }
+
+  // A strain comes into a kitchen only as a gift, or with the flour of the port that it's in.
+  claim if succeeds and command is not :collect(..) {
+    every strain: Strain {
+      if world.shelf_has(family, strain) and not (old world).shelf_has(family, strain) {
+        command is :feed(..)
+          and (old world).households.row(family) is some(before)
+          and before.port.flour.carries(strain)
+      }
+    }
+  }
 
   var household = world.household(family, now)
   household.mark_active(now)
@@ -65,6 +88,12 @@ pub fn run(
 }
 
 fn feed(edit household: Household, name: Name, days: FeedingDays) -> Text {
+  claim every strain: Strain {
+    if household.has(strain) {
+      (old household).has(strain) or (old household).port.flour.carries(strain)
+    }
+  }
+
   before = household.jar(name)
   for _ in 0..days { household.feed(name) }
   story = "You feed {name} on {household.port.flour.name} for {days.with_noun("day", "days")}."
@@ -72,6 +101,8 @@ fn feed(edit household: Household, name: Name, days: FeedingDays) -> Text {
 }
 
 fn dry(edit household: Household, name: Name) -> Text {
+  claim household.has_no_new_strain(old household)
+
   before = household.jar(name)
   household.dry(name)
   kitchen.outcome(
@@ -82,6 +113,8 @@ fn dry(edit household: Household, name: Name) -> Text {
 }
 
 fn revive(edit household: Household, name: Name) -> Text {
+  claim household.has_no_new_strain(old household)
+
   condition = household.jar(name).condition
   household.revive(name)
   match condition {
@@ -92,12 +125,18 @@ fn revive(edit household: Household, name: Name) -> Text {
 }
 
 fn revive_dormant(edit household: Household) -> Text {
+  claim household.has_no_new_strain(old household)
+
   dormant = household.jars.filter(jar => jar.condition is :dormant)
   if dormant.is_empty() { return "No jar is dormant. To wake a dried one, name it." }
-  dormant.map(jar => revive(edit household, jar.name)).join("\n")
+  var replies = List<Text>()
+  for jar in dormant { replies.push(revive(edit household, jar.name)) }
+  replies.join("\n")
 }
 
 fn sail(edit household: Household, to: Port, weather: Weather) -> Text {
+  claim household.has_no_new_strain(old household)
+
   before = copy household.jars
   voyage = household.sail(to, weather)
   var story = [

@@ -19,6 +19,8 @@ pub fn give(
   note: Note,
   now: Moment,
 ) -> Text {
+  claim household.has_no_new_strain(old household)
+
   if receiver is some(name) {
     if name == family { fail Refusal.gift_to_self }
     if not world.households.has(name) { fail Refusal.no_such_family(name) }

@@ -55,9 +55,20 @@ pub spec fn Household.total(self, strain: Strain) -> Int {
   @jars.sum(jar => jar.culture.count(strain))
 }
 
+pub spec fn Household.has(self, strain: Strain) -> Bool {
+  @jars.any(jar => jar.culture.has(strain))
+}
+
+pub spec fn Household.has_no_new_strain(self, before: Household) -> Bool {
+  every strain: Strain {
+    if @has(strain) { before.has(strain) }
+  }
+}
+
 // ## The shelf
 
 pub fn Household.divide(edit self, name: Name, new_name: Name, portion: Portion) {
+  claim @has_no_new_strain(old self)
   claim every strain: Strain { @total(strain) == (old self).total(strain) }
 
   // The new jar has only strains that its parent had.
@@ -75,6 +86,7 @@ pub fn Household.divide(edit self, name: Name, new_name: Name, portion: Portion)
 
 // Empties the jar called `poured` into the one called `name`.
 pub fn Household.blend(edit self, name: Name, poured: Name) {
+  claim @has_no_new_strain(old self)
   claim every strain: Strain { @total(strain) == (old self).total(strain) }
   claim if succeeds { @jars.size == old @jars.size - 1 }
 
@@ -87,6 +99,7 @@ pub fn Household.blend(edit self, name: Name, poured: Name) {
 
 // Moves part of the jar called `source` into the one called `name`.
 pub fn Household.spoon(edit self, name: Name, source: Name, portion: Portion) {
+  claim @has_no_new_strain(old self)
   claim if succeeds {
     every strain: Strain { @total(strain) == (old self).total(strain) }
   }
@@ -100,6 +113,8 @@ pub fn Household.spoon(edit self, name: Name, source: Name, portion: Portion) {
 }
 
 pub fn Household.rename(edit self, name: Name, new_name: Name) {
+  claim @has_no_new_strain(old self)
+
   at = @position(name)
   @check_name_is_free(new_name)
   @jars[at].name = new_name
@@ -114,6 +129,8 @@ pub fn Household.shelve(edit self, take jar: Jar, name: Name) {
 
 // Takes a jar off the shelf for good, unless it has the last of the family's heirloom.
 pub fn Household.part_with(edit self, name: Name) -> Jar {
+  claim @has_no_new_strain(old self)
+
   var rest = copy @jars
   jar = rest.remove(@position(name))
   heirloom = @recipe.homeland.heirloom
@@ -222,6 +239,8 @@ pub fn Household.is_absent(self, now: Moment) -> Bool { now - @last_active >= ab
 // Brings a saved household up to the present. No timer is needed, as nothing else happens with
 // time.
 pub fn Household.catch_up(edit self, now: Moment) {
+  claim @has_no_new_strain(old self)
+
   // However long it's been, no jar and no cell is lost.
   claim @has_same_cultures_as(old self) and @day == old @day
   claim if now - old @last_active >= 24h {

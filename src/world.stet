@@ -1,6 +1,7 @@
 // The saved world that all players share.
 import server/saved_state
 import server/store
+import ./almanac { Strain }
 import ./household { Household }
 import ./mailbox { Letter, Mailbox }
 import ./names { Name }
@@ -46,6 +47,14 @@ pub fn World.household(self, family: Name, now: Moment) -> Household {
   var household = @households.get(family) else panic("a household is never removed")
   household.catch_up(now)
   household
+}
+
+pub spec fn World.on_shelf(self, family: Name, strain: Strain) -> Int {
+  if @households.row(family) is some(household) { household.total(strain) } else { 0 }
+}
+
+pub spec fn World.shelf_has(self, family: Name, strain: Strain) -> Bool {
+  @households.row(family) is some(household) and household.has(strain)
 }
 
 pub fn World.save(edit self, family: Name, take household: Household) {
