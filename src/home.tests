@@ -85,6 +85,7 @@ test "a family hears, once, that its gift helped to bake another's loaf" {
 
   game.play("bo", ["bake gift-1", "bake gift-1"])
   expect game.send("ann", "letters") == """
+    Your latest letters:
     * The Bo family collected your gift 1.
     * The Bo family baked their hearthround at last, and your gift was in it.
     """

@@ -150,6 +150,7 @@ test "letters come at once to a player who is there, and wait for one who isn't"
     connect("later")
     expect send("later", way_back)
       .ends_with(" more\n\n* The Ann family left gift 2 for you in Bellhaven.")
-    expect send("later", "letters").lines().size == 2
+    expect send("later", "letters").lines().map(line => line.starts_with("* "))
+      == [false, true, true]
   })
 }

@@ -23,7 +23,11 @@ pub fn run(world: World, family: Name, query: Query, now: Moment) -> Text {
     :tree_of_gift(number) => tree.of_gift(world, number)
     :letters => {
       letters = world.mailbox(family).latest
-      if letters.is_empty() { "No letters yet." } else { mailbox.show(letters) }
+      if letters.is_empty() {
+        "No letters yet."
+      } else {
+        "Your latest letters:\n{mailbox.show(letters)}"
+      }
     }
     :who => neighbors.who(world, now)
     :homecomings => neighbors.homecomings(world)
