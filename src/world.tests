@@ -36,7 +36,10 @@ fn line_for(act: Act, game: Game) -> Text {
     :dry | :revive | :bake | :toss | :leave => "{act.name} {jar}"
     :sail => "sail {Port.all[1 + Sim.below(2)].name}"
     :give => "give {jar} to {families[Sim.below(3)]}"
-    :collect => "take {game.world.quays.parcels.all().keys().last() else 1} {jar}"
+    :collect => {
+      waiting = game.world.quays.parcels.all().keys()
+      "take {if waiting.is_empty() { 1 } else { waiting[Sim.below(waiting.size)] }} {jar}"
+    }
     :be_away => "revive"
   }
 }
@@ -79,9 +82,10 @@ fn Game.check_step(self, before: Game, family: Name, act: Act) {
 }
 
 test "whatever three families do, cells are conserved and every strain has an ancestor" {
+  set_time_limit(120s)
   simulate(only: [], () => {
     var game = new_game(families, home.recipes[Sim.below(home.recipes.size)])
-    for _ in 0..150 {
+    for _ in 0..1_000 {
       (family, act) = (families[Sim.below(3)], Act.all[Sim.below(Act.all.size)])
       if act is :be_away and Sim.below(5) == 0 { game.now += 24h }
       game.weather = Weather.all[Sim.below(Weather.all.size)]
