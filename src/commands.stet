@@ -28,6 +28,17 @@ pub fn run(
     }
   }
 
+  // Those cells go from the one jar that's named to the other, and no third jar gains or loses any.
+  claim if succeeds and pouring(command) is some((from, to, portion)) {
+    every jar: Name {
+      every strain: Strain {
+        moved = (old world).in_jar(family, from, strain) * portion / 100
+        world.in_jar(family, jar, strain) - (old world).in_jar(family, jar, strain)
+          == if jar == to { moved } else if jar == from { -moved } else { 0 }
+      }
+    }
+  }
+
   // Reviving a jar is never refused, however long it has been.
   claim if command is :revive(name) and (old world).households.row(family) is some(before) {
     succeeds == before.jars.any(jar => jar.name == name)
@@ -85,6 +96,16 @@ pub fn run(
 
   world.save(family, household)
   reply
+}
+
+// Which jar a command pours from, which it pours into, and how many percent.
+spec fn pouring(command: Command) -> (Name, Name, Int)? {
+  match command {
+    :divide(jar, new_jar, portion) => (jar, new_jar, portion)
+    :blend(jar, poured) => (poured, jar, 100)
+    :spoon(jar, source, portion) => (source, jar, portion)
+    else => none
+  }
 }
 
 fn feed(edit household: Household, name: Name, days: FeedingDays) -> Text {

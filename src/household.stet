@@ -28,6 +28,12 @@ pub type Household {
   // A family never loses its heirloom.
   claim @jars.any(jar => jar.culture.has(@recipe.homeland.heirloom))
 
+  // No two jars have the same name, so each one can be reached by its own.
+  // allow(slow-guard): a shelf holds only a few jars.
+  claim every at, jar in @jars {
+    every earlier in 0..at { @jars[earlier].name != jar.name }
+  }
+
 pub Household is store.Row
 
 pub fn Household.new(family: Name, key_hash: KeyHash, recipe: Recipe, now: Moment) -> Household {
@@ -50,6 +56,36 @@ fn Household.check_room_for(self, name: Name) {
   if @jars.size >= shelf_size { fail Refusal.shelf_full(shelf_size) }
 }
 
+// The jar that has this name on it.
+pub spec fn Household.labeled(self, name: Name) -> Jar? {
+  if @jars.find_where(jar => jar.name == name) is some(at) { @jars[at] } else { none }
+}
+
+// How many cells of a strain there are in one jar. It's 0 if there's no such jar.
+pub spec fn Household.in_jar(self, name: Name, strain: Strain) -> Int {
+  if @labeled(name) is some(jar) { jar.culture.count(strain) } else { 0 }
+}
+
+// Whether this is `before`, with `portion` percent of each strain moved from one jar to another.
+// A cell that can't be shared stays behind, and every other jar is untouched.
+pub spec fn Household.has_moved(
+  self,
+  before: Household,
+  from: Name,
+  to: Name,
+  portion: Int,
+) -> Bool {
+  from != to
+    and every strain: Strain {
+      moved = before.in_jar(from, strain) * portion / 100
+      @in_jar(from, strain) == before.in_jar(from, strain) - moved
+        and @in_jar(to, strain) == before.in_jar(to, strain) + moved
+    }
+    and every other: Name {
+      if other != from and other != to { @labeled(other) == before.labeled(other) }
+    }
+}
+
 // How many cells of a strain there are on the whole shelf.
 pub spec fn Household.total(self, strain: Strain) -> Int {
   @jars.sum(jar => jar.culture.count(strain))
@@ -70,6 +106,7 @@ pub spec fn Household.has_no_new_strain(self, before: Household) -> Bool {
 pub fn Household.divide(edit self, name: Name, new_name: Name, portion: Portion) {
   claim @has_no_new_strain(old self)
   claim every strain: Strain { @total(strain) == (old self).total(strain) }
+  claim if succeeds { @has_moved(old self, name, new_name, portion) }
 
   // The new jar has only strains that its parent had.
   claim if succeeds {
@@ -88,7 +125,9 @@ pub fn Household.divide(edit self, name: Name, new_name: Name, portion: Portion)
 pub fn Household.blend(edit self, name: Name, poured: Name) {
   claim @has_no_new_strain(old self)
   claim every strain: Strain { @total(strain) == (old self).total(strain) }
-  claim if succeeds { @jars.size == old @jars.size - 1 }
+  claim if succeeds {
+    @jars.size == old @jars.size - 1 and @has_moved(old self, poured, name, 100)
+  }
 
   (at, poured_at) = (@position(name), @position(poured))
   if at == poured_at { fail Refusal.same_jar }
@@ -103,6 +142,8 @@ pub fn Household.spoon(edit self, name: Name, source: Name, portion: Portion) {
   claim if succeeds {
     every strain: Strain { @total(strain) == (old self).total(strain) }
   }
+
+  claim if succeeds { @has_moved(old self, source, name, portion) }
 
   (at, source_at) = (@position(name), @position(source))
   if at == source_at { fail Refusal.same_jar }
@@ -243,6 +284,7 @@ pub fn Household.catch_up(edit self, now: Moment) {
 
   // However long it's been, no jar and no cell is lost.
   claim @has_same_cultures_as(old self) and @day == old @day
+  claim every name: Name { @labeled(name)?.culture == (old self).labeled(name)?.culture }
   claim if now - old @last_active >= 24h {
     every jar in @jars { jar.condition is not :lively }
   } else {
