@@ -55,6 +55,18 @@ pub fn run(
     }
   }
 
+  // The same for each jar: a strain in it was there before, or came from what the command put in.
+  claim if succeeds {
+    every jar: Name {
+      every strain: Strain {
+        if world.in_jar(family, jar, strain) > 0 {
+          (old world).in_jar(family, jar, strain) > 0
+            or brings(old world, family, command, jar, strain)
+        }
+      }
+    }
+  }
+
   var household = world.household(family, now)
   household.mark_active(now)
   reply = match command {
@@ -108,12 +120,29 @@ spec fn pouring(command: Command) -> (Name, Name, Int)? {
   }
 }
 
+// Whether a command puts something that has this strain into this jar.
+spec fn brings(world: World, family: Name, command: Command, jar: Name, strain: Strain) -> Bool {
+  match command {
+    :feed(fed, _) => jar == fed
+      and world.households.row(family) is some(household)
+      and household.port.flour.carries(strain)
+    :divide(from, to, _) | :blend(to, from) | :spoon(to, from, _) | :rename(from, to) =>
+      jar == to and world.in_jar(family, from, strain) > 0
+    :collect(number, name) => gifts.is_shelved_as(jar, number, name)
+      and world.quays.parcels.row(number) is some(parcel)
+      and parcel.jar.culture.has(strain)
+    :dry(_) | :revive(_) | :revive_dormant | :sail(_) | :bake(_) | :give(..) | :toss(_) => false
+  }
+}
+
 fn feed(edit household: Household, name: Name, days: FeedingDays) -> Text {
   claim every strain: Strain {
     if household.has(strain) {
       (old household).has(strain) or (old household).port.flour.carries(strain)
     }
   }
+
+  claim household.gained_only_flour(old household, name)
 
   before = household.jar(name)
   for _ in 0..days { household.feed(name) }
@@ -123,6 +152,7 @@ fn feed(edit household: Household, name: Name, days: FeedingDays) -> Text {
 
 fn dry(edit household: Household, name: Name) -> Text {
   claim household.has_no_new_strain(old household)
+  claim household.no_jar_gained_a_strain(old household)
 
   before = household.jar(name)
   household.dry(name)
@@ -135,6 +165,7 @@ fn dry(edit household: Household, name: Name) -> Text {
 
 fn revive(edit household: Household, name: Name) -> Text {
   claim household.has_no_new_strain(old household)
+  claim household.no_jar_gained_a_strain(old household)
 
   condition = household.jar(name).condition
   household.revive(name)
@@ -147,6 +178,7 @@ fn revive(edit household: Household, name: Name) -> Text {
 
 fn revive_dormant(edit household: Household) -> Text {
   claim household.has_no_new_strain(old household)
+  claim household.no_jar_gained_a_strain(old household)
 
   dormant = household.jars.filter(jar => jar.condition is :dormant)
   if dormant.is_empty() { return "No jar is dormant. To wake a dried one, name it." }
@@ -157,6 +189,7 @@ fn revive_dormant(edit household: Household) -> Text {
 
 fn sail(edit household: Household, to: Port, weather: Weather) -> Text {
   claim household.has_no_new_strain(old household)
+  claim household.no_jar_gained_a_strain(old household)
 
   before = copy household.jars
   voyage = household.sail(to, weather)

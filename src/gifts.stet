@@ -20,6 +20,7 @@ pub fn give(
   now: Moment,
 ) -> Text {
   claim household.has_no_new_strain(old household)
+  claim if succeeds { household.no_jar_gained_a_strain(old household) }
 
   if receiver is some(name) {
     if name == family { fail Refusal.gift_to_self }
@@ -43,6 +44,16 @@ pub fn collect(
   chosen_name: Name?,
   now: Moment,
 ) -> Text {
+  claim if succeeds {
+    (old world).quays.parcels.row(number) is some(parcel) and every jar: Name {
+      if is_shelved_as(jar, number, chosen_name) {
+        household.labeled(jar)?.culture == some(parcel.jar.culture)
+      } else {
+        household.labeled(jar) == (old household).labeled(jar)
+      }
+    }
+  }
+
   // A number that's too long for a name is far beyond any gift's.
   name = chosen_name else Name.of("gift-{number}") else fail Refusal.no_such_parcel(number)
   parcel = world.quays.collect(edit household, family, number, name)
@@ -58,6 +69,11 @@ pub fn collect(
   }
 
   "{paragraph(story)}\n{kitchen.census(household.jar(name))}"
+}
+
+// Whether `jar` is the name that a collected gift gets.
+pub spec fn is_shelved_as(jar: Name, number: GiftNumber, chosen_name: Name?) -> Bool {
+  if chosen_name is some(chosen) { jar == chosen } else { jar == "gift-{number}" }
 }
 
 // Tells each family whose gift is in the jar that baked a household's loaf from home.

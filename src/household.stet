@@ -101,6 +101,32 @@ pub spec fn Household.has_no_new_strain(self, before: Household) -> Bool {
   }
 }
 
+pub spec fn Household.no_jar_gained_a_strain(self, before: Household) -> Bool {
+  every name: Name {
+    every strain: Strain {
+      if @in_jar(name, strain) > 0 { before.in_jar(name, strain) > 0 }
+    }
+  }
+}
+
+// The same, except that the local flour may have brought its strains to the jar that was fed.
+pub spec fn Household.gained_only_flour(self, before: Household, fed: Name) -> Bool {
+  every name: Name {
+    every strain: Strain {
+      if @in_jar(name, strain) > 0 {
+        before.in_jar(name, strain) > 0 or (name == fed and before.port.flour.carries(strain))
+      }
+    }
+  }
+}
+
+// Whether every jar is as it was, apart from the one that has this name.
+pub spec fn Household.differs_only_at(self, before: Household, name: Name) -> Bool {
+  every other: Name {
+    if other != name { @labeled(other) == before.labeled(other) }
+  }
+}
+
 // ## The shelf
 
 pub fn Household.divide(edit self, name: Name, new_name: Name, portion: Portion) {
@@ -155,6 +181,7 @@ pub fn Household.spoon(edit self, name: Name, source: Name, portion: Portion) {
 
 pub fn Household.rename(edit self, name: Name, new_name: Name) {
   claim @has_no_new_strain(old self)
+  claim if succeeds { @has_moved(old self, name, new_name, 100) }
 
   at = @position(name)
   @check_name_is_free(new_name)
@@ -163,6 +190,14 @@ pub fn Household.rename(edit self, name: Name, new_name: Name) {
 
 // Adds a jar that has come from elsewhere.
 pub fn Household.shelve(edit self, take jar: Jar, name: Name) {
+  claim @differs_only_at(old self, name)
+  claim if succeeds {
+    (old self).labeled(name) is none
+      and @labeled(name) is some(shelved)
+      and shelved.culture == (old jar).culture
+      and shelved.condition == (old jar).condition
+  }
+
   @check_room_for(name)
   jar.name = name
   @jars.push(jar)
@@ -171,6 +206,10 @@ pub fn Household.shelve(edit self, take jar: Jar, name: Name) {
 // Takes a jar off the shelf for good, unless it has the last of the family's heirloom.
 pub fn Household.part_with(edit self, name: Name) -> Jar {
   claim @has_no_new_strain(old self)
+  claim @differs_only_at(old self, name)
+  claim if succeeds {
+    (old self).labeled(name) == some(result) and @labeled(name) is none
+  }
 
   var rest = copy @jars
   jar = rest.remove(@position(name))
@@ -194,6 +233,8 @@ pub fn Household.feed(edit self, name: Name) {
     }
   }
 
+  claim @gained_only_flour(old self, name)
+
   at = @position(name)
   @jars[at].feed(@port)
   @day += 1
@@ -201,7 +242,7 @@ pub fn Household.feed(edit self, name: Name) {
 
 // Dries a jar to flakes, which takes a day.
 pub fn Household.dry(edit self, name: Name) {
-  claim @has_same_strains_as(old self)
+  claim @has_same_strains_as(old self) and @no_jar_gained_a_strain(old self)
 
   at = @position(name)
   @jars[at].dry()
@@ -216,7 +257,7 @@ pub fn Household.revive(edit self, name: Name) {
     @jars.any(jar => jar.name == name and jar.condition is :lively)
   }
 
-  claim @has_same_cultures_as(old self)
+  claim @has_same_cultures_as(old self) and @no_jar_gained_a_strain(old self)
 
   at = @position(name)
   if @jars[at].condition is :dried { @day += 1 }
@@ -224,7 +265,7 @@ pub fn Household.revive(edit self, name: Name) {
 }
 
 pub fn Household.sail(edit self, to: Port, weather: Weather) -> Voyage {
-  claim @has_same_strains_as(old self)
+  claim @has_same_strains_as(old self) and @no_jar_gained_a_strain(old self)
 
   // The sea doesn't touch a jar that's dried or dormant.
   claim every at, jar in old @jars {

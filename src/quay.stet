@@ -73,6 +73,14 @@ pub fn Quays.leave(
       }
   }
 
+  // It's the jar that was named, as it was, and no other jar is touched.
+  claim if succeeds {
+    @parcels.row(result) is some(parcel)
+      and (old household).labeled(jar_name) == some(parcel.jar)
+      and household.labeled(jar_name) is none
+      and household.differs_only_at(old household, jar_name)
+  }
+
   if @parcels.count_by(it => it.giver, giver) >= max_waiting {
     fail Refusal.too_many_parcels(max_waiting)
   }
@@ -114,6 +122,15 @@ pub fn Quays.collect(
     every strain: Strain {
       household.total(strain) == (old household).total(strain) + result.jar.culture.count(strain)
     }
+  }
+
+  // The jar arrives unchanged, under a name that was free, and no other jar is touched.
+  claim if succeeds {
+    (old household).labeled(jar_name) is none
+      and household.labeled(jar_name) is some(arrived)
+      and arrived.culture == result.jar.culture
+      and arrived.condition == result.jar.condition
+      and household.differs_only_at(old household, jar_name)
   }
 
   parcel = @parcels.get(number) else fail Refusal.no_such_parcel(number)
