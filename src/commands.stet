@@ -67,6 +67,50 @@ pub fn run(
     }
   }
 
+  // Giving and collecting save as many cells in all, on the shelf and the quays, as there were.
+  claim if succeeds and command is :give(..) | :collect(..) {
+    every strain: Strain {
+      world.on_shelf(family, strain) + world.quays.total(strain)
+        == (old world).on_shelf(family, strain) + (old world).quays.total(strain)
+    }
+  }
+
+  // Giving adds one parcel, which holds the jar that left the shelf. No gift is recorded yet.
+  claim if succeeds and command is :give(name, receiver, note) {
+    number = (old world).quays.next_number
+    (old world).quays.parcels.row(number) is none
+      and world.quays.parcels.differs_only_at((old world).quays.parcels, number)
+      and identical(world.quays.gifts, (old world).quays.gifts)
+      and world.quays.parcels.row(number) is some(parcel)
+      and parcel.giver == family
+      and parcel.receiver == receiver
+      and parcel.note == note
+      and (old world).jar(family, name)?.culture == some(parcel.jar.culture)
+      and world.jar(family, name) is none
+  }
+
+  // Collecting takes one parcel off the quay that the household is at, and only one that's meant
+  // for it. The jar arrives as it was left.
+  claim if succeeds and command is :collect(number, name) {
+    (old world).quays.parcels.row(number) is some(parcel)
+      and (old world).households.row(family)?.port == some(parcel.port)
+      and (parcel.receiver is none or parcel.receiver == some(family) or parcel.giver == family)
+      and world.quays.parcels.row(number) is none
+      and world.quays.parcels.differs_only_at((old world).quays.parcels, number)
+      and world.quays.has_recorded((old world).quays, number, parcel, family)
+      and every jar: Name {
+        if gifts.is_shelved_as(jar, number, name) {
+          (old world).jar(family, jar) is none
+            and world.jar(family, jar) is some(arrived)
+            and arrived.culture == parcel.jar.culture
+            and arrived.condition == parcel.jar.condition
+        }
+      }
+  }
+
+  // No other command touches a parcel, or the record of a gift.
+  claim if command is not :give(..) | :collect(..) { identical(world.quays, old world.quays) }
+
   var household = world.household(family, now)
   household.mark_active(now)
   reply = match command {

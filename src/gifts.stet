@@ -21,6 +21,9 @@ pub fn give(
 ) -> Text {
   claim household.has_no_new_strain(old household)
   claim if succeeds { household.no_jar_gained_a_strain(old household) }
+  claim if succeeds {
+    world.quays.keeps_cells(household, old world.quays, old household)
+  }
 
   if receiver is some(name) {
     if name == family { fail Refusal.gift_to_self }
@@ -45,9 +48,16 @@ pub fn collect(
   now: Moment,
 ) -> Text {
   claim if succeeds {
+    world.quays.keeps_cells(household, old world.quays, old household)
+  }
+
+  claim if succeeds {
     (old world).quays.parcels.row(number) is some(parcel) and every jar: Name {
       if is_shelved_as(jar, number, chosen_name) {
-        household.labeled(jar)?.culture == some(parcel.jar.culture)
+        (old household).labeled(jar) is none
+          and household.labeled(jar) is some(arrived)
+          and arrived.culture == parcel.jar.culture
+          and arrived.condition == parcel.jar.condition
       } else {
         household.labeled(jar) == (old household).labeled(jar)
       }

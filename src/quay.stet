@@ -45,12 +45,50 @@ pub type Quays {
   pub readonly parcels: store.Table<GiftNumber, Parcel, store.InMemory, ParcelIndexes> =
     store.Table(),
   pub readonly gifts: store.Table<GiftNumber, Gift, store.InMemory, GiftIndexes> = store.Table(),
-  next_number: GiftNumber = 1,
+  pub readonly next_number: GiftNumber = 1,
 }
 
 pub Quays is store.Tables
 
 pub fn Quays.new() -> Quays { Quays {} }
+
+// How many cells of a strain are waiting on all the quays.
+pub spec fn Quays.total(self, strain: Strain) -> Int {
+  @parcels.sum(parcel => parcel.jar.culture.count(strain))
+}
+
+// Whether these quays and a household's shelf have between them exactly the cells that they had.
+pub spec fn Quays.keeps_cells(
+  self,
+  household: Household,
+  quays_before: Quays,
+  household_before: Household,
+) -> Bool {
+  every strain: Strain {
+    @total(strain) + household.total(strain)
+      == quays_before.total(strain) + household_before.total(strain)
+  }
+}
+
+// Whether the gifts are those of `before`, and a true record of the parcel that `family` has
+// collected. One that its giver took back isn't a gift.
+pub spec fn Quays.has_recorded(
+  self,
+  before: Quays,
+  number: GiftNumber,
+  parcel: Parcel,
+  family: Name,
+) -> Bool {
+  if parcel.giver == family { return identical(@gifts, before.gifts) }
+  before.gifts.row(number) is none
+    and @gifts.differs_only_at(before.gifts, number)
+    and @gifts.row(number) is some(gift)
+    and gift.jar == parcel.jar
+    and gift.giver == parcel.giver
+    and gift.receiver == family
+    and gift.port == parcel.port
+    and gift.note == parcel.note
+}
 
 // Moves a jar from a household's shelf to the quay of the port that it's in.
 pub fn Quays.leave(
@@ -131,6 +169,16 @@ pub fn Quays.collect(
       and arrived.culture == result.jar.culture
       and arrived.condition == result.jar.condition
       and household.differs_only_at(old household, jar_name)
+  }
+
+  // A parcel is never withheld from a family that it's meant for, if they have room for it.
+  claim if (old @parcels).row(number) is some(parcel)
+      and (parcel.receiver is none or parcel.receiver == some(family) or parcel.giver == family)
+      and parcel.port == old household.port
+      and old household.jars.size < 8
+      and (old household).labeled(jar_name) is none
+      and (parcel.giver == family or (old @gifts).count_by(it => it.receiver, family) < 1_000) {
+    succeeds
   }
 
   parcel = @parcels.get(number) else fail Refusal.no_such_parcel(number)

@@ -3,6 +3,7 @@ import server/saved_state
 import server/store
 import ./almanac { Strain }
 import ./household { Household }
+import ./jar { Jar }
 import ./mailbox { Letter, Mailbox }
 import ./names { Name }
 import ./quay { Quays }
@@ -51,6 +52,11 @@ pub fn World.household(self, family: Name, now: Moment) -> Household {
 
 pub spec fn World.on_shelf(self, family: Name, strain: Strain) -> Int {
   if @households.row(family) is some(household) { household.total(strain) } else { 0 }
+}
+
+// One of a family's jars, as it's saved.
+pub spec fn World.jar(self, family: Name, name: Name) -> Jar? {
+  if @households.row(family) is some(household) { household.labeled(name) } else { none }
 }
 
 pub spec fn World.in_jar(self, family: Name, jar: Name, strain: Strain) -> Int {
