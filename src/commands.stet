@@ -44,6 +44,28 @@ pub fn run(
     succeeds == before.jars.any(jar => jar.name == name)
   }
 
+  claim if succeeds and command is :revive(name) {
+    world.jar(family, name)?.condition == some(:lively)
+  }
+
+  // Nor is a plain `revive`, after which every jar is lively but those that had been dried.
+  claim if command is :revive_dormant and (old world).households.row(family) is not none {
+    succeeds and every name: Name {
+      if (old world).jar(family, name) is some(left) {
+        world.jar(family, name)?.condition == some(left.awake().condition)
+      }
+    }
+  }
+
+  // A command leaves every cell of a jar that it isn't about. Reviving and baking leave them all.
+  claim if succeeds {
+    every name: Name {
+      if not may_change_cells(command, name) {
+        world.jar(family, name)?.culture == (old world).jar(family, name)?.culture
+      }
+    }
+  }
+
   // A strain comes into a kitchen only as a gift, or with the flour of the port that it's in.
   claim if succeeds and command is not :collect(..) {
     every strain: Strain {
@@ -164,6 +186,17 @@ spec fn pouring(command: Command) -> (Name, Name, Int)? {
   }
 }
 
+spec fn may_change_cells(command: Command, name: Name) -> Bool {
+  match command {
+    :feed(jar, _) | :dry(jar) | :toss(jar) | :give(jar, _, _) => name == jar
+    :divide(jar, other, _) | :blend(jar, other) | :spoon(jar, other, _) | :rename(jar, other) =>
+      name == jar or name == other
+    :collect(number, chosen_name) => gifts.is_shelved_as(name, number, chosen_name)
+    :sail(_) => true
+    :revive(_) | :revive_dormant | :bake(_) => false
+  }
+}
+
 // Whether a command puts something that has this strain into this jar.
 spec fn brings(world: World, family: Name, command: Command, jar: Name, strain: Strain) -> Bool {
   match command {
@@ -187,6 +220,7 @@ fn feed(edit household: Household, name: Name, days: FeedingDays) -> Text {
   }
 
   claim household.gained_only_flour(old household, name)
+  claim household.differs_only_at(old household, name)
 
   before = household.jar(name)
   for _ in 0..days { household.feed(name) }
@@ -197,6 +231,7 @@ fn feed(edit household: Household, name: Name, days: FeedingDays) -> Text {
 fn dry(edit household: Household, name: Name) -> Text {
   claim household.has_no_new_strain(old household)
   claim household.no_jar_gained_a_strain(old household)
+  claim household.differs_only_at(old household, name)
 
   before = household.jar(name)
   household.dry(name)
@@ -210,6 +245,8 @@ fn dry(edit household: Household, name: Name) -> Text {
 fn revive(edit household: Household, name: Name) -> Text {
   claim household.has_no_new_strain(old household)
   claim household.no_jar_gained_a_strain(old household)
+  claim succeeds == ((old household).labeled(name) is not none)
+  claim if succeeds { household.has_revived(old household, name) }
 
   condition = household.jar(name).condition
   household.revive(name)
@@ -223,11 +260,27 @@ fn revive(edit household: Household, name: Name) -> Text {
 fn revive_dormant(edit household: Household) -> Text {
   claim household.has_no_new_strain(old household)
   claim household.no_jar_gained_a_strain(old household)
+  claim succeeds and every name: Name {
+    household.labeled(name) == (old household).labeled(name).map(jar => jar.awake())
+  }
 
   dormant = household.jars.filter(jar => jar.condition is :dormant)
   if dormant.is_empty() { return "No jar is dormant. To wake a dried one, name it." }
   var replies = List<Text>()
-  for jar in dormant { replies.push(revive(edit household, jar.name)) }
+  for done, jar in dormant {
+    invariant every name: Name {
+      left = (old household).labeled(name)
+      household.labeled(name)
+        == if dormant[..done].any(it => it.name == name) {
+          left.map(it => it.awake())
+        } else {
+          left
+        }
+    }
+
+    replies.push(revive(edit household, jar.name))
+  }
+
   replies.join("\n")
 }
 

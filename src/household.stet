@@ -233,7 +233,7 @@ pub fn Household.feed(edit self, name: Name) {
     }
   }
 
-  claim @gained_only_flour(old self, name)
+  claim @gained_only_flour(old self, name) and @differs_only_at(old self, name)
 
   at = @position(name)
   @jars[at].feed(@port)
@@ -243,6 +243,7 @@ pub fn Household.feed(edit self, name: Name) {
 // Dries a jar to flakes, which takes a day.
 pub fn Household.dry(edit self, name: Name) {
   claim @has_same_strains_as(old self) and @no_jar_gained_a_strain(old self)
+  claim @differs_only_at(old self, name)
 
   at = @position(name)
   @jars[at].dry()
@@ -258,10 +259,18 @@ pub fn Household.revive(edit self, name: Name) {
   }
 
   claim @has_same_cultures_as(old self) and @no_jar_gained_a_strain(old self)
+  claim if succeeds { @has_revived(old self, name) }
 
   at = @position(name)
   if @jars[at].condition is :dried { @day += 1 }
   @jars[at].revive()
+}
+
+// Whether this is `before`, but for one jar's being lively.
+pub spec fn Household.has_revived(self, before: Household, name: Name) -> Bool {
+  @differs_only_at(before, name)
+    and before.labeled(name) is some(jar)
+    and @labeled(name) == some(jar.as_lively())
 }
 
 pub fn Household.sail(edit self, to: Port, weather: Weather) -> Voyage {
@@ -326,6 +335,10 @@ pub fn Household.catch_up(edit self, now: Moment) {
   // However long it's been, no jar and no cell is lost.
   claim @has_same_cultures_as(old self) and @day == old @day
   claim every name: Name { @labeled(name)?.culture == (old self).labeled(name)?.culture }
+  claim every name: Name {
+    @labeled(name).map(jar => jar.awake()) == (old self).labeled(name).map(jar => jar.awake())
+  }
+
   claim if now - old @last_active >= 24h {
     every jar in @jars { jar.condition is not :lively }
   } else {

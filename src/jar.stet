@@ -71,4 +71,11 @@ pub fn Jar.at_rest(self) -> Jar {
   if @condition is :lively { Jar { ..self, condition: :dormant } } else { self }
 }
 
+// The jar as it should be once its owner is back: no longer dormant, and otherwise the same.
+pub spec fn Jar.awake(self) -> Jar {
+  if @condition is :dormant { Jar { ..self, condition: :lively } } else { self }
+}
+
+pub spec fn Jar.as_lively(self) -> Jar { Jar { ..self, condition: :lively } }
+
 pub fn Jar.revive(edit self) { @condition = :lively }
