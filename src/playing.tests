@@ -1,4 +1,5 @@
 // Helpers for tests that play the game without a network or a disk.
+import server/saved_state
 import ./commands
 import ./home { Recipe }
 import ./household { Household }
@@ -50,4 +51,12 @@ pub fn Game.household(self, family: Name) -> Household { @world.household(family
 
 pub fn Game.jar(self, family: Name, name: Name) -> Jar {
   @household(family).jar(name) catch e { panic("{e.explain()}") }
+}
+
+// Returns whether the store's rules would let this change be saved.
+pub fn Game.would_save(self, change: fn(edit World)) -> Bool {
+  var after = copy @world, tx = saved_state.fake_tx("", @now)
+  change(edit after)
+  saved_state.run_rules(@world, after, edit tx)
+  tx.broken_rule is none
 }

@@ -32,7 +32,30 @@ pub World is store.Tables
 pub const database = saved_state.Database<World>.new()
 
 pub World is saved_state.Stored {
-  fn rules(_before: World, _after: World, edit _tx: saved_state.Tx) {}
+  // These cover every change, including any that's added later and isn't a player's command. Each
+  // is proved, and is also checked before the change is saved.
+  fn rules(before: World, after: World, edit tx: saved_state.Tx) {
+    // The heirloom that a household is proved to keep is the one in its recipe.
+    families_stay = after.households.all_changes(before.households, (_, was, now) => {
+      earlier = was else return true
+      now is some(later) and later.key_hash == earlier.key_hash and later.recipe == earlier.recipe
+    })
+
+    kept_families =
+      tx.keeps_rule("a household keeps its key and its recipe for good", families_stay)
+    proved require kept_families
+
+    parcels_keep = after.quays.parcels.all_changes(
+      before.quays.parcels,
+      (_, was, now) => was is none or now is none,
+    )
+    kept_parcels = tx.keeps_rule("a parcel doesn't change on the quay", parcels_keep)
+    proved require kept_parcels
+
+    gifts_stay = after.quays.gifts.all_old_rows(before.quays.gifts, _ => false)
+    kept_gifts = tx.keeps_rule("a gift's record is never changed or removed", gifts_stay)
+    proved require kept_gifts
+  }
 }
 
 pub fn World.new() -> World { World {} }

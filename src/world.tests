@@ -108,3 +108,17 @@ test "no line at all can make a command panic, or put an empty line inside a rep
     expect game.send("ann", line).lines().all(it => not it.is_empty())
   }
 }
+
+test "the store refuses to remove a household, or to give it another key or recipe" {
+  game = new_game(["ann"])
+  (key_hash, recipe) = ([u8(0); 32], playing.usual_recipe)
+  for (household, is_allowed) in [
+    (Household("ann", key_hash, recipe, game.now + 1h), true),
+    (Household("ann", [1; 32], recipe, game.now), false),
+    (Household("ann", key_hash, home.Recipe { ..recipe, homeland: :keth }, game.now), false),
+  ] {
+    expect game.would_save((edit world) => world.save("ann", household)) == is_allowed
+  }
+
+  expect not game.would_save((edit world) => world.households.remove("ann"))
+}

@@ -1,0 +1,26 @@
+// These break the store's rules on purpose, so that it's noticed if one is weakened.
+import ./playing { Game, new_game }
+
+// Gift 1 has been collected, and parcel 2 is still waiting.
+fn game_with_gifts() -> Game {
+  var game = new_game(["ann", "bo"])
+  game.play("ann", ["divide mother a", "divide mother b", "give a to bo", "give b to bo"])
+  game.play("bo", ["take 1"])
+  game
+}
+
+test "the store lets a parcel leave the quay, but not change there" {
+  game = game_with_gifts()
+  expect game.would_save((edit world) => world.quays.parcels.remove(2))
+  expect not game.would_save((edit world) => {
+    _ = world.quays.parcels.update(2, (edit parcel) => parcel.receiver = none)
+  })
+}
+
+test "the store lets a gift be recorded, but not rewritten or forgotten" {
+  game = game_with_gifts()
+  other = Gift { ..game.world.quays.gift(1), giver: "cy" }
+  expect game.would_save((edit world) => world.quays.gifts.put(2, other))
+  expect not game.would_save((edit world) => world.quays.gifts.put(1, other))
+  expect not game.would_save((edit world) => world.quays.gifts.remove(1))
+}
