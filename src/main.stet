@@ -7,8 +7,13 @@ import system
 import tasks
 import server/listener
 import server/saved_state
+import ./commands
 import ./talk
 import ./world { database }
+
+// The world changes only by a player's command, or by a household's being founded.
+claim never uses saved_state.Database.change except [talk.answer_player, talk.found]
+claim never uses world.World.save except [commands.run]
 
 data Options is cli.Cli {
   listen: net.Address,  // where players connect

@@ -1,4 +1,6 @@
 // These tests run the real main on a simulated network, disk and clock.
+import codec
+import sha256
 import tasks
 import server/scenarios { day, move_clock, power_loss, set_disk_fault, start, write_bytes }
 
@@ -44,6 +46,34 @@ test "a household survives a power failure, and only its own key opens it" {
 
     connect("again")
     expect send("again", anns_key).starts_with("Welcome back to the kitchen of the Ann family.")
+  })
+}
+
+test "a visitor can read the welcome again or leave, but can't play before signing in" {
+  with_server(() => {
+    _ = found("ann")
+    connect("visitor")
+    for line in ["look", "toss mother", "return ann"] {
+      expect send("visitor", line) == "! That isn't a command here. Try: help"
+    }
+
+    expect send("visitor", "new ann") == "! There's already a household of the Ann family."
+    expect send("visitor", "help").starts_with("THE TRAVELING STARTER")
+    last = write_bytes("visitor", "quit\nlook\n", 1s)
+    expect last.bytes() == "Fair winds.\n\n" and last.is_closed()
+  })
+}
+
+test "nothing that's merely like a key opens the door, not even the hash that's saved" {
+  with_server(() => {
+    key = found("ann").last_bytes(32)
+    for guess in [key[..31], key[1..], "{key}0", codec.hex(sha256.sha256(key))] {
+      connect(guess)
+      expect send(guess, "return ann {guess}") == "! That key doesn't fit that family's door."
+    }
+
+    connect("again")
+    expect send("again", "return ann {key}").starts_with("Welcome back")
   })
 }
 

@@ -18,7 +18,7 @@ import ./queries
 import ./refusal { Refusal }
 import ./tasting
 import ./voyage { Weather }
-import ./world { database }
+import ./world { World, database }
 
 const max_line_size = 1_024
 const foundings = rate.Rate { name: "foundings", n: 100, per: 1h, burst: 100 }
@@ -41,6 +41,18 @@ const welcome = """
   """
 
 pub fn handle_connection(edit connection: listener.Connection) {
+  // A connection only acts for, and sees the kitchen of, a family that it founded or had the key
+  // of.
+  claim before commands.run(_, family, _, _, _) {
+    World.is_key_of(_, family, _) returned true or found(family) returned _
+  }
+
+  claim before queries.run(_, family, _, _) {
+    World.is_key_of(_, family, _) returned true or found(family) returned _
+  }
+
+  claim before welcome_back(family) { World.is_key_of(_, family, _) returned true }
+
   family = sign_in(edit connection) else return
   connection.idle_timeout = 1h
   var letters_seen = letters_before_last_visit(family)
@@ -129,12 +141,15 @@ fn answer_visitor(line: Str, address: u64) -> (Text, Door) {
       if not rate.spend(foundings, "{address}", 1) { fail Refusal.founding_too_fast }
       (found(family), :open(family))
     }
-    :come_back(family, key) if is_key_of(family, key) => (welcome_back(family), :open(family))
+    :come_back(family, key) if database.state().is_key_of(family, key) =>
+      (welcome_back(family), :open(family))
     :come_back(..) => ("! That key doesn't fit that family's door.", :turned_away)
   }
 }
 
 fn found(family: Name) -> Text {
+  claim if succeeds { World.found(_, family, _) returned _ }
+
   key = codec.hex(Random.bytes(16))
   key_hash = sha256.sha256(key)
   recipe = home.recipes[Random.below(home.recipes.size)]
@@ -156,12 +171,6 @@ fn found(family: Name) -> Text {
 fn welcome_back(family: Name) -> Text {
   household = database.state().household(family, Clock.now())
   "Welcome back to the kitchen of {the_family(family)}.\n{kitchen.look(household)}"
-}
-
-// A key is 16 random bytes, so there's no need to slow down guesses.
-fn is_key_of(family: Name, key: Str) -> Bool {
-  household = database.state().households.get(family) else return false
-  household.key_hash == sha256.sha256(key)
 }
 
 fn report_refusal(refusal: Refusal) -> Text { "! {refusal.explain()}" }

@@ -1,4 +1,5 @@
 // The saved world that all players share.
+import sha256
 import server/saved_state
 import server/store
 import ./almanac { Strain }
@@ -61,9 +62,21 @@ pub World is saved_state.Stored {
 pub fn World.new() -> World { World {} }
 
 pub fn World.found(edit self, family: Name, take household: Household) {
+  // Founding a household never replaces one, or touches a gift.
+  claim if succeeds { (old @households).row(family) is none }
+  claim @households.differs_only_at(old @households, family) and identical(@quays, old @quays)
+
   if @households.has(family) { fail Refusal.family_exists(family) }
   if @households.size() >= max_households { fail Refusal.world_full }
   @households.insert(family, household)
+}
+
+// A key is 16 random bytes, so there's no need to slow down guesses.
+pub fn World.is_key_of(self, family: Name, key: Str) -> Bool {
+  claim result == (@households.row(family)?.key_hash == some(sha256.sha256(key)))
+
+  household = @households.get(family) else return false
+  household.key_hash == sha256.sha256(key)
 }
 
 // Returns a household as it is now. The family has to exist, as a signed-in player's does.
