@@ -1,3 +1,4 @@
+import ./home { Recipe }
 import ./playing { new_game }
 
 test "a gift waits in the giver's port for the family that it's addressed to" {
@@ -50,6 +51,31 @@ test "a gift that can't be given or shelved stays where it is" {
   for i in 1..8 { game.play("bo", ["divide mother jar-{i}"]) }
   expect game.send("bo", "take 1") == "! Your shelf holds only 8 jars."
   game.play("bo", ["toss jar-7", "take 1"])
+}
+
+test "another homeland's heirloom can be given away, but is no substitute for a family's own" {
+  var game = new_game(["ann"])
+  game.found("bo", Recipe { ..playing.usual_recipe, homeland: :keth })
+  game.play("bo", ["divide mother spare", "give spare to ann"])
+  game.play("ann", ["take 1 bos"])
+  expect game.jar("ann", "bos").culture.has(:saltlark)
+  for line in ["toss mother", "leave mother", "give mother to bo"] {
+    expect game.send("ann", line) == "! mother has the last of your embermoss. Divide it first."
+  }
+
+  game.play("ann", ["feed bos 14", "feed bos 14", "give bos to bo"])
+  game.play("bo", ["take 2", "toss mother"])
+}
+
+test "a gift doesn't change or go dormant on the quay, however long it waits" {
+  var game = new_game(["ann", "bo"])
+  game.play("ann", ["divide mother spare"])
+  given = game.jar("ann", "spare")
+  game.play("ann", ["give spare to bo"])
+  game.now += 24h * 365
+  game.play("bo", ["take 1 anns"])
+  expect game.household("bo").jars.map(jar => jar.condition) == [:dormant, :lively]
+  expect game.jar("bo", "anns").culture == given.culture
 }
 
 test "a household has at most eight gifts waiting, and a quay lists its newest twenty" {

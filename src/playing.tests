@@ -17,13 +17,12 @@ pub const usual_recipe = Recipe { homeland: :ulmark, major: :milkmaid, minor: :a
 
 pub fn new_game(families: [Name], recipe: Recipe = usual_recipe) -> Game {
   var game = Game {}
-  for family in families {
-    game.world.found(family, Household(family, [0; 32], recipe, game.now)) catch e {
-      panic("{e.explain()}")
-    }
-  }
-
+  for family in families { game.found(family, recipe) }
   game
+}
+
+pub fn Game.found(edit self, family: Name, recipe: Recipe) {
+  @world.found(family, Household(family, [0; 32], recipe, @now)) catch e { panic("{e.explain()}") }
 }
 
 // Handles a line as talk.stet does, and returns the reply.

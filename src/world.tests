@@ -1,100 +1,98 @@
 // Three families play at random, and the rules are checked after every command.
-import sim
-import ./almanac { Port, Strain }
+import random
+import ./almanac { Flour, Strain }
 import ./descent { Descent, whole }
 import ./guide
 import ./home
-import ./jar { Jar }
 import ./playing { Game, new_game }
-import ./voyage { Weather }
+import ./random_play { Act, Turn, families }
 
-const families: List<Name> = ["ann", "bo", "cy"]
-const jar_names = ["mother", "a", "b"]
-
-type Act =
-  | feed
-  | divide
-  | blend
-  | spoon
-  | dry
-  | revive
-  | sail
-  | bake
-  | toss
-  | give
-  | leave
-  | collect
-  | be_away
-
-fn line_for(act: Act, game: Game) -> Text {
-  (jar, other) = (jar_names[Sim.below(3)], jar_names[Sim.below(3)])
-  match act {
-    :feed => "feed {jar} {1 + Sim.below(14)}"
-    :divide => "divide {jar} {other} {1 + Sim.below(99)}"
-    :blend => "blend {jar} into {other}"
-    :spoon => "spoon {1 + Sim.below(99)}% of {jar} into {other}"
-    :dry | :revive | :bake | :toss | :leave => "{act.name} {jar}"
-    :sail => "sail {Port.all[1 + Sim.below(2)].name}"
-    :give => "give {jar} to {families[Sim.below(3)]}"
-    :collect => {
-      waiting = game.world.quays.parcels.all().keys()
-      "take {if waiting.is_empty() { 1 } else { waiting[Sim.below(waiting.size)] }} {jar}"
-    }
-    :be_away => "revive"
-  }
+// Each jar on a shelf or a quay, with the family whose kitchen it was last in.
+fn Game.all_jars(self) -> List<(Name, Jar)> {
+  shelved = families.flat_map(family => @household(family).jars.map(jar => (family, jar)))
+  shelved + @world.quays.parcels.all().values().map(parcel => (parcel.giver, parcel.jar))
 }
 
-fn Game.all_jars(self) -> List<Jar> {
-  shelved = families.flat_map(family => @household(family).jars)
-  shelved + @world.quays.parcels.all().values().map(parcel => parcel.jar)
+fn Game.total(self, strain: Strain) -> Int {
+  @all_jars().sum(((_, jar)) => jar.culture.count(strain))
 }
 
-fn Game.total(self, strain: Strain) -> Int { @all_jars().sum(jar => jar.culture.count(strain)) }
-
-// Whether each line of a strain's descent ends at a starter or a flour that really had it.
-fn Game.accounts_for(self, descent: Descent, strain: Strain) -> Bool {
+// Whether each line of a strain's descent ends at something that really had it: the owner's own
+// starter, a flour, or a gift that the owner collected.
+fn Game.accounts_for(self, owner: Name, descent: Descent, strain: Strain) -> Bool {
   sources = descent.sources.filter(source => source.share(strain) > 0)
   whole - 10_000 <= sources.sum(source => source.share(strain)) <= whole
     and sources.all(source => match source.ancestor {
-      :starter(family) => @household(family).recipe.after_the_crossing().has(strain)
+      :starter(family) =>
+        family == owner and @household(family).recipe.after_the_crossing().has(strain)
       :flour(flour) => flour.carries(strain)
-      :gift(number) => @world.quays.gift(number).jar.culture.has(strain)
+      :gift(number) => {
+        gift = @world.quays.gift(number)
+        gift.receiver == owner and gift.jar.culture.has(strain)
+      }
     })
 }
 
-fn Game.check_step(self, before: Game, family: Name, act: Act) {
-  flour = before.household(family).port.flour
+fn Game.check_step(self, before: Game, turn: Turn) {
+  flour = before.household(turn.family).port.flour
   for strain in Strain.all {
     (total, total_before) = (@total(strain), before.total(strain))
-    match act {
+    match turn.act {
       :feed => expect total == 0 or total_before > 0 or flour.carries(strain)
       :dry | :sail | :toss => expect total <= total_before
       else => expect total == total_before
     }
   }
 
-  for jar in @all_jars() {
-    expect jar.culture.strains().all(strain => @accounts_for(jar.descent, strain))
+  for (owner, jar) in @all_jars() {
+    expect jar.culture.strains().all(strain => @accounts_for(owner, jar.descent, strain))
   }
 
-  names = @household(family).jars.map(jar => jar.name)
+  names = @household(turn.family).jars.map(jar => jar.name)
   expect Set.of(names).size == names.size
 }
 
-test "whatever three families do, cells are conserved and every strain has an ancestor" {
+const turns_in_a_game = 1_000
+
+test "whatever three families do, cells are conserved and every strain has an ancestor" (
+  seed: u64,
+) {
   set_time_limit(120s)
-  simulate(only: [], () => {
-    var game = new_game(families, home.recipes[Sim.below(home.recipes.size)])
-    for _ in 0..1_000 {
-      (family, act) = (families[Sim.below(3)], Act.all[Sim.below(Act.all.size)])
-      if act is :be_away and Sim.below(5) == 0 { game.now += 24h }
-      game.weather = Weather.all[Sim.below(Weather.all.size)]
-      before = copy game
-      if game.send(family, line_for(act, game)).starts_with("!") { continue }
-      game.check_step(before, family, act)
-      for jar in game.household(family).jars { game.play(family, ["tree {jar.name}"]) }
+  var rng = random.new(seed)
+  var game = random_play.new_game(edit rng)
+  for _ in 0..turns_in_a_game {
+    turn = random_play.next_turn(edit game, edit rng)
+    before = copy game
+    if game.send(turn.family, turn.line).starts_with("!") { continue }
+    game.check_step(before, turn)
+    for jar in game.household(turn.family).jars { game.play(turn.family, ["tree {jar.name}"]) }
+  }
+}
+
+// A refused command is skipped above, so that test would pass if play never got anywhere.
+test "random play does every act, feeds every flour, and takes every heirloom abroad" {
+  var acts = Set<Act>(), flours = Set<Flour>(), abroad = Set<Strain>(), gifts = 0
+  for seed in 0..10 {
+    var rng = random.new(seed)
+    var game = random_play.new_game(edit rng)
+    for _ in 0..turns_in_a_game {
+      turn = random_play.next_turn(edit game, edit rng)
+      if game.send(turn.family, turn.line).starts_with("!") { continue }
+      household = game.household(turn.family)
+      acts.add(turn.act)
+      if turn.act is :feed { flours.add(household.port.flour) }
+      for strain in household.jars.flat_map(jar => jar.culture.strains()) {
+        if strain.is_heirloom() and strain != household.recipe.homeland.heirloom {
+          abroad.add(strain)
+        }
+      }
     }
-  })
+
+    gifts += game.world.quays.gifts.size()
+  }
+
+  expect acts.size == Act.all.size and flours.size == 6 and abroad.size == 4
+  expect gifts >= 100
 }
 
 test "no line at all can make a command panic, or put an empty line inside a reply" (
