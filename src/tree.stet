@@ -29,11 +29,8 @@ pub fn of_jar(world: World, jar: Jar) -> Text {
 // Draws a gift as it was when it changed hands.
 pub fn of_gift(world: World, number: GiftNumber) -> Text {
   gift = world.quays.gifts.get(number) else fail Refusal.no_such_gift(number)
-  draw(
-    world,
-    "Gift {number}, from {the_family(gift.giver)} to {the_family(gift.receiver)}, came from:",
-    gift.jar,
-  )
+  title = "Gift {number}, from {the_family(gift.giver)} to {the_family(gift.receiver)}, came from:"
+  draw(world, if gift.note.is_empty() { title } else { "{title}\n|{quoted(gift.note)}" }, gift.jar)
 }
 
 fn draw(world: World, title: Str, jar: Jar) -> Text {

@@ -24,6 +24,19 @@ test "a tree follows a gift back through each family that passed it on" {
   expect game.send("ann", "tree mother").lines().size == 2
 }
 
+test "anyone can read a collected gift's note and tree by its number" {
+  var game = new_game(["ann", "bo", "cy"])
+  game.play("ann", ["divide mother spare", "give spare to bo For the road"])
+  expect game.send("cy", "tree 1") == "! No gift 1 has changed hands."
+
+  game.play("bo", ["take 1"])
+  expect game.send("cy", "tree 1") == """
+    Gift 1, from the Ann family to the Bo family, came from:
+    | "For the road"
+    `-- 100% the Ann family's starter from home (embermoss, bellows, tawnycap)
+    """
+}
+
 test "a gift leaves the tree when its strains die out" {
   var game = new_game(["ann", "bo"])
   game.play("ann", ["feed mother 14", "divide mother wild 1", "give wild to bo"])
