@@ -26,6 +26,9 @@ pub fn give(
     world.quays.keeps_cells(household, old world.quays, old household)
   }
 
+  // The letter that has the note goes to nobody but the receiver.
+  claim before World.write_to(_, addressee, _, _) { receiver == some(addressee) }
+
   if receiver is some(name) {
     if name == family { fail Refusal.gift_to_self }
     if not world.households.has(name) { fail Refusal.no_such_family(name) }
@@ -103,6 +106,13 @@ pub fn thank_givers(edit world: World, family: Name, household: Household, jar: 
 
 // Lists the parcels that a family could collect.
 pub fn listing(world: World, family: Name, household: Household) -> Text {
+  // A parcel that's addressed to a family is shown only to them, and to its giver.
+  claim before section(_, listed) {
+    every (_, parcel) in listed {
+      parcel.receiver is none or parcel.receiver == some(family) or parcel.giver == family
+    }
+  }
+
   parcels = world.quays.parcels
   sections = [
     section(

@@ -1,4 +1,5 @@
 // One player's household, and the rules for changing it. Other modules can't write its fields.
+import sha256
 import server/store
 import ./almanac { Port, Strain }
 import ./culture { Portion }
@@ -16,7 +17,7 @@ const absence = 24h  // After this long with nobody in the kitchen, its jars go 
 pub type KeyHash = [u8; 32]
 
 pub type Household {
-  pub readonly key_hash: KeyHash,
+  key_hash: KeyHash,  // This is private, so that no reply can be made from it.
   pub readonly recipe: Recipe,
   pub readonly jars: List<Jar>,
   pub readonly last_active: Moment,
@@ -40,6 +41,10 @@ pub fn Household.new(family: Name, key_hash: KeyHash, recipe: Recipe, now: Momen
   mother = Jar("mother", recipe.after_the_crossing(), :starter(family))
   Household { key_hash, recipe, jars: [mother], last_active: now }
 }
+
+pub fn Household.opens_with(self, key: Str) -> Bool { @key_hash == sha256.sha256(key) }
+
+pub fn Household.has_same_key_as(self, other: Household) -> Bool { @key_hash == other.key_hash }
 
 pub fn Household.jar(self, name: Name) -> Jar { @jars[@position(name)] }
 

@@ -2,7 +2,7 @@
 import server/saved_state
 import ./commands
 import ./home { Recipe }
-import ./household { Household }
+import ./household { Household, KeyHash }
 import ./jar { Jar }
 import ./names { Name }
 import ./protocol
@@ -21,8 +21,8 @@ pub fn new_game(families: [Name], recipe: Recipe = usual_recipe) -> Game {
   game
 }
 
-pub fn Game.found(edit self, family: Name, recipe: Recipe) {
-  @world.found(family, Household(family, [0; 32], recipe, @now)) catch e { panic("{e.explain()}") }
+pub fn Game.found(edit self, family: Name, recipe: Recipe, key_hash: KeyHash = [0; 32]) {
+  @world.found(family, Household(family, key_hash, recipe, @now)) catch e { panic("{e.explain()}") }
 }
 
 // Handles a line as talk.stet does, and returns the reply.

@@ -155,6 +155,14 @@ pub fn Quays.collect(
     family == receiver or family == result.giver
   }
 
+  // Anyone else is refused just as if there were no such parcel.
+  claim if (old @parcels).row(number) is some(parcel)
+      and parcel.receiver is some(receiver)
+      and family != receiver
+      and family != parcel.giver {
+    fails Refusal.no_such_parcel(number)
+  }
+
   // The shelf gains exactly what the parcel held.
   claim if succeeds {
     every strain: Strain {

@@ -2,6 +2,7 @@
 import random { Rng }
 import ./almanac { Port }
 import ./home
+import ./household { KeyHash }
 import ./names { Name }
 import ./playing { Game }
 import ./voyage { Weather }
@@ -27,9 +28,12 @@ pub type Act =
 
 pub data Turn { family: Name, act: Act, line: Text }
 
-pub fn new_game(edit rng: Rng) -> Game {
+pub fn new_game(edit rng: Rng, key_hashes: [KeyHash; 3] = [[0; 32]; 3]) -> Game {
   var game = Game {}
-  for family in families { game.found(family, pick(edit rng, home.recipes)) }
+  for at, family in families {
+    game.found(family, pick(edit rng, home.recipes), key_hashes[at])
+  }
+
   game
 }
 

@@ -96,6 +96,8 @@ fn next_line(edit connection: listener.Connection, family: Name, edit letters_se
 
 // Returns none if the player is leaving.
 fn answer_player(family: Name, line: Str) -> Text? {
+  claim never uses Household.opens_with
+
   match protocol.parse(line) {
     :query(query) => queries.run(database.state(), family, query, Clock.now())
     :command(command) => {

@@ -1,5 +1,4 @@
 // The saved world that all players share.
-import sha256
 import server/saved_state
 import server/store
 import ./almanac { Strain }
@@ -39,7 +38,7 @@ pub World is saved_state.Stored {
     // The heirloom that a household is proved to keep is the one in its recipe.
     families_stay = after.households.all_changes(before.households, (_, was, now) => {
       earlier = was else return true
-      now is some(later) and later.key_hash == earlier.key_hash and later.recipe == earlier.recipe
+      now is some(later) and later.has_same_key_as(earlier) and later.recipe == earlier.recipe
     })
 
     kept_families =
@@ -73,10 +72,10 @@ pub fn World.found(edit self, family: Name, take household: Household) {
 
 // A key is 16 random bytes, so there's no need to slow down guesses.
 pub fn World.is_key_of(self, family: Name, key: Str) -> Bool {
-  claim result == (@households.row(family)?.key_hash == some(sha256.sha256(key)))
+  claim result == (@households.row(family) is some(household) and household.opens_with(key))
 
   household = @households.get(family) else return false
-  household.key_hash == sha256.sha256(key)
+  household.opens_with(key)
 }
 
 // Returns a household as it is now. The family has to exist, as a signed-in player's does.
