@@ -31,6 +31,11 @@ fn found(family: Str) -> Text {
     else panic("no key in {reply}")
 }
 
+fn come_back(connection: Str, way_back: Str) {
+  connect(connection)
+  expect send(connection, way_back).starts_with("Welcome back")
+}
+
 test "a household survives a power failure, and only its own key opens it" {
   with_server(() => {
     (anns_key, bos_key) = (found("ann"), found("bo"))
@@ -160,6 +165,37 @@ test "whatever fails, a gift is on the shelf or on the quay, and a confirmed one
     is_on_quay = send("later", "quay").contains("spare, lively, 3,000 cells")
     expect is_on_shelf != is_on_quay
     expect is_on_quay or not reply.starts_with("You leave")
+  })
+}
+
+// Taking changes a shelf, the quay, the gift records and the giver's mailbox.
+test "whatever fails, a gift is collected entirely or not at all, and a confirmed one stays" {
+  with_server(() => {
+    (anns_key, bos_key) = (found("ann"), found("bo"))
+    _ = send("ann", "divide mother spare")
+    _ = send("ann", "give spare to bo Hello")
+    _ = receive("bo")
+    reply = simulate(() => send("bo", "take 1 anns"))
+    was_announced = receive("ann").contains("collected your gift 1")
+
+    come_back("ann-later", anns_key)
+    come_back("bo-later", bos_key)
+    is_collected = send("bo-later", "look").contains("anns  ")
+    expect is_collected or not (reply.starts_with("You unwrap") or was_announced)
+    expect not (is_collected and reply.contains("it didn't happen"))
+    expect send("bo-later", "quay").contains("spare, lively, 3,000 cells") != is_collected
+    expect send("bo-later", "tree 1").starts_with("Gift 1, from the Ann family") == is_collected
+    expect send("ann-later", "letters").contains("collected your gift 1") == is_collected
+
+    // Trying again never brings a second jar or a second letter, and the outcome is on disk.
+    expect send("bo-later", "take 1 anns").starts_with("You unwrap") != is_collected
+    power_loss()
+    start([])
+    come_back("ann-last", anns_key)
+    come_back("bo-last", bos_key)
+    expect send("bo-last", "look anns").starts_with("anns: lively, 3,000 cells")
+    expect send("bo-last", "quay") == "There's nothing on the quay but rope and gulls."
+    expect send("ann-last", "letters").count("collected your gift 1") == 1
   })
 }
 
