@@ -220,3 +220,73 @@ test "letters come at once to a player who is there, and wait for one who isn't"
       == [false, true, true]
   })
 }
+
+// ## Several connections to one household
+
+// Founds Ann's household with two jars of 3,000 cells, and sends it each line from a connection of
+// its own, all at once. Returns the replies.
+fn race_for_ann(lines: [Str]) -> List<Text> {
+  way_back = found("ann")
+  _ = send("ann", "divide mother spare")
+  for at in 0..lines.size { come_back("ann-{at}", way_back) }
+  simulate(only: [], () => tasks.map_index(lines.size, at => send("ann-{at}", lines[at])))
+}
+
+// Returns the size of each jar that a reply lists.
+fn cell_counts(reply: Str) -> List<Int> {
+  reply.lines().filter_map(line => {
+    (before, after) = line.cut_text(" cells")
+    _ = try after
+    (try before.words().last()).replace(",", "").to_int()
+  })
+}
+
+test "when several connections change one shelf at once, none of the changes is lost" {
+  with_server(() => {
+    replies = race_for_ann(["divide mother a", "divide mother b", "feed spare", "dry spare"])
+    expect replies[..2].all(reply => reply.starts_with("You spoon 50% of mother"))
+    expect replies[3].starts_with("You spread spare")
+
+    shelf = send("ann", "look")
+    is_fed = replies[2].starts_with("You feed spare")
+    expect is_fed or replies[2] == "! spare is dried. First: revive spare"
+    expect shelf.starts_with(if is_fed { "Day 3," } else { "Day 2," })
+
+    [mother, spare, first, second] = cell_counts(shelf) else panic("{shelf}")
+    expect (mother, first, second) == (751, 1_500, 749) and (spare > 3_000) == is_fed
+  })
+}
+
+test "two connections can't each part with one of the last two jars that have the heirloom" {
+  with_server(() => {
+    replies = race_for_ann(["toss mother", each("toss spare", "leave spare")])
+    expect replies.count(reply => reply.starts_with("You ")) == 1
+    expect replies.count(reply => reply.contains(" has the last of your ")) == 1
+    expect cell_counts(send("ann", "look")) == [3_000]
+  })
+}
+
+test "a jar that several connections blend and give at once goes to just one place" {
+  with_server(() => {
+    replies = race_for_ann(["blend spare into mother", "leave spare", "leave spare"])
+    expect replies.count(reply => reply == "! You have no jar called spare.") == 2
+    (shelf, quay) = (cell_counts(send("ann", "look")), cell_counts(send("ann", "quay")))
+    if replies[0].starts_with("You stir") {
+      expect shelf == [6_000] and quay.is_empty()
+    } else {
+      // The quay lists the parcel as free to anyone, and again as left by Ann.
+      expect shelf == [3_000] and quay == [3_000, 3_000]
+    }
+  })
+}
+
+test "each of a household's connections gets its letters" {
+  with_server(() => {
+    come_back("ann-too", found("ann"))
+    _ = found("bo")
+    for line in ["divide mother spare", "give spare to ann"] { _ = send("bo", line) }
+    for connection in ["ann", "ann-too"] {
+      expect receive(connection) == "* The Bo family left gift 1 for you in Bellhaven."
+    }
+  })
+}
