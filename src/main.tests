@@ -2,7 +2,7 @@
 import codec
 import sha256
 import tasks
-import server/scenarios { day, move_clock, power_loss, set_disk_fault, start, write_bytes }
+import server/scenarios { day, move_clock, power_loss, set_disk_fault, start, wait, write_bytes }
 
 with scenarios
 
@@ -288,5 +288,65 @@ test "each of a household's connections gets its letters" {
     for connection in ["ann", "ann-too"] {
       expect receive(connection) == "* The Bo family left gift 1 for you in Bellhaven."
     }
+  })
+}
+
+// ## Limits on a connection
+
+// Expects the server to stay silent for nearly this long, and then to say goodbye and hang up.
+fn expect_goodbye_after(connection: Str, silence: Duration) {
+  wait(silence - 10s)
+  early = write_bytes(connection, "", 1s)
+  expect early.bytes().is_empty() and not early.is_closed()
+
+  last = write_bytes(connection, "", 20s)
+  expect last.bytes() == "! You've been quiet for a while, so goodbye. Your jars will keep.\n\n"
+  expect last.is_closed()
+}
+
+test "a visitor may be silent for five minutes, counted from their last line" {
+  with_server(() => {
+    connect("visitor")
+    if each(false, true) {
+      wait(4m)
+      expect send("visitor", "help").starts_with("THE TRAVELING STARTER")
+    }
+
+    expect_goodbye_after("visitor", 5m)
+  })
+}
+
+test "a player may be silent for an hour, counted from their last line, and can then come back" {
+  with_server(() => {
+    way_back = found("ann")
+    shelf = send("ann", "look")
+    if each(false, true) {
+      wait(59m)
+      expect send("ann", "look") == shelf
+    }
+
+    expect_goodbye_after("ann", 1h)
+    come_back("later", way_back)
+    expect send("later", "look") == shelf
+    expect_goodbye_after("later", 1h)
+  })
+}
+
+test "a letter doesn't put off a silent player's goodbye" {
+  with_server(() => {
+    _ = (found("bo"), found("ann"))
+    wait(40m)
+    for line in ["divide mother spare", "give spare to ann"] { _ = send("bo", line) }
+    expect receive("ann").starts_with("* The Bo family left gift 1")
+    expect_goodbye_after("ann", 20m)
+  })
+}
+
+test "a line may have 1,024 bytes, and a longer one closes the connection" {
+  with_server(() => {
+    if each(false, true) { _ = found("ann") } else { connect("ann") }
+    expect not send("ann", "help".pad_end(1_024)).starts_with("!")
+    last = write_bytes("ann", "{"help".pad_end(1_025)}\n", 5s)
+    expect last.bytes() == "! That line was too long.\n\n" and last.is_closed()
   })
 }
