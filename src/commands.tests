@@ -176,6 +176,17 @@ test "who shows where each household is, and what it longs for" {
     """
 }
 
+test "who lists only the twenty households that were active last" {
+  var game = new_game([])
+  for i in 1..=21 {
+    game.now += 1s
+    game.found(Name("family-{i}"), playing.usual_recipe)
+  }
+
+  rows = game.send("family-1", "who").lines()[2..].map(row => "{row.trim().cut(' ').0}")
+  expect rows == List.filled_by(20, at => "Family-{21 - at}")
+}
+
 test "spooning is dividing and then blending, with no need for a spare jar" {
   var game = new_game(["ann", "bo"])
   for family in ["ann", "bo"] { game.play(family, ["divide mother dough", "feed dough"]) }

@@ -98,3 +98,20 @@ test "a family hears, once, that its gift helped to bake another's loaf" {
       day {game.household("ann").day}  Ann  the hearthround of the Ulmark fells
     """
 }
+
+test "homecomings lists only twenty families" {
+  var game = new_game(["ann"])
+  game.go_astray(:embermoss)
+  _ = game.recover(playing.usual_recipe)
+  game.play("ann", ["leave part-0"])
+  for number in 1..=20 {
+    family = Name("family-{number}")
+    game.found(family, playing.usual_recipe)
+    game.play(family, ["sail {game.household("ann").port.name}", "take {number} loan"])
+    game.play(family, ["bake loan", "leave loan"])
+  }
+
+  // Ann took the longest.
+  listed = game.send("ann", "homecomings")
+  expect listed.count(" Family-") == 20 and not listed.contains("Ann")
+}

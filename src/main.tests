@@ -2,7 +2,9 @@
 import codec
 import sha256
 import tasks
-import server/scenarios { day, move_clock, power_loss, set_disk_fault, start, wait, write_bytes }
+import server/scenarios {
+  close, day, move_clock, power_loss, set_disk_fault, start, wait, write_bytes,
+}
 
 with scenarios
 
@@ -103,11 +105,19 @@ test "a visitor is told about a typo or a full disk, and can try again" {
   })
 }
 
-test "one address can't found households without limit" {
+test "one address can found a hundred households, and a hundred more in an hour" {
   with_server(() => {
-    for i in 0..100 { _ = found("family-{i}") }
-    connect("late")
-    expect send("late", "new late").starts_with("! Many households have come from your address")
+    for hour in 0..2 {
+      for i in 0..100 {
+        _ = found("family-{hour}-{i}")
+        close("family-{hour}-{i}")
+      }
+
+      connect("late")
+      expect send("late", "new late").starts_with("! Many households have come from your address")
+      close("late")
+      wait(1h)
+    }
   })
 }
 

@@ -58,6 +58,26 @@ test "a gift that's taken back isn't part of any tree" {
   expect game.send("ann", "tree 1") == "! No gift 1 has changed hands."
 }
 
+test "a gift's own ancestors are drawn only if the tree then has at most sixty branches" {
+  var game = new_game(["ann", "bo", "cy"])
+  gifts = each(58, 59)
+  for number in 1..=gifts {
+    game.play("ann", ["divide mother pinch 1", "give pinch to bo"])
+    game.play("bo", ["take {number} pinch", "blend pinch into mother"])
+  }
+
+  game.play("bo", ["divide mother spare", "give spare to cy"])
+  game.play("cy", ["take {gifts + 1} bos"])
+
+  // Bo's starter is a branch too, and so is the gift to Cy.
+  drawn = game.send("cy", "tree bos")
+  if gifts == 58 {
+    expect drawn.count("% ") == 60
+  } else {
+    expect drawn.count("% ") == 1 and drawn.ends_with("`-- for what came before: tree 60")
+  }
+}
+
 test "a jar that's passed to and fro has a long tree, read in parts, until the quota stops it" {
   var game = new_game(["ann", "bo"])
   game.play("ann", ["divide mother ball"])

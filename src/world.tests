@@ -120,3 +120,12 @@ test "the store refuses to remove a household, or to give it another key or reci
 
   expect not game.would_save((edit world) => world.households.remove("ann"))
 }
+
+test "the world holds 100,000 households" {
+  set_time_limit(120s)
+  var game = new_game(["ann"])
+  household = game.household("ann")
+  for i in 1..100_000 { game.world.found(Name("family-{i}"), household) }
+  expect game.world.found("bo", household) fails :world_full
+  game.play("ann", ["feed mother"])
+}
