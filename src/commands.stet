@@ -57,6 +57,15 @@ pub fn run(
     }
   }
 
+  // Drying and voyages never wipe out a strain in any jar.
+  claim if succeeds and command is :dry(_) | :sail(_) {
+    every jar: Name {
+      every strain: Strain {
+        if (old world).in_jar(family, jar, strain) > 0 { world.in_jar(family, jar, strain) > 0 }
+      }
+    }
+  }
+
   // A command leaves every cell of a jar that it isn't about. Reviving and baking leave them all.
   claim if succeeds {
     every name: Name {
@@ -107,6 +116,7 @@ pub fn run(
       and parcel.giver == family
       and parcel.receiver == receiver
       and parcel.note == note
+      and (old world).households.row(family)?.port == some(parcel.port)
       and (old world).jar(family, name)?.culture == some(parcel.jar.culture)
       and world.jar(family, name) is none
   }
@@ -231,6 +241,7 @@ fn feed(edit household: Household, name: Name, days: FeedingDays) -> Text {
 fn dry(edit household: Household, name: Name) -> Text {
   claim household.has_no_new_strain(old household)
   claim household.no_jar_gained_a_strain(old household)
+  claim household.no_jar_lost_a_strain(old household)
   claim household.differs_only_at(old household, name)
 
   before = household.jar(name)
@@ -287,6 +298,7 @@ fn revive_dormant(edit household: Household) -> Text {
 fn sail(edit household: Household, to: Port, weather: Weather) -> Text {
   claim household.has_no_new_strain(old household)
   claim household.no_jar_gained_a_strain(old household)
+  claim household.no_jar_lost_a_strain(old household)
 
   before = copy household.jars
   voyage = household.sail(to, weather)

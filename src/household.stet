@@ -114,7 +114,12 @@ pub spec fn Household.no_jar_gained_a_strain(self, before: Household) -> Bool {
   }
 }
 
-// The same, except that the local flour may have brought its strains to the jar that was fed.
+pub spec fn Household.no_jar_lost_a_strain(self, before: Household) -> Bool {
+  before.no_jar_gained_a_strain(self)
+}
+
+// Whether no jar gained a strain, except that the local flour brought its own to the jar that was
+// fed.
 pub spec fn Household.gained_only_flour(self, before: Household, fed: Name) -> Bool {
   every name: Name {
     every strain: Strain {
