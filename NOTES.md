@@ -14,6 +14,7 @@ SPEC.md is a short brief. These are the readings that were chosen, and the owner
 5. A gift arrives once, unchanged, and only with someone it was meant for.
 6. Nobody else can touch my jars.
 7. What the server has told me is done stays done, even if it crashes.
+8. Nothing that the server tells other players gives away my key, or the note of a gift that's waiting for me.
 
 ## Other rules that a player would notice
 - Every household lands in Bellhaven, with a recipe drawn at random.
@@ -22,7 +23,7 @@ SPEC.md is a short brief. These are the readings that were chosen, and the owner
 - When a jar is divided, a cell that can't be shared stays behind. A division that would leave the new jar empty is refused.
 - Feeding never takes an heirloom below one cell, and the last jar with the family's heirloom can't be tossed or given away.
 - Baking uses up no cells. A jar with fewer than 2,000 gives less rise.
-- A shelf holds 8 jars, and a jar holds 100,000 cells. One command feeds for at most 14 days.
+- A shelf holds 8 jars, each with a different name, and a jar holds 100,000 cells. One command feeds for at most 14 days.
 - A gift has to be collected in the port where it was left. It doesn't change or go dormant on the quay, and its giver can take it back until then.
 - A household may have 8 gifts waiting, and may collect 1,000 in all.
 - Once a gift is collected, anyone can read its note and its tree, with `tree NUMBER`.
@@ -31,4 +32,4 @@ SPEC.md is a short brief. These are the readings that were chosen, and the owner
 - The lists in `who`, `homecomings`, `quay` and `letters` stop at 20. A returning player is sent the letters since their last change, even if they've seen them.
 - A lost key can't be replaced, and its family's name stays taken. A household may have several connections at once.
 - The world holds 100,000 households. One address may try to found 100 at once, and 100 more each hour.
-- A mistyped command leaves the connection open. A wrong key or a line of over 1,024 bytes closes it, and so does silence for an hour, or for five minutes before signing in.
+- A mistyped command leaves the connection open. A wrong key or a line of over 1,024 bytes closes it, and so does silence for an hour, or for five minutes before signing in. A line that has begun to arrive has five minutes to finish.

@@ -352,6 +352,14 @@ test "a letter doesn't put off a silent player's goodbye" {
   })
 }
 
+test "a player has five minutes to finish a line that they've begun" {
+  with_server(() => {
+    _ = found("ann")
+    _ = write_bytes("ann", "loo", 1s)
+    expect_goodbye_after("ann", 5m)
+  })
+}
+
 test "a line may have 1,024 bytes, and a longer one closes the connection" {
   with_server(() => {
     if each(false, true) { _ = found("ann") } else { connect("ann") }
