@@ -44,22 +44,39 @@ Each reply ends with an empty line, and a refusal begins with `!`. A letter abou
 
 ## What's proved
 
-- Dividing, blending and spooning leave a household with exactly as many cells of every strain as it had.
-- A strain comes into a household only in a gift that it collects, or with the local flour when it feeds a jar. Feeding adds strains only to the jar that's fed, a new jar has only its parent's strains, and drying and voyages neither add a strain nor wipe one out.
-- After 24 hours' absence no jar is lively, and none has lost a cell. The rules never refuse to revive a jar on your shelf, and reviving leaves it lively with the same cells.
-- A household always has a jar with its heirloom strain in it.
-- A parcel holds exactly the cells that left the giver's shelf, and adds exactly those to the collector's. Collecting removes it from the quay. One that's addressed to a family goes only to them, or back to its giver.
-- A player's command never changes another household's jars.
+These are proved of what each command saves, from the point where its line has been parsed:
 
-The proofs about saved rows assume that the store's tables work as documented.
+- **Dividing, blending and spooning** move the asked share of each strain from one named jar to the other, rounded down. No cell is made or lost, and no third jar gains or loses any.
+- **Ancestry.** A strain comes into a jar only from the jar that it was divided from or that was poured into it, with the local flour when that jar is fed, or in a gift that's collected as that jar. Drying and voyages neither add a strain nor wipe one out.
+- **Other jars.** Apart from a voyage, a command changes the cells of only the jars that it names. Baking and reviving change none.
+- **Reviving.** The rules never refuse `revive`, or `revive JAR` for a jar on your shelf. Plain `revive` leaves every jar lively but the dried ones, and `revive JAR` leaves that jar lively.
+- **The heirloom.** A household always has a jar with its own heirloom strain in it, and no two of its jars have the same name.
+- **Gifts.** Giving and collecting keep the total of every strain on the shelf and the quays. A parcel has exactly the cells of the jar that was given, and arrives with them, in the port where it was left. Collecting removes it from the quay and records it truly, unless its giver took it back. One that's addressed to a family goes only to them, or back to its giver. No other command touches a parcel or a record.
+- **Other households.** A command never changes another household's jars, and founding a household never replaces one.
+
+These are proved of one part of the server, and the code around that part is only tested:
+
+- Bringing a household up to date after 24 hours' absence leaves no jar lively, and loses no cell. That every reply and command does so first is tested.
+- The quay hands a parcel to anyone it's meant for who is in its port, has room and a free name for it, and has collected fewer than 1,000 gifts. That `take` then succeeds is tested.
+- A connection runs commands and queries only for a family that it founded, or whose key it gave. That a new key is the one whose hash is saved, and that near misses are refused, is tested.
+- A parcel that's addressed to a family is listed only for them and its giver, and its letter goes only to them. Anyone else who tries to take it is refused as if it weren't there.
+
+The store's rules are proved for every change that's saved, and are also checked at run time: a household is never removed and keeps its key and recipe, a parcel doesn't change on the quay, and a gift's record is never changed or removed.
+
+The compiler checks that only commands and founding save a household, and that no module but household.stet can read a key's hash.
+
+The proofs cover calls that return, so they don't rule out a panic, which would end that connection and save nothing. They assume that the store works as documented, which includes discarding a refused change. A change that the rules allow, even `revive`, still fails if the disk is full.
 
 ## What's only tested
 
-- That a line is parsed as the right command, that a key opens only its own household, and all that the replies say.
-- That dividing, blending and giving succeed when they should, and that a blended jar has only the strains of the two that went into it.
-- The shares in family trees, which random play checks for an ancestor of every strain in every jar.
+- That a line is parsed as the right command, and all that the replies and letters say.
+- That commands other than `revive` succeed when they should, and the amounts by which feeding, drying and voyages change a jar.
+- The shares in family trees. Random play, with a different recipe for each family and in every port, checks that every strain in every jar has an ancestor that really had it.
+- That no reply to a signed-in player depends on a key, and that none to a third family depends on the note of an uncollected gift. Each is tested by playing one game in two worlds that differ only in that secret. Timing isn't compared.
 - That a lone player can recover each of the 120 family recipes, even from the last cell of the heirloom.
-- That confirmed changes survive crashes and disk faults, and that only one of several players racing for a gift or a name gets it.
+- That confirmed changes survive crashes and disk faults, and that leaving or collecting a gift happens entirely or not at all.
+- That only one of several players racing for a gift or a name gets it, and that several connections to one household lose none of each other's changes.
+- The limits in NOTES.md, such as those on silence, lines, lists and founding.
 
 ## How it's built
 
