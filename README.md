@@ -51,7 +51,7 @@ These are proved of what each command saves, from the point where its line has b
 - **Other jars.** Apart from a voyage, a command changes the cells of only the jars that it names. Baking and reviving change none.
 - **Reviving.** The rules never refuse `revive`, or `revive JAR` for a jar on your shelf. Plain `revive` leaves every jar lively but the dried ones, and `revive JAR` leaves that jar lively.
 - **The heirloom.** A household always has a jar with its own heirloom strain in it, and no two of its jars have the same name.
-- **Gifts.** Giving and collecting keep the total of every strain on the shelf and the quays. A parcel has exactly the cells of the jar that was given, and arrives with them, in the port where it was left. Collecting removes it from the quay and records it truly, unless its giver took it back. One that's addressed to a family goes only to them, or back to its giver. No other command touches a parcel or a record.
+- **Gifts.** Giving and collecting keep the total of every strain on the shelf and the quays. A parcel has exactly the cells of the jar that was given, and arrives with them, in the port where it was left. Collecting removes it from the quay. Unless its giver is taking it back, that also makes a true record of the gift. One that's addressed to a family goes only to them, or back to its giver. No other command touches a parcel or a record.
 - **Other households.** A command never changes another household's jars, and founding a household never replaces one.
 
 These are proved of one part of the server, and the code around that part is only tested:
