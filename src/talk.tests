@@ -1,8 +1,8 @@
 // These tests answer lines over a real store, on a fake disk that can run out of room.
-import system { FakeDisk }
+import system { FakeDisk, FakeEnv }
 import server/saved_state
 
-with Fs, Disk, FileInfo, FileControl = FakeDisk.new()
+with Fs, Disk, FileInfo, FileControl = FakeDisk.new(), Env = FakeEnv {}
 
 const unsaved = "! That couldn't be saved, so it didn't happen."
 
@@ -26,4 +26,37 @@ test "a dormant starter can be revived when the disk has no room left" {
     expect send("ann", "revive").ends_with("mother wakes, just as you left it.")
     expect send("ann", "look mother").starts_with("mother: lively")
   }
+}
+
+type Revival = all | mother | flakes | spare
+type Revivals = List<Revival> where it.size <= 6
+
+// The store's reserve is small, so a `revive` that has nothing to wake mustn't use it up.
+test "on a full disk, a revive is saved exactly when it has a jar to wake" (
+  revivals: Revivals,
+  is_away: Bool,
+) {
+  with saved_state.Store = database.open_in("data") {
+    _ = found("ann")
+    for line in ["divide mother flakes", "dry flakes", "divide mother spare"] {
+      _ = send("ann", line)
+    }
+
+    if is_away { _ = tasks.sleep(24h) }
+    Disk.free_bytes = 0
+    expect send("ann", "feed spare").starts_with("!")
+    for revival in revivals {
+      asleep = sleeping_jars("ann")
+      woken =
+        asleep.filter(name => if revival is :all { name != "flakes" } else { name == revival.name })
+      reply = send("ann", if revival is :all { "revive" } else { "revive {revival.name}" })
+      expect (reply == unsaved) == woken.is_empty()
+      expect sleeping_jars("ann") == asleep.filter(name => not woken.has(name))
+    }
+  }
+}
+
+fn sleeping_jars(family: Name) -> List<Name> {
+  jars = database.state().household(family, Clock.now()).jars
+  jars.filter(jar => jar.condition is not :lively).map(jar => jar.name)
 }
