@@ -65,7 +65,7 @@ The store's rules are proved for every change that's saved, and are also checked
 
 The compiler checks that only commands and founding save a household, and that no module but household.stet can read a key's hash.
 
-The proofs cover calls that return, so they don't rule out a panic, which would end that connection and save nothing. They assume that the store works as documented, which includes discarding a refused change. A change that the rules allow, even `revive`, still fails if the disk is full.
+The proofs cover calls that return, so they don't rule out a panic, which would end that connection and save nothing. They assume that the store works as documented, which includes discarding a refused change. A change that the rules allow can still fail if the disk is broken, or if it or the memory is full.
 
 ## What's only tested
 
@@ -75,6 +75,7 @@ The proofs cover calls that return, so they don't rule out a panic, which would 
 - That no reply to a signed-in player depends on a key, and that none to a third family depends on the note of an uncollected gift. Each is tested by playing one game in two worlds that differ only in that secret. Timing isn't compared.
 - That a lone player can recover each of the 120 family recipes, even from the last cell of the heirloom.
 - That confirmed changes survive crashes and disk faults, and that leaving or collecting a gift happens entirely or not at all.
+- That `revive` still wakes a jar when the disk is full. It uses the store's reserve, which is about a megabyte, and fails once that's spent.
 - That only one of several players racing for a gift or a name gets it, and that several connections to one household lose none of each other's changes.
 - The limits in NOTES.md, such as those on silence, lines, lists and founding.
 

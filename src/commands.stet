@@ -186,6 +186,15 @@ pub fn run(
   reply
 }
 
+pub fn wakes_a_jar(world: World, family: Name, command: Command, now: Moment) -> Bool {
+  match command {
+    :revive(name) => world.household(family, now).jars
+      .any(jar => jar.name == name and jar.condition is not :lively)
+    :revive_dormant => world.household(family, now).jars.any(jar => jar.condition is :dormant)
+    else => false
+  }
+}
+
 // Which jar a command pours from, which it pours into, and how many percent.
 spec fn pouring(command: Command) -> (Name, Name, Int)? {
   match command {

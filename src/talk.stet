@@ -102,10 +102,11 @@ fn answer_player(family: Name, line: Str) -> Text? {
     :query(query) => queries.run(database.state(), family, query, Clock.now())
     :command(command) => {
       weather = Weather.all[Random.below(Weather.all.size)]
-      database.change(
-        rules.no_caller(),
-        (world, tx) => commands.run(edit world, family, command, tx.now, weather),
-      )
+      database.change(rules.no_caller(), (world, tx) => {
+        // The store keeps a small reserve of disk and memory, and it goes to waking jars.
+        if commands.wakes_a_jar(world, family, command, tx.now) { tx.allow_when_full() }
+        commands.run(edit world, family, command, tx.now, weather)
+      })
     }
     :quit => none
   }

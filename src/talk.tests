@@ -20,11 +20,13 @@ fn send(family: Name, line: Str) -> Text {
 test "a dormant starter can be revived when the disk has no room left" {
   with saved_state.Store = database.open_in("data") {
     _ = found("ann")
+    for line in ["divide mother flakes", "dry flakes"] { _ = send("ann", line) }
     _ = tasks.sleep(24h)
     Disk.free_bytes = 0
-    expect send("ann", "divide mother spare") == unsaved
+    if each(false, true) { expect send("ann", "divide mother spare") == unsaved }
     expect send("ann", "revive").ends_with("mother wakes, just as you left it.")
     expect send("ann", "look mother").starts_with("mother: lively")
+    expect send("ann", "revive flakes").ends_with("flakes is bubbling.")
   }
 }
 
