@@ -29,8 +29,12 @@ fn connect(connection: Str) {
 fn found(family: Str) -> Text {
   connect(family)
   reply = send(family, "new {family}")
-  reply.lines().first_where(line => line.starts_with("  return {family} "))
-    else panic("no key in {reply}")
+  way_back_in(reply) else panic("no key in {reply}")
+}
+
+fn way_back_in(reply: Str) -> Text? {
+  line = try reply.lines().first_where(line => line.starts_with("  return "))
+  line
 }
 
 fn come_back(connection: Str, way_back: Str) {
@@ -102,6 +106,20 @@ test "a visitor is told about a typo or a full disk, and can try again" {
     expect send("visitor", "new ann") == "! That couldn't be saved, so it didn't happen."
     set_disk_fault(:ok)
     expect send("visitor", "new ann\r").contains("return ann ")
+  })
+}
+
+test "a new family's key isn't held back behind the commands that were sent with it" {
+  with_server(() => {
+    connect("ann")
+    set_disk_fault(:slow(2s))
+    reply = write_bytes("ann", "new ann\n{"feed mother\n".repeat(20)}", 20s).bytes().utf8_lossy()
+    power_loss()
+    set_disk_fault(:ok)
+    start([])
+
+    expect reply.contains("  return ann ")
+    come_back("later", way_back_in(reply) else panic("no key in {reply}"))
   })
 }
 
