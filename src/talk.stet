@@ -184,8 +184,12 @@ fn report_unsaved(failure: error.Error) -> Text {
   "! That may not have been saved. Look before you try it again."
 }
 
-// An empty line marks the end of each reply.
-fn reply(edit connection: listener.Connection, text: Str) { connection.send("{text}\n\n") }
+// An empty line marks the end of each reply. It's flushed, since the next line may already be here
+// and wait for the disk.
+fn reply(edit connection: listener.Connection, text: Str) {
+  connection.send("{text}\n\n")
+  connection.flush()
+}
 
 pub fn send_goodbye(socket: net.Conn, reason: listener.EndReason) {
   message = match reason {
