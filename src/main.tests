@@ -123,6 +123,16 @@ test "a new family's key isn't held back behind the commands that were sent with
   })
 }
 
+test "a visitor whose household may have been saved is given its key" {
+  with_server(() => {
+    connect("ann")
+    set_disk_fault(:error)
+    reply = send("ann", "new ann")
+    expect reply.starts_with("! That may not have been saved.")
+    expect way_back_in(reply) is not none
+  })
+}
+
 test "one address can found a hundred households, and a hundred more in an hour" {
   with_server(() => {
     for hour in 0..2 {
