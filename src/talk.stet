@@ -118,11 +118,8 @@ fn sign_in(edit connection: listener.Connection) -> Name? {
   loop {
     connection.mark_idle()
     line = connection.read_line(max_line_size).utf8_lossy()
-    (text, door) = answer_visitor(line, connection.source()) catch e {
-      match e {
-        Refusal(refusal) => (report_refusal(refusal), Door.shut)
-        error.Error(failure) => (report_unsaved(failure), Door.shut)
-      }
+    (text, door) = answer_visitor(line, connection.source()) catch refusal {
+      (report_refusal(refusal), Door.shut)
     }
 
     reply(edit connection, text)
@@ -142,7 +139,13 @@ fn answer_visitor(line: Str, address: u64) -> (Text, Door) {
     :quit => (farewell, :turned_away)
     :found(family) => {
       if not rate.spend(foundings, "{address}", 1) { fail Refusal.founding_too_fast }
-      (found(family), :open(family))
+      key = codec.hex(Random.bytes(16))
+      greeting = found(family, key) catch error.Error(failure) {
+        advice = "Try again, and if the name is taken, use:\n  return {family} {key}"
+        return (report_unsaved(failure, advice), :shut)
+      }
+
+      (greeting, :open(family))
     }
     :come_back(family, key) if database.state().is_key_of(family, key) =>
       (welcome_back(family), :open(family))
@@ -150,10 +153,9 @@ fn answer_visitor(line: Str, address: u64) -> (Text, Door) {
   }
 }
 
-fn found(family: Name) -> Text {
+fn found(family: Name, key: Str) -> Text {
   claim if succeeds { World.found(_, family, _) returned _ }
 
-  key = codec.hex(Random.bytes(16))
   key_hash = sha256.sha256(key)
   recipe = home.recipes[Random.below(home.recipes.size)]
   memory = database.change(rules.no_caller(), (world, tx) => {
@@ -178,10 +180,11 @@ fn welcome_back(family: Name) -> Text {
 
 fn report_refusal(refusal: Refusal) -> Text { "! {refusal.explain()}" }
 
-fn report_unsaved(failure: error.Error) -> Text {
+// `advice` is for a change that may have been saved after all.
+fn report_unsaved(failure: error.Error, advice: Str = "Look before you try it again.") -> Text {
   Log.line("can't save a change: {failure}")
   if failure.had_no_effect() { return "! That couldn't be saved, so it didn't happen." }
-  "! That may not have been saved. Look before you try it again."
+  "! That may not have been saved. {advice}"
 }
 
 // An empty line marks the end of each reply. It's flushed, since the next line may already be here

@@ -6,6 +6,10 @@ with Fs, Disk, FileInfo, FileControl = FakeDisk.new(), Env = FakeEnv {}
 
 const unsaved = "! That couldn't be saved, so it didn't happen."
 
+fn arrive(family: Name) {
+  _ = found(family, "key") catch _ { panic("{family} wasn't founded") }
+}
+
 fn send(family: Name, line: Str) -> Text {
   answer = answer_player(family, line) catch e {
     match e {
@@ -19,7 +23,7 @@ fn send(family: Name, line: Str) -> Text {
 
 test "a dormant starter can be revived when the disk has no room left" {
   with saved_state.Store = database.open_in("data") {
-    _ = found("ann")
+    arrive("ann")
     for line in ["divide mother flakes", "dry flakes"] { _ = send("ann", line) }
     _ = tasks.sleep(24h)
     Disk.free_bytes = 0
@@ -39,7 +43,7 @@ test "on a full disk, a revive is saved exactly when it has a jar to wake" (
   is_away: Bool,
 ) {
   with saved_state.Store = database.open_in("data") {
-    _ = found("ann")
+    arrive("ann")
     for line in ["divide mother flakes", "dry flakes", "divide mother spare"] {
       _ = send("ann", line)
     }
@@ -74,7 +78,7 @@ test "however the disk fails, a visitor whose household is saved has been told i
 ) {
   var reply = ""
   with saved_state.Store = database.open_in("data") {
-    _ = found("bo")
+    arrive("bo")
     (Disk.failing_syncs, Disk.false_sync_failures) = (failing_syncs, lucky_syncs)
     Disk.power_loss_after = changes_before_power_loss
     reply = answer_visitor("new ann", 1).0 catch _ { "" }
