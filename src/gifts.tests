@@ -53,6 +53,13 @@ test "a gift that can't be given or shelved stays where it is" {
   game.play("bo", ["toss jar-7", "take 1"])
 }
 
+test "a give that stops before the family's name doesn't go to a family called To" {
+  var game = new_game(["ann", "to"])
+  game.play("ann", ["divide mother spare"])
+  expect game.send("ann", "give spare to") == "! It goes like this: give JAR to FAMILY [NOTE]"
+  expect game.send("ann", "give spare to to").contains("for the To family")
+}
+
 test "another homeland's heirloom can be given away, but is no substitute for a family's own" {
   var game = new_game(["ann"])
   game.found("bo", Recipe { ..playing.usual_recipe, homeland: :keth })
