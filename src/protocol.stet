@@ -57,6 +57,10 @@ pub type FeedingDays = Int where 1 <= it <= max_feeding_days
 
 pub fn parse(line: Str) -> Request {
   match line.lower_ascii().words().list() {
+    // These stop too soon. The short forms below would take the last word for a name.
+    ["give", _, "to"] => fail usage_of("give")
+    ["blend", _, "into"] => fail usage_of("blend")
+
     [] | ["look"] => :query(:look)
     ["look", jar] => :query(:look_at(parse_name(jar)))
     ["help"] => :query(:help)
@@ -94,9 +98,11 @@ pub fn parse(line: Str) -> Request {
     ["take", number, jar] => :command(:collect(parse_gift_number(number), parse_name(jar)))
     ["toss", jar] => :command(:toss(parse_name(jar)))
     ["quit"] => :quit
-    [word, ..] => fail Refusal.usage(guide.usage(word) else fail Refusal.unknown_command)
+    [word, ..] => fail usage_of(word)
   }
 }
+
+fn usage_of(word: Str) -> Refusal { :usage(guide.usage(word) else return :unknown_command) }
 
 fn parse_name(word: Str) -> Name { Name.of(word) else fail Refusal.bad_name }
 
