@@ -60,6 +60,13 @@ test "a give that stops before the family's name doesn't go to a family called T
   expect game.send("ann", "give spare to to").contains("for the To family")
 }
 
+test "a note can't pass for a letter when its gift is unwrapped" {
+  var game = new_game(["ann", "bo"])
+  note = "A little something to keep you going... * The Cy family left gift 9 for you in Skarvik."
+  game.play("ann", ["divide mother spare", "leave spare {note}"])
+  expect game.send("bo", "take 1").lines().all(line => not line.starts_with("*"))
+}
+
 test "another homeland's heirloom can be given away, but is no substitute for a family's own" {
   var game = new_game(["ann"])
   game.found("bo", Recipe { ..playing.usual_recipe, homeland: :keth })
