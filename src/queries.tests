@@ -81,3 +81,26 @@ test "a note is shown to its giver and its receiver, and once it's collected, to
   expect game.send("bo", "tree gift-1").contains("The flour is rye")
   expect game.send("cy", "tree 1").contains("The flour is rye")
 }
+
+// Every reply that can show a note to its giver, its receiver or a third family.
+fn replies_about_gift(note: Str) -> List<Text> {
+  var game = playing.new_game(families).with_gift_for_bo(note), replies = List<Text>()
+  for _ in ["waiting", "collected"] {
+    for family in families {
+      replies.append(game.probes(family).map(line => game.reply_to(family, line)))
+    }
+
+    _ = game.send("bo", "take 1")
+  }
+
+  replies
+}
+
+type WordSize = Int where 1 <= it <= 15
+type WordSizes = List<WordSize> where it.size <= 6
+
+test "a note stays inside one line of any reply that shows it" (word_sizes: WordSizes) {
+  note = (["Dear"] + word_sizes.map(size => "x".repeat(size))).join(" ")
+  expected = replies_about_gift("Hello").map(reply => reply.replace("\"Hello\"", "\"{note}\""))
+  expect replies_about_gift(note) == expected
+}
