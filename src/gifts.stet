@@ -2,7 +2,6 @@
 import ./household { Household }
 import ./jar { Jar }
 import ./kitchen
-import ./layout { paragraph }
 import ./names { Name, Note, capitalized, the_family }
 import ./quay { GiftNumber, Parcel }
 import ./refusal { Refusal }
@@ -82,7 +81,7 @@ pub fn collect(
     "You unwrap a jar from {the_family(parcel.giver)}.{quoted(parcel.note)}"
   }
 
-  "{paragraph(story)}\n{kitchen.census(household.jar(name))}"
+  "{story}\n{kitchen.census(household.jar(name))}"
 }
 
 // Whether `jar` is the name that a collected gift gets.
@@ -152,7 +151,8 @@ fn section(title: Str, parcels: [(GiftNumber, Parcel)]) -> Text? {
 
 fn addressee(receiver: Name?) -> Text { the_family(receiver else return "anyone") }
 
-// Returns the note in quotes after a space, or nothing if it's empty.
+// Returns the note in quotes after a space, or nothing if it's empty. Don't wrap it, or its giver
+// could begin a line that passes for a letter or a refusal.
 pub fn quoted(note: Note) -> Text {
   if note.is_empty() { "" } else { " \"{note}\"" }
 }
