@@ -1,3 +1,4 @@
+import ./gifts
 import ./playing { new_game }
 
 test "a tree follows a gift back through each family that passed it on" {
@@ -49,6 +50,29 @@ test "a gift leaves the tree when its strains die out" {
     |-- 81% the Bo family's starter from home (embermoss)
     `-- 19% rye flour (ashwhisker, vixen)
     """
+}
+
+test "a fading gift is in the tree for as long as its giver would be thanked for it" {
+  var game = new_game(["ann", "bo"])
+  game.play("ann", ["feed mother 14", "divide mother wild 1", "give wild to bo"])
+
+  // Rice keeps a trace of bellows in the jar, and less of that comes from the gift each day.
+  game.play("bo", ["take 1", "blend gift-1 into mother", "sail marabel"])
+  for _ in 0..30 {
+    game.play("bo", ["feed mother"])
+    var baked = copy game
+    gifts.thank_givers(
+      edit baked.world,
+      "bo",
+      game.household("bo"),
+      game.jar("bo", "mother"),
+      game.now,
+    )
+    expect game.send("bo", "tree mother").contains("gift 1,")
+      == baked.send("ann", "letters").contains("your gift was in it")
+  }
+
+  expect not game.send("bo", "tree mother").contains("gift 1,")
 }
 
 test "a gift that's taken back isn't part of any tree" {
