@@ -52,6 +52,22 @@ fn Game.check_step(self, before: Game, turn: Turn) {
   expect Set.of(names).size == names.size
 }
 
+// A tree has a main branch for each ancestor that lives on, and no gift in it comes from nowhere.
+fn Game.check_tree(edit self, family: Name, jar: Jar) {
+  lines = @send(family, "tree {jar.name}").lines().map(line => "{line}")
+  expect lines[0] == "What lives in {jar.name} came from:"
+  expect lines.count(line => line[1..].starts_with("-- "))
+    == jar.descent.sources.count(source => source.lives_on_in(jar.culture))
+
+  for at, line in lines {
+    if line.contains("% gift ") {
+      expect indent_of(lines.get(at + 1) else "") > indent_of(line)
+    }
+  }
+}
+
+fn indent_of(line: Str) -> Int { line.cut_text("-- ").0.size }
+
 const turns_in_a_game = 1_000
 
 test "whatever three families do, cells are conserved and every strain has an ancestor" (
@@ -65,7 +81,7 @@ test "whatever three families do, cells are conserved and every strain has an an
     before = copy game
     if game.send(turn.family, turn.line).starts_with("!") { continue }
     game.check_step(before, turn)
-    for jar in game.household(turn.family).jars { game.play(turn.family, ["tree {jar.name}"]) }
+    for jar in game.household(turn.family).jars { game.check_tree(turn.family, jar) }
   }
 }
 
