@@ -46,12 +46,13 @@ fn draw(world: World, title: Str, jar: Jar) -> Text {
   drawing.text
 }
 
-// Returns the ancestors of which something is left, the largest first.
+// Returns the ancestors of which something is left, the largest first. Parts are rounded up, so
+// that none that lives on is lost.
 fn branches_of(descent: Descent, parts: [Int; 10]) -> List<Branch> {
   descent.sources
     .map(source => Branch {
       ancestor: source.ancestor,
-      parts: per_strain(strain => parts[Int(strain)] * source.share(strain) / whole),
+      parts: per_strain(strain => (parts[Int(strain)] * source.share(strain)).ceil_div(whole)),
     })
     .filter(branch => branch.size() > 0)
     .sorted_by(branch => -branch.size())
