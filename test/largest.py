@@ -5,6 +5,7 @@ import os
 import socket
 import subprocess
 import time
+import timeit
 from concurrent.futures import ThreadPoolExecutor
 
 PORT = int(os.environ["PORT"])
@@ -37,6 +38,13 @@ class Player:
             assert not reply.startswith("!"), f"{line}: {reply}"
         return reply
 
+    def give(self, jar, family):
+        return self.do(f"give {jar} to {family}").split()[-1].rstrip(".")
+
+    # The best of many tries is hardly affected by what else the machine is doing.
+    def best_time(self, line):
+        return min(timeit.repeat(lambda: self.do(line), number=1, repeat=200))
+
 
 def fill_a_shelf_with_gifts():
     ann, bo = Player("ann"), Player("bo")
@@ -55,6 +63,22 @@ def fill_a_shelf_with_gifts():
         reply = bo.do(line)
         print(f"{line}: {1000 * (time.monotonic() - started):.0f} ms")
     assert reply.count(", from the Ann family") == MAX_GIFTS
+    return ann, bo
+
+
+# Cy and Di have trees of the same size, but half of Cy's gifts have a thousand ancestors of their
+# own, which there's no room to draw.
+def compare_long_and_short_histories(ann, bo):
+    cy, di = Player("cy"), Player("di")
+    for player in [ann, cy, di]:
+        player.do("sail marabel")
+    for player, family, givers in [(cy, "cy", [ann, bo]), (di, "di", [ann, ann])]:
+        for giver in givers * 40:
+            giver.do("divide mother pinch 1")
+            player.do(f"take {giver.give('pinch', family)} pinch", "blend pinch into mother")
+
+    long, short = cy.best_time("tree mother"), di.best_time("tree mother")
+    assert long < 3 * short, f"tree mother: {long:.5f} s against {short:.5f} s"
 
 
 def crowd_the_quay():
@@ -73,7 +97,7 @@ command = [os.environ["PROGRAM"], "--listen", f"127.0.0.1:{PORT}"]
 server = subprocess.Popen(command, stdout=subprocess.PIPE)
 try:
     assert server.stdout.readline().startswith(b"listening on")
-    fill_a_shelf_with_gifts()
+    compare_long_and_short_histories(*fill_a_shelf_with_gifts())
     crowd_the_quay()
 finally:
     server.terminate()
