@@ -77,8 +77,16 @@ def compare_long_and_short_histories(ann, bo):
             giver.do("divide mother pinch 1")
             player.do(f"take {giver.give('pinch', family)} pinch", "blend pinch into mother")
 
-    long, short = cy.best_time("tree mother"), di.best_time("tree mother")
-    assert long < 3 * short, f"tree mother: {long:.5f} s against {short:.5f} s"
+    def times(player):
+        player.do("divide mother spare")
+        passed_on = player.give("spare", "ann")
+        ann.do(f"take {passed_on} spare", "toss spare")
+        lines = ["tree mother", f"tree {passed_on}", "look", "look mother", "quay", "letters"]
+        return [(line, player.best_time(line)) for line in lines]
+
+    slow = [(line, long, short) for (line, long), (_, short) in zip(times(cy), times(di))
+            if long > 3 * short + 0.0001]
+    assert not slow, slow
 
 
 def crowd_the_quay():
