@@ -94,7 +94,7 @@ pub fn thank_givers(edit world: World, family: Name, household: Household, jar: 
   var givers = Set<Name>()
   for source in jar.descent.sources {
     if source.ancestor is :gift(number) and source.lives_on_in(jar.culture) {
-      givers.add(world.quays.gift(number).giver)
+      givers.add(world.quays.tag(number).giver)
     }
   }
 

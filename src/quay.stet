@@ -212,3 +212,11 @@ pub fn Quays.collect(
 pub fn Quays.gift(self, number: GiftNumber) -> Gift {
   @gifts.get(number) else panic("a gift is never forgotten")
 }
+
+pub data Tag { giver: Name, port: Port, note: Note }
+
+// Reads a gift's record without copying its jar, which may have a thousand ancestors.
+pub fn Quays.tag(self, number: GiftNumber) -> Tag {
+  @gifts.read(number, gift => Tag { giver: gift.giver, port: gift.port, note: gift.note })
+    else panic("a gift is never forgotten")
+}

@@ -83,17 +83,20 @@ fn Drawing.add_gift(
   indent: Str,
   depth: Int,
 ) {
-  gift = world.quays.gift(number)
-  @text.add("gift {number}, from {the_family(gift.giver)} in {capitalized(gift.port.name)}")
-  if not gift.note.is_empty() { @text.add("\n{indent}|{quoted(gift.note)}") }
+  tag = world.quays.tag(number)
+  @text.add("gift {number}, from {the_family(tag.giver)} in {capitalized(tag.port.name)}")
+  if not tag.note.is_empty() { @text.add("\n{indent}|{quoted(tag.note)}") }
 
-  branches = branches_of(gift.jar.descent, branch.parts)
-  if depth >= max_depth or branches.size > @room {
-    return @text.add("\n{indent}`-- for what came before: tree {number}")
+  // A drawing that has room has under max_branches gifts, so only that many are ever looked into.
+  if depth < max_depth and @room > 0 {
+    branches = branches_of(world.quays.gift(number).jar.descent, branch.parts)
+    if branches.size <= @room {
+      @room -= branches.size
+      return @add(world, branches, indent, depth + 1)
+    }
   }
 
-  @room -= branches.size
-  @add(world, branches, indent, depth + 1)
+  @text.add("\n{indent}`-- for what came before: tree {number}")
 }
 
 fn strains_of(branch: Branch) -> Text {
