@@ -91,3 +91,22 @@ test "however the disk fails, a visitor whose household is saved has been told i
     expect world.households.has("ann") == reply.words().any(word => world.is_key_of("ann", word))
   }
 }
+
+// ## Waking the connections that wait for letters
+
+// A connection that's waiting for a line holds a watch like this, and runs whenever it's due.
+fn watch_mailbox(family: Name) -> saved_state.Watch {
+  received = database.state().mailbox(family).received
+  database.watch(world => world.mailbox(family).received > received)
+}
+
+test "leaving a gift wakes its receiver, and nobody else" {
+  with saved_state.Store = database.open_in("data") {
+    for family in ["ann", "bo", "cy"] { arrive(Name(family)) }
+    _ = send("ann", "divide mother spare")
+    bos = watch_mailbox("bo")
+    cys = watch_mailbox("cy")
+    _ = send("ann", "give spare to bo")
+    expect bos.is_due() and not cys.is_due()
+  }
+}
