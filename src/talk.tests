@@ -1,6 +1,9 @@
 // These tests answer lines over a real store, on a fake disk that can run out of room.
+import random
 import system { FakeDisk, FakeEnv }
 import server/saved_state
+import ./playing
+import ./random_play { families }
 
 with Fs, Disk, FileInfo, FileControl = FakeDisk.new(), Env = FakeEnv {}
 
@@ -102,11 +105,26 @@ fn watch_mailbox(family: Name) -> saved_state.Watch {
 
 test "leaving a gift wakes its receiver, and nobody else" {
   with saved_state.Store = database.open_in("data") {
-    for family in ["ann", "bo", "cy"] { arrive(Name(family)) }
+    for family in families { arrive(family) }
     _ = send("ann", "divide mother spare")
     bos = watch_mailbox("bo")
     cys = watch_mailbox("cy")
     _ = send("ann", "give spare to bo")
     expect bos.is_due() and not cys.is_due()
+  }
+}
+
+test "whatever is played, a command wakes just the families that it writes to" (seed: u64) {
+  var rng = random.new(seed)
+  with saved_state.Store = database.open_in("data") {
+    for family in families { arrive(family) }
+    for _ in 0..100 {
+      var game = playing.Game { world: copy database.state().value }
+      turn = random_play.next_turn(edit game, edit rng)
+      family = families[rng.below(families.size)]
+      post = watch_mailbox(family)
+      _ = send(turn.family, turn.line)
+      expect post.is_due() == (database.state().mailbox(family) != game.world.mailbox(family))
+    }
   }
 }
