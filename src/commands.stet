@@ -108,7 +108,7 @@ pub fn run(
 
   // Giving adds one parcel, which holds the jar that left the shelf. No gift is recorded yet.
   claim if succeeds and command is :give(name, receiver, note) {
-    number = (old world).quays.next_number
+    number = (old world).quays.next_number()
     (old world).quays.parcels.row(number) is none
       and world.quays.parcels.differs_only_at((old world).quays.parcels, number)
       and identical(world.quays.gifts, (old world).quays.gifts)

@@ -237,6 +237,17 @@ test "whatever fails, a gift is collected entirely or not at all, and a confirme
   })
 }
 
+test "a gift's number isn't used again, even if it was taken back before a crash" {
+  with_server(() => {
+    way_back = found("ann")
+    for line in ["divide mother spare", "leave spare", "take 1 spare"] { _ = send("ann", line) }
+    power_loss()
+    start([])
+    come_back("later", way_back)
+    expect send("later", "leave spare").ends_with("as gift 2.")
+  })
+}
+
 test "letters come at once to a player who is there, and wait for one who isn't" {
   with_server(() => {
     _ = found("ann")

@@ -45,12 +45,18 @@ pub type Quays {
   pub readonly parcels: store.Table<GiftNumber, Parcel, store.InMemory, ParcelIndexes> =
     store.Table(),
   pub readonly gifts: store.Table<GiftNumber, Gift, store.InMemory, GiftIndexes> = store.Table(),
-  pub readonly next_number: GiftNumber = 1,
+
+  // The next gift's number is a table's only row, since a change to a plain field would wake every
+  // connection. Until there is one, it's `first_number`, where earlier builds kept their count.
+  counter: store.Table<Int, GiftNumber> = store.Table(),
+  first_number: GiftNumber = 1,
 }
 
-pub Quays is store.Tables
+pub Quays is store.Tables { first_number as "next_number" }
 
 pub fn Quays.new() -> Quays { Quays {} }
+
+pub fn Quays.next_number(self) -> GiftNumber { @counter.get(0) else @first_number }
 
 // How many cells of a strain are waiting on all the quays.
 pub spec fn Quays.total(self, strain: Strain) -> Int {
@@ -124,8 +130,8 @@ pub fn Quays.leave(
   }
 
   jar = household.part_with(jar_name)
-  number = @next_number
-  @next_number += 1
+  number = @next_number()
+  @counter.put(0, number + 1)
   @parcels.insert(number, Parcel { jar, giver, receiver, port: household.port, note })
   number
 }
