@@ -1,5 +1,5 @@
 import ./home { Recipe }
-import ./playing { new_game }
+import ./playing { Game, new_game }
 
 test "a gift waits in the giver's port for the family that it's addressed to" {
   var game = new_game(["ann", "bo", "cy"])
@@ -117,4 +117,38 @@ test "a giver isn't thanked for a jar that has none of their gift's cells" {
     thank_givers(edit game.world, "ann", household, jar, game.now)
     expect game.send("bo", "letters").contains("your gift was in it") == is_thanked
   }
+}
+
+// Bo's mother has 250 ancestors: his own starter, and 249 gifts.
+fn game_with_long_history() -> Game {
+  var game = new_game(["ann", "bo", "cy"])
+  for number in 1..250 {
+    game.play("ann", ["divide mother pinch 1", "give pinch to bo"])
+    game.play("bo", ["take {number} pinch", "blend pinch into mother"])
+  }
+
+  expect game.jar("bo", "mother").descent.sources.size == 250
+  game
+}
+
+test "one family's gifts can't fill the server's memory with copies of a long history" {
+  set_time_limit(120s)
+  var game = game_with_long_history()
+  for number in 250..449 {
+    game.play("bo", ["divide mother pinch 1", "give pinch to cy"])
+    game.play("cy", ["take {number} pinch", "toss pinch"])
+  }
+
+  // With the one that's waiting, that makes 200 gifts and 50,000 ancestors.
+  game.play("bo", ["divide mother a", "divide mother b", "leave a"])
+  for line in ["leave b", "give b to cy"] {
+    expect game.send("bo", line)
+      == "! The trees of your gifts have room for only 50,000 ancestors in all."
+  }
+
+  // Taking a gift back frees its room. The last one can still be collected, and passed on.
+  game.play("bo", ["take 449", "leave b"])
+  game.play("cy", ["take 450 b", "give b to bo"])
+  game.play("bo", ["take 451 b"])
+  expect game.send("bo", "leave b").starts_with("! The trees of your gifts")
 }
