@@ -10,6 +10,10 @@ import ./refusal { Refusal }
 pub const max_waiting = 8   // The most parcels that one household may have waiting.
 const max_received = 1_000  // This bounds the number of ancestors that a jar has to list.
 
+// Each gift keeps a copy of its jar's ancestors for good, at about 100 bytes each. This bounds the
+// memory that one family's gifts can take.
+pub const max_ancestors_given = 50_000
+
 // Gifts are numbered from 1, in the order that they were left.
 pub type GiftNumber = Int where it >= 1
 
@@ -20,11 +24,13 @@ pub data ParcelIndexes {
   giver: store.Index<Text>,
   receiver: store.Index<Text>,
   free_in_port: store.Index<Text>,
+  ancestors: store.Index<Text>,
 }
 
 pub ParcelIndexes is store.Indexes<GiftNumber, Parcel> {
   fn add_keys(edit self, _number: GiftNumber, parcel: Parcel) {
     @giver.add(parcel.giver)
+    @ancestors.add_amount(parcel.giver, parcel.jar.descent.sources.size)
     match parcel.receiver {
       some(receiver) => @receiver.add(receiver)
       none => @free_in_port.add(parcel.port.name)
@@ -35,10 +41,13 @@ pub ParcelIndexes is store.Indexes<GiftNumber, Parcel> {
 // A parcel that has changed hands, with its jar as it was then.
 pub data Gift { jar: Jar, giver: Name, receiver: Name, port: Port, note: Note }
 
-pub data GiftIndexes { receiver: store.Index<Text> }
+pub data GiftIndexes { receiver: store.Index<Text>, ancestors: store.Index<Text> }
 
 pub GiftIndexes is store.Indexes<GiftNumber, Gift> {
-  fn add_keys(edit self, _number: GiftNumber, gift: Gift) { @receiver.add(gift.receiver) }
+  fn add_keys(edit self, _number: GiftNumber, gift: Gift) {
+    @receiver.add(gift.receiver)
+    @ancestors.add_amount(gift.giver, gift.jar.descent.sources.size)
+  }
 }
 
 pub type Quays {
@@ -57,6 +66,11 @@ pub Quays is store.Tables { first_number as "next_number" }
 pub fn Quays.new() -> Quays { Quays {} }
 
 pub fn Quays.next_number(self) -> GiftNumber { @counter.get(0) else @first_number }
+
+// How many ancestors are listed in all that a family has given, whether it's collected or waiting.
+pub fn Quays.ancestors_given_by(self, family: Name) -> Int {
+  @parcels.sum_by(it => it.ancestors, family) + @gifts.sum_by(it => it.ancestors, family)
+}
 
 // How many cells of a strain are waiting on all the quays.
 pub spec fn Quays.total(self, strain: Strain) -> Int {

@@ -6,7 +6,7 @@ import ./household { Household }
 import ./jar { Jar }
 import ./mailbox { Letter, Mailbox }
 import ./names { Name }
-import ./quay { Quays }
+import ./quay { Quays, max_ancestors_given }
 import ./refusal { Refusal }
 
 const max_households = 100_000
@@ -51,6 +51,14 @@ pub World is saved_state.Stored {
     )
     kept_parcels = tx.keeps_rule("a parcel doesn't change on the quay", parcels_keep)
     proved require kept_parcels
+
+    trees_fit = after.quays.parcels.all_new_values(
+      before.quays.parcels,
+      parcel => parcel.giver,
+      giver => after.quays.ancestors_given_by(giver) <= max_ancestors_given,
+    )
+    kept_room = tx.keeps_rule("a new parcel fits in its giver's room for ancestors", trees_fit)
+    proved require kept_room
 
     gifts_stay = after.quays.gifts.all_old_rows(before.quays.gifts, _ => false)
     kept_gifts = tx.keeps_rule("a gift's record is never changed or removed", gifts_stay)
