@@ -26,6 +26,7 @@ SPEC.md is a short brief. These are the readings that were chosen, and the owner
 - A shelf holds 8 jars, each with a different name, and a jar holds 100,000 cells. One command feeds for at most 14 days.
 - A gift has to be collected in the port where it was left. It doesn't change or go dormant on the quay, and its giver can take it back until then.
 - A household may have 8 gifts waiting, and may collect 1,000 in all.
+- The jars that a household gives may have 50,000 ancestors in all, counting the main branches of each one's tree. A gift that's taken back doesn't count. Past that, `give` and `leave` are refused.
 - Once a gift is collected, anyone can read its note and its tree, with `tree NUMBER`.
 - A tree shows starters, gifts and flours, and not each division and blend. An ancestor leaves it when none of its cells' descendants are left. Past 6 generations or 60 branches, it gives a gift's number to go on from.
 - A family's first loaf from home sends a letter to each family that gave it a gift that's in the jar.

@@ -152,3 +152,19 @@ test "one family's gifts can't fill the server's memory with copies of a long hi
   game.play("bo", ["take 451 b"])
   expect game.send("bo", "leave b").starts_with("! The trees of your gifts")
 }
+
+test "two friends who feed and swap half a jar have room for as many gifts as they may collect" {
+  set_time_limit(120s)
+  var game = new_game(["ann"])
+  game.found("bo", Recipe { ..playing.usual_recipe, homeland: :orsa })
+  for number in 1..=2_000 {
+    (giver, receiver) = if number % 2 == 1 {
+      (Name("ann"), Name("bo"))
+    } else {
+      (Name("bo"), Name("ann"))
+    }
+
+    game.play(giver, ["feed mother", "divide mother half", "give half to {receiver}"])
+    game.play(receiver, ["take {number} half", "blend half into mother"])
+  }
+}

@@ -147,6 +147,12 @@ pub fn Quays.leave(
   number = @next_number()
   @counter.put(0, number + 1)
   @parcels.insert(number, Parcel { jar, giver, receiver, port: household.port, note })
+
+  // The total includes the new parcel. A refusal discards the whole change.
+  if @ancestors_given_by(giver) > max_ancestors_given {
+    fail Refusal.too_many_ancestors(max_ancestors_given)
+  }
+
   number
 }
 

@@ -24,3 +24,14 @@ test "the store lets a gift be recorded, but not rewritten or forgotten" {
   expect not game.would_save((edit world) => world.quays.gifts.put(1, other))
   expect not game.would_save((edit world) => world.quays.gifts.remove(1))
 }
+
+test "the store refuses a parcel whose ancestors don't fit in its giver's room" {
+  game = game_with_gifts()
+  parcel = game.world.quays.parcels.get(2) else panic("it's waiting")
+
+  // Each of these has one ancestor, and so do the two that Ann has given.
+  count = each(49_998, 49_999)
+  expect game.would_save((edit world) => {
+    for at in 0..count { world.quays.parcels.put(3 + at, parcel) }
+  }) == (count == 49_998)
+}

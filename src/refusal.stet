@@ -26,6 +26,7 @@ pub type Refusal =
   | gift_to_self
   | no_such_family(Name)
   | too_many_parcels(most: Int)
+  | too_many_ancestors(most: Int)
   | no_such_parcel(number: Int)
   | parcel_elsewhere(Port)
   | too_many_gifts(most: Int)
@@ -52,6 +53,8 @@ pub fn Refusal.explain(self) -> Text {
     :gift_to_self => "That's your own family."
     :no_such_family(name) => "Nobody has heard of {the_family(name)}."
     :too_many_parcels(most) => "You already have {most} gifts waiting to be collected."
+    :too_many_ancestors(most) =>
+      "The trees of your gifts have room for only {most.with_commas()} ancestors in all."
     :no_such_parcel(number) => "There's no gift {number} waiting for you."
     :parcel_elsewhere(port) => "That gift is waiting in {capitalized(port.name)}."
     :too_many_gifts(most) => "Your family tree has room for only {most.with_commas()} gifts."
