@@ -46,10 +46,10 @@ Each reply ends with an empty line, and a refusal begins with `!`. A letter abou
 
 These are proved of what each command saves, from the point where its line has been parsed:
 
-- **Dividing, blending and spooning** move the asked share of each strain from one named jar to the other, rounded down. No cell is made or lost, and no third jar gains or loses any.
+- **Dividing, blending and spooning** move the asked share of each strain from one named jar to the other, rounded down. No cell is made or lost, and no third jar gains or loses any. Renaming a jar keeps all of its cells.
 - **Ancestry.** A strain comes into a jar only from the jar that it was divided from or that was poured into it, with the local flour when that jar is fed, or in a gift that's collected as that jar. Drying and voyages neither add a strain nor wipe one out.
 - **Other jars.** Apart from a voyage, a command changes the cells of only the jars that it names. Baking and reviving change none.
-- **Reviving.** The rules never refuse `revive`, or `revive JAR` for a jar on your shelf. Plain `revive` leaves every jar lively but the dried ones, and `revive JAR` leaves that jar lively.
+- **Reviving.** The rules never refuse `revive`, or `revive JAR` for a jar on your shelf. Plain `revive` leaves every jar lively but the dried ones, and `revive JAR` leaves that jar lively. Every command that succeeds, these included, begins the 24 hours again.
 - **The heirloom.** A household always has a jar with its own heirloom strain in it, and no two of its jars have the same name.
 - **Gifts.** Giving and collecting keep the total of every strain on the shelf and the quays. A parcel has exactly the cells of the jar that was given, and arrives with them, in the port where it was left. Collecting removes it from the quay. Unless its giver is taking it back, that also makes a true record of the gift. One that's addressed to a family goes only to them, or back to its giver. No other command touches a parcel or a record.
 - **Other households.** A command never changes another household's jars, and founding a household never replaces one.

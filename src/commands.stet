@@ -29,6 +29,7 @@ pub fn run(
   }
 
   // Those cells go from the one jar that's named to the other, and no third jar gains or loses any.
+  // Renaming a jar moves all of its cells to the new name.
   claim if succeeds and pouring(command) is some((from, to, portion)) {
     every jar: Name {
       every strain: Strain {
@@ -56,6 +57,9 @@ pub fn run(
       }
     }
   }
+
+  // What's woken stays awake, since the 24 hours begin again with every command.
+  claim if succeeds { world.households.row(family)?.last_active == some(now) }
 
   // Drying and voyages never wipe out a strain in any jar.
   claim if succeeds and command is :dry(_) | :sail(_) {
@@ -200,6 +204,7 @@ spec fn pouring(command: Command) -> (Name, Name, Int)? {
   match command {
     :divide(jar, new_jar, portion) => (jar, new_jar, portion)
     :blend(jar, poured) => (poured, jar, 100)
+    :rename(jar, new_name) => (jar, new_name, 100)
     :spoon(jar, source, portion) => (source, jar, portion)
     else => none
   }
