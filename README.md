@@ -58,7 +58,7 @@ These are proved of one part of the server, and the code around that part is onl
 
 - Bringing a household up to date after 24 hours' absence leaves no jar lively, and loses no cell. That every reply and command does so first is tested.
 - The quay hands a parcel to anyone it's meant for who is in its port, has room and a free name for it, and has collected fewer than 1,000 gifts. That `take` then succeeds is tested.
-- A connection runs commands and queries only for a family that it founded, or whose key it gave. That a new key is the one whose hash is saved, and that near misses are refused, is tested.
+- A connection runs commands and queries only for a family that it founded, or for which it passed the check of a key. The check itself is tested: that it compares the whole hash, that near misses are refused, and that a new key is the one whose hash is saved.
 - A parcel that's addressed to a family is listed only for them and its giver, and its letter goes only to them. Anyone else who tries to take it is refused as if it weren't there.
 
 The store's rules are proved for every change that's saved, and are also checked at run time: a household is never removed and keeps its key and recipe, a parcel doesn't change on the quay, and a gift's record is never changed or removed.

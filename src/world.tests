@@ -1,5 +1,6 @@
 // Three families play at random, and the rules are checked after every command.
 import random
+import sha256
 import ./almanac { Flour, Strain }
 import ./descent { Descent, whole }
 import ./guide
@@ -121,6 +122,15 @@ test "no line at all can make a command panic, or put an empty line inside a rep
   for line in ["{rest}", "{word} {rest}", "{word} mother {rest}"] {
     expect game.send("ann", line).lines().all(it => not it.is_empty())
   }
+}
+
+test "a key opens a door only if every bit of its hash is the one that's saved" {
+  key = "00112233445566778899aabbccddeeff"
+  var game = Game {}, near_miss = sha256.sha256(key)
+  game.found("ann", playing.usual_recipe, near_miss)
+  near_miss[each(0..32)] ^= u8(1) << each(0..8)
+  game.found("bo", playing.usual_recipe, near_miss)
+  expect game.world.is_key_of("ann", key) and not game.world.is_key_of("bo", key)
 }
 
 test "the store refuses to remove a household, or to give it another key or recipe" {
