@@ -61,7 +61,7 @@ These are proved of one part of the server, and the code around that part is onl
 - A connection runs commands and queries only for a family that it founded, or for which it passed the check of a key. The check itself is tested: that it compares the whole hash, that near misses are refused, and that a new key is the one whose hash is saved.
 - A parcel that's addressed to a family is listed only for them and its giver, and its letter goes only to them. Anyone else who tries to take it is refused as if it weren't there.
 
-The store's rules are proved for every change that's saved, and are also checked at run time: a household is never removed and keeps its key and recipe, a parcel doesn't change on the quay, and a gift's record is never changed or removed.
+The store's rules are proved for every change that's saved, and are also checked at run time: a household is never removed and keeps its key and recipe, a parcel doesn't change on the quay, a gift's record is never changed or removed, and a new parcel never takes its giver's count of ancestors past 50,000. That the count is right is tested.
 
 The compiler checks that only commands and founding save a household, and that no module but household.stet can read a key's hash.
 
@@ -71,10 +71,13 @@ The proofs cover calls that return, so they don't rule out a panic, which would 
 
 - That a line is parsed as the right command, and all that the replies and letters say.
 - That commands other than `revive` succeed when they should, and the amounts by which feeding, drying and voyages change a jar.
-- The shares in family trees. Random play, with a different recipe for each family and in every port, checks that every strain in every jar has an ancestor that really had it.
+- The shares in family trees. Random play, with a different recipe for each family and in every port, checks that every strain in every jar has an ancestor that really had it, and that a tree has a branch for each ancestor that lives on.
 - That no reply to a signed-in player depends on a key, and that none to a third family depends on the note of an uncollected gift. Each is tested by playing one game in two worlds that differ only in that secret. Timing isn't compared.
 - That a lone player can recover each of the 120 family recipes, even from the last cell of the heirloom.
 - That confirmed changes survive crashes and disk faults, and that leaving or collecting a gift happens entirely or not at all.
+- That a visitor whose household is saved is told its key, if the server is still running to say so.
+- That a note stays inside one line of a reply, so it can't pass for a letter or a refusal.
+- That a command wakes only the connections that it has a letter for, and that a tree isn't slowed much by ancestors that it has no room to draw.
 - That `revive` still wakes a jar when the disk is full. It uses the store's reserve, which is about a megabyte, and fails once that's spent.
 - That only one of several players racing for a gift or a name gets it, and that several connections to one household lose none of each other's changes.
 - The limits in NOTES.md, such as those on silence, lines, lists and founding.
