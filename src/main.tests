@@ -190,20 +190,39 @@ test "when several players reach for a gift at once, and its giver too, one gets
   })
 }
 
+// A change whose connection was lost may still be on its way to the disk. Changes are saved in
+// order, so once this one is confirmed, the world holds still from one reply to the next.
+fn wait_for_earlier_changes(connection: Str) {
+  expect send(connection, "revive").starts_with("No jar is dormant.")
+}
+
+// `leave` sends the line that leaves Ann's spare jar, and returns the reply.
+fn expect_jar_in_one_place(leave: fn() -> Text) {
+  way_back = found("ann")
+  _ = send("ann", "divide mother spare")
+  reply = leave()
+
+  come_back("later", way_back)
+  wait_for_earlier_changes("later")
+  is_on_shelf = send("later", "look").contains("spare  ")
+  is_on_quay = send("later", "quay").contains("spare, lively, 3,000 cells")
+  expect is_on_shelf != is_on_quay
+  expect is_on_quay or not reply.starts_with("You leave")
+}
+
 // This runs many times, with a crash, a power loss or a bad disk at each step of saving.
 test "whatever fails, a gift is on the shelf or on the quay, and a confirmed one stays given" {
-  with_server(() => {
-    way_back = found("ann")
-    _ = send("ann", "divide mother spare")
-    reply = simulate(() => send("ann", "leave spare"))
+  with_server(() => expect_jar_in_one_place(() => simulate(() => send("ann", "leave spare"))))
+}
 
-    connect("later")
-    _ = send("later", way_back)
-    is_on_shelf = send("later", "look").contains("spare  ")
-    is_on_quay = send("later", "quay").contains("spare, lively, 3,000 cells")
-    expect is_on_shelf != is_on_quay
-    expect is_on_quay or not reply.starts_with("You leave")
-  })
+test "a gift is in one place if its connection is lost while a slow disk saves it" {
+  with_server(() => expect_jar_in_one_place(() => {
+    set_disk_fault(:slow(700ms))
+    reply = write_bytes("ann", "leave spare\n", 100ms).bytes().utf8_lossy()
+    close("ann")
+    set_disk_fault(:ok)
+    reply
+  }))
 }
 
 // Taking changes a shelf, the quay, the gift records and the giver's mailbox.
@@ -218,6 +237,7 @@ test "whatever fails, a gift is collected entirely or not at all, and a confirme
 
     come_back("ann-later", anns_key)
     come_back("bo-later", bos_key)
+    wait_for_earlier_changes("bo-later")
     is_collected = send("bo-later", "look").contains("anns  ")
     expect is_collected or not (reply.starts_with("You unwrap") or was_announced)
     expect not (is_collected and reply.contains("it didn't happen"))
