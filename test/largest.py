@@ -1,49 +1,18 @@
 #!/usr/bin/env python3
 # Runs the built server with the largest household that its quotas allow, and with many players.
-# The test runner sets PROGRAM and PORT.
-import os
-import socket
-import subprocess
 import time
 import timeit
 from concurrent.futures import ThreadPoolExecutor
 
-PORT = int(os.environ["PORT"])
+from players import Player, Server
+
 MAX_GIFTS = 1000
 CROWD = 90
 
 
-class Player:
-    def __init__(self, family):
-        self.socket = socket.create_connection(("127.0.0.1", PORT), timeout=60)
-        self.lines = self.socket.makefile(encoding="utf-8")
-        self.read()
-        self.do(f"new {family}")
-
-    # Returns the next reply, and skips any letters.
-    def read(self):
-        reply = ""
-        while (line := self.lines.readline()) != "\n":
-            assert line, "the server closed the connection"
-            reply += line
-        return self.read() if reply.startswith("* ") else reply
-
-    def send(self, line):
-        self.socket.sendall(f"{line}\r\n".encode())
-        return self.read()
-
-    def do(self, *lines):
-        for line in lines:
-            reply = self.send(line)
-            assert not reply.startswith("!"), f"{line}: {reply}"
-        return reply
-
-    def give(self, jar, family):
-        return self.do(f"give {jar} to {family}").split()[-1].rstrip(".")
-
-    # The best of many tries is hardly affected by what else the machine is doing.
-    def best_time(self, line):
-        return min(timeit.repeat(lambda: self.do(line), number=1, repeat=200))
+# The best of many tries is hardly affected by what else the machine is doing.
+def best_time(player, line):
+    return min(timeit.repeat(lambda: player.do(line), number=1, repeat=200))
 
 
 def fill_a_shelf_with_gifts():
@@ -82,7 +51,7 @@ def compare_long_and_short_histories(ann, bo):
         passed_on = player.give("spare", "ann")
         ann.do(f"take {passed_on} spare", "toss spare")
         lines = ["tree mother", f"tree {passed_on}", "look", "look mother", "quay", "letters"]
-        return [(line, player.best_time(line)) for line in lines]
+        return [(line, best_time(player, line)) for line in lines]
 
     slow = [(line, long, short) for (line, long), (_, short) in zip(times(cy), times(di))
             if long > 3 * short + 0.0001]
@@ -101,13 +70,6 @@ def crowd_the_quay():
     players[2].do("look")
 
 
-command = [os.environ["PROGRAM"], "--listen", f"127.0.0.1:{PORT}"]
-server = subprocess.Popen(command, stdout=subprocess.PIPE)
-try:
-    assert server.stdout.readline().startswith(b"listening on")
+with Server():
     compare_long_and_short_histories(*fill_a_shelf_with_gifts())
     crowd_the_quay()
-finally:
-    server.terminate()
-    exit_code = server.wait(30)
-assert exit_code == 0

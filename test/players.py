@@ -1,0 +1,75 @@
+# What the scripts share: the built server, and a player's client. The test runner sets PROGRAM and
+# PORT.
+import os
+import socket
+import subprocess
+
+PORT = int(os.environ["PORT"])
+
+
+class Server:
+    def __init__(self, memory=None):
+        self.env = os.environ | ({"STET_MEMORY": memory} if memory else {})
+
+    def start(self):
+        command = [os.environ["PROGRAM"], "--listen", f"127.0.0.1:{PORT}"]
+        self.process = subprocess.Popen(command, stdout=subprocess.PIPE, env=self.env)
+        assert self.process.stdout.readline().startswith(b"listening on")
+
+    def kill_and_restart(self):
+        self.process.kill()
+        self.process.wait()
+        self.start()
+
+    def __enter__(self):
+        self.start()
+        return self
+
+    def __exit__(self, failure, *_):
+        self.process.terminate()
+        exit_code = self.process.wait(30)
+        assert failure or exit_code == 0
+
+
+class Player:
+    # Founds a household.
+    def __init__(self, family, address="127.0.0.1"):
+        self.family, self.address = family, address
+        self.connect()
+        greeting = self.do(f"new {family}").splitlines()
+        self.way_back = next(line for line in greeting if line.startswith("  return "))
+
+    def connect(self):
+        self.socket = socket.create_connection(("127.0.0.1", PORT), 60, (self.address, 0))
+        self.lines = self.socket.makefile(encoding="utf-8")
+        self.read()
+
+    def come_back(self):
+        self.connect()
+        self.do(self.way_back)
+
+    # Returns the next reply, and skips any letters.
+    def read(self):
+        reply = ""
+        while (line := self.lines.readline()) != "\n":
+            assert line, "the server closed the connection"
+            reply += line
+        return self.read() if reply.startswith("* ") else reply
+
+    def send(self, line):
+        self.socket.sendall(f"{line}\r\n".encode())
+        return self.read()
+
+    def do(self, *lines):
+        for line in lines:
+            reply = self.send(line)
+            assert not reply.startswith("!"), f"{self.family}: {line}: {reply}"
+        return reply
+
+    def give(self, jar, family, note=""):
+        return gift_number(self.do(f"give {jar} to {family} {note}"))
+
+
+def gift_number(reply):
+    assert reply.startswith("You leave"), reply
+    return int(reply.split()[-1].rstrip("."))
