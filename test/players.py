@@ -32,21 +32,18 @@ class Server:
 
 
 class Player:
-    # Founds a household.
-    def __init__(self, family, address="127.0.0.1"):
+    # Founds a household, unless it's given the `return` line of one.
+    def __init__(self, family, address="127.0.0.1", way_back=None):
         self.family, self.address = family, address
-        self.connect()
-        greeting = self.do(f"new {family}").splitlines()
-        self.way_back = next(line for line in greeting if line.startswith("  return "))
-
-    def connect(self):
-        self.socket = socket.create_connection(("127.0.0.1", PORT), 60, (self.address, 0))
+        self.socket = socket.create_connection(("127.0.0.1", PORT), 60, (address, 0))
         self.lines = self.socket.makefile(encoding="utf-8")
         self.read()
+        greeting = self.do(way_back or f"new {family}").splitlines()
+        self.way_back = way_back or next(it for it in greeting if it.startswith("  return "))
 
-    def come_back(self):
-        self.connect()
-        self.do(self.way_back)
+    # Returns a new connection to the same household.
+    def again(self):
+        return Player(self.family, self.address, self.way_back)
 
     # Returns the next reply, and skips any letters.
     def read(self):
