@@ -1,0 +1,58 @@
+#!/usr/bin/env python3
+# With 256 MB, 96 households give jars with long histories until each has used up its quota of
+# ancestors. Other families can still play and be founded, and no tree has changed.
+from concurrent.futures import ThreadPoolExecutor
+
+from players import Player, Server, gift_number
+
+PAIRS = 48
+NO_ROOM = "! The trees of your gifts have room for only 50,000 ancestors in all.\n"
+
+
+def blend_a_pinch(giver, receiver):
+    giver.do("divide plain pinch 1")
+    number = giver.give("pinch", receiver.family)
+    receiver.do(f"take {number} pinch", "blend pinch into mother")
+
+
+def give_until_refused(giver, receiver):
+    for count in range(200):
+        giver.do("divide mother pinch 1")
+        reply = giver.send(f"give pinch to {receiver.family}")
+        if reply == NO_ROOM:
+            assert count == 199
+            return giver.do("toss pinch")
+        receiver.do(f"take {gift_number(reply)} pinch", "toss pinch")
+    raise AssertionError("the quota was never reached")
+
+
+def play(pair):
+    both_ways = [pair, pair[::-1]]
+    for giver, receiver in both_ways:
+        for _ in range(249 - receiver.do("tree mother").count("% gift ")):
+            blend_a_pinch(giver, receiver)
+    for giver, receiver in both_ways:
+        give_until_refused(giver, receiver)
+
+
+with Server(memory="256M") as server:
+    ann = Player("ann")
+    pairs = [(Player(f"first-{i}"), Player(f"second-{i}")) for i in range(PAIRS)]
+    for pair in pairs:
+        for player in pair:
+            player.do("divide mother plain")
+
+    blend_a_pinch(*pairs[0])
+    first_tree = ann.do("tree 1")
+    with ThreadPoolExecutor(PAIRS) as pool:
+        list(pool.map(play, pairs))
+
+    ann.do("feed mother", "divide mother spare")
+    cy = Player("cy")
+    cy.do(f"take {ann.give('spare', 'cy')}")
+    assert ann.do("tree 1") == first_tree
+
+    server.kill_and_restart()
+    ann = ann.again()
+    ann.do("feed mother", "divide mother spare")
+    assert ann.do("tree 1") == first_tree
