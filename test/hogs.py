@@ -1,0 +1,55 @@
+# Households that take all that they can of the server, within its limits.
+import time
+from concurrent.futures import ThreadPoolExecutor, wait
+
+NOTE = "🍞" * 100
+JARS = [f"jar-{i}".ljust(16, "x") for i in range(7)]
+LARGE_GIFTS = 39  # With eight parcels and the small gifts, that's nearly 50,000 ancestors.
+
+
+def pass_a_pinch(jar, giver, receiver):
+    giver.do(f"divide {jar} pinch 1")
+    number = giver.give("pinch", receiver.family, NOTE)
+    receiver.do(f"take {number} pinch", "blend pinch into mother")
+
+
+# Each of two households collects 1,000 gifts with the longest notes, and ends with eight jars and
+# eight parcels that descend from them all.
+def fill(pair):
+    both_ways = [pair, pair[::-1]]
+    for player in pair:
+        player.do("feed mother", "divide mother plain")
+    for count in range(1000 - LARGE_GIFTS):
+        for giver, receiver in both_ways:
+            if count % 100 == 99:
+                giver.do("feed plain")
+            pass_a_pinch("plain", giver, receiver)
+    for _ in range(LARGE_GIFTS):
+        for giver, receiver in both_ways:
+            pass_a_pinch("mother", giver, receiver)
+
+    for giver, receiver in both_ways:
+        giver.do("toss plain")
+        for _ in range(8):
+            giver.do("divide mother parcel 5")
+            giver.give("parcel", receiver.family, NOTE)
+
+        # Spooning gives each jar a list of ancestors that it can't share with another.
+        for jar in JARS:
+            giver.do(f"divide mother {jar} 10", f"spoon 1% of mother into {jar}")
+
+
+# Asks for more trees than the network can hold, and reads none of them.
+def stop_reading(player):
+    player.socket.sendall(b"tree mother\n" * 30)
+    time.sleep(10)
+
+
+# Runs the job on all the items at once. Meanwhile, nothing that the bystander does may be refused.
+def play_beside(bystander, job, items):
+    with ThreadPoolExecutor(len(items)) as pool:
+        jobs = [pool.submit(job, item) for item in items]
+        while wait(jobs, timeout=0.1).not_done:
+            bystander.do("feed mother", "divide mother spare", "tree spare", "toss spare")
+    for done in jobs:
+        done.result()
