@@ -116,6 +116,7 @@ pub fn run(
     (old world).quays.parcels.row(number) is none
       and world.quays.parcels.differs_only_at((old world).quays.parcels, number)
       and identical(world.quays.gifts, (old world).quays.gifts)
+      and identical(world.quays.tags, (old world).quays.tags)
       and world.quays.parcels.row(number) is some(parcel)
       and parcel.giver == family
       and parcel.receiver == receiver

@@ -6,13 +6,16 @@ import net
 import system
 import tasks
 import server/listener
+import server/rules
 import server/saved_state
+import server/store
 import ./commands
 import ./talk
 import ./world { database }
 
-// The world changes only by a player's command, or by a household's being founded.
-claim never uses saved_state.Database.change except [talk.answer_player, talk.found]
+// Once its old gifts are tagged, the world changes only by a player's command, or by a household's
+// being founded.
+claim never uses saved_state.Database.change except [talk.answer_player, talk.found, tag_old_gifts]
 claim never uses world.World.save except [commands.run]
 
 data Options is cli.Cli {
@@ -25,7 +28,19 @@ fn main() {
   options = cli.read<Options>("traveling-starter")
   folder: Path = options.data?.path() else "data"
   with saved_state.Store = database.open_in(folder, saved_state.Options {}) {
-    database.upkeep().run(() => listen(options.listen))
+    database.upkeep().run(() => {
+      tag_old_gifts()
+      listen(options.listen)
+    })
+  }
+}
+
+// An ordinary start writes nothing here, so it works on a full disk.
+fn tag_old_gifts() {
+  loop {
+    numbers = store.read_state(database.state(), world => world.quays.untagged_gifts(500))
+    if numbers.is_empty() { return }
+    database.change(rules.no_caller(), (world, _) => world.quays.add_tags(numbers))
   }
 }
 

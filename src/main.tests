@@ -427,3 +427,15 @@ test "a line may have 1,024 bytes, and a longer one closes the connection" {
     expect last.bytes() == "! That line was too long.\n\n" and last.is_closed()
   })
 }
+
+test "the server starts on a full disk, and shows a kitchen" {
+  with_server(() => {
+    way_back = found("ann")
+    power_loss()
+    move_clock(day * 2)
+    set_disk_fault(:full)
+    start([])
+    come_back("later", way_back)
+    expect send("later", "look").contains("mother  dormant")
+  })
+}

@@ -50,10 +50,17 @@ pub GiftIndexes is store.Indexes<GiftNumber, Gift> {
   }
 }
 
+// What a tree says of a gift. It's kept apart from the gift's record, so that it can be read
+// without the jar, which may have a thousand ancestors.
+pub data Tag { giver: Name, port: Port, note: Note }
+
+pub fn Gift.tag(self) -> Tag { Tag { giver: @giver, port: @port, note: @note } }
+
 pub type Quays {
   pub readonly parcels: store.Table<GiftNumber, Parcel, store.InMemory, ParcelIndexes> =
     store.Table(),
   pub readonly gifts: store.Table<GiftNumber, Gift, store.InMemory, GiftIndexes> = store.Table(),
+  pub readonly tags: store.Table<GiftNumber, Tag> = store.Table(),
 
   // The next gift's number is a table's only row, since a change to a plain field would wake every
   // connection. Until there is one, it's `first_number`, where earlier builds kept their count.
@@ -99,7 +106,10 @@ pub spec fn Quays.has_recorded(
   parcel: Parcel,
   family: Name,
 ) -> Bool {
-  if parcel.giver == family { return identical(@gifts, before.gifts) }
+  if parcel.giver == family {
+    return identical(@gifts, before.gifts) and identical(@tags, before.tags)
+  }
+
   before.gifts.row(number) is none
     and @gifts.differs_only_at(before.gifts, number)
     and @gifts.row(number) is some(gift)
@@ -108,6 +118,8 @@ pub spec fn Quays.has_recorded(
     and gift.receiver == family
     and gift.port == parcel.port
     and gift.note == parcel.note
+    and @tags.differs_only_at(before.tags, number)
+    and @tags.row(number) == some(Tag { giver: parcel.giver, port: parcel.port, note: parcel.note })
 }
 
 // Moves a jar from a household's shelf to the quay of the port that it's in.
@@ -227,7 +239,9 @@ pub fn Quays.collect(
 
     household.shelve(parcel.jar.as_gift(number), jar_name)
     Parcel { jar, giver, port, note, .. } = parcel
-    @gifts.insert(number, Gift { jar, giver, receiver: family, port, note })
+    gift = Gift { jar, giver, receiver: family, port, note }
+    @tags.insert(number, gift.tag())
+    @gifts.insert(number, gift)
   }
 
   @parcels.remove(number)
@@ -239,10 +253,19 @@ pub fn Quays.gift(self, number: GiftNumber) -> Gift {
   @gifts.get(number) else panic("a gift is never forgotten")
 }
 
-pub data Tag { giver: Name, port: Port, note: Note }
-
-// Reads a gift's record without copying its jar, which may have a thousand ancestors.
 pub fn Quays.tag(self, number: GiftNumber) -> Tag {
-  @gifts.read(number, gift => Tag { giver: gift.giver, port: gift.port, note: gift.note })
-    else panic("a gift is never forgotten")
+  @tags.get(number) else panic("every gift has a tag")
+}
+
+// Earlier builds saved no tags. This returns the first few of their gifts that still have none. It
+// relies on their being tagged in order, before another gift is collected.
+pub fn Quays.untagged_gifts(self, most: Int) -> List<GiftNumber> {
+  last_tagged = @tags.all().reversed().limit(1).keys().first()
+  @gifts.all().after(last_tagged).limit(most).keys()
+}
+
+pub fn Quays.add_tags(edit self, numbers: [GiftNumber]) {
+  claim identical(@parcels, old @parcels) and identical(@gifts, old @gifts)
+
+  for number in numbers { @tags.insert(number, @gift(number).tag()) }
 }

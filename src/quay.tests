@@ -23,6 +23,20 @@ test "the store lets a gift be recorded, but not rewritten or forgotten" {
   expect game.would_save((edit world) => world.quays.gifts.put(2, other))
   expect not game.would_save((edit world) => world.quays.gifts.put(1, other))
   expect not game.would_save((edit world) => world.quays.gifts.remove(1))
+  expect not game.would_save((edit world) => world.quays.tags.put(1, other.tag()))
+  expect not game.would_save((edit world) => world.quays.tags.remove(1))
+}
+
+test "gifts that were saved without tags get the ones that collecting gives them now" {
+  var game = game_with_gifts()
+  game.play("ann", ["divide mother c", "leave c One", "divide mother d", "leave d Two"])
+  game.play("bo", ["take 4", "take 3"])
+  var quays = Quays { ..game.world.quays, tags: store.Table() }
+  most = each(1..=4)
+  for _ in 0..3 { quays.add_tags(quays.untagged_gifts(most)) }
+  expect quays.untagged_gifts(most).is_empty()
+  expect quays.tags.all().to_list() == game.world.quays.tags.all().to_list()
+  expect quays.tags.all().keys() == [1, 3, 4]
 }
 
 test "the store refuses a parcel whose ancestors don't fit in its giver's room" {

@@ -61,6 +61,7 @@ pub World is saved_state.Stored {
     proved require kept_room
 
     gifts_stay = after.quays.gifts.all_old_rows(before.quays.gifts, _ => false)
+      and after.quays.tags.all_old_rows(before.quays.tags, _ => false)
     kept_gifts = tx.keeps_rule("a gift's record is never changed or removed", gifts_stay)
     proved require kept_gifts
   }
