@@ -1,9 +1,10 @@
 // The commands that pass jars between households.
+import server/store
 import ./household { Household }
 import ./jar { Jar }
 import ./kitchen
 import ./names { Name, Note, capitalized, the_family }
-import ./quay { GiftNumber, Parcel }
+import ./quay { GiftNumber, Parcel, ParcelIndexes, Quays }
 import ./refusal { Refusal }
 import ./world { World }
 
@@ -106,46 +107,49 @@ pub fn thank_givers(edit world: World, family: Name, household: Household, jar: 
 // Lists the parcels that a family could collect.
 pub fn listing(world: World, family: Name, household: Household) -> Text {
   // A parcel that's addressed to a family is shown only to them, and to its giver.
-  claim before section(_, listed) {
-    every (_, parcel) in listed {
-      parcel.receiver is none or parcel.receiver == some(family) or parcel.giver == family
-    }
+  claim before entry(_, parcel) {
+    parcel.receiver is none or parcel.receiver == some(family) or parcel.giver == family
   }
 
-  parcels = world.quays.parcels
   sections = [
-    section(
-      "Waiting for you",
-      parcels.all_with_key(it => it.receiver, family).reversed().limit(max_listed + 1).to_list(),
-    ),
-    section(
-      "Free to anyone here",
-      parcels
-        .all_with_key(it => it.free_in_port, household.port.name)
-        .reversed()
-        .limit(max_listed + 1)
-        .to_list(),
-    ),
-    section("Left by you", parcels.all_with_key(it => it.giver, family).reversed().to_list()),
+    section(world.quays, family, "Waiting for you", it => it.receiver, family),
+    section(world.quays, family, "Free to anyone here", it => it.free_in_port, household.port.name),
+    section(world.quays, family, "Left by you", it => it.giver, family),
   ].filter_map(it => it)
   if sections.is_empty() { return "There's nothing on the quay but rope and gulls." }
   "{sections.join("\n")}\nTo collect one in this port: take NUMBER [NAME]"
 }
 
-fn section(title: Str, parcels: [(GiftNumber, Parcel)]) -> Text? {
-  if parcels.is_empty() { return none }
+// Shows a family the newest parcels that have a key in an index. It reads them one at a time, as
+// each may have a thousand ancestors.
+fn section(
+  quays: Quays,
+  family: Name,
+  title: Str,
+  index: pure fn(ParcelIndexes) -> store.Index<Text>,
+  key: Str,
+) -> Text? {
+  numbers = quays.parcels.all_with_key(index, key).reversed().limit(max_listed + 1).keys()
+  if numbers.is_empty() { return none }
   var text = "{title}:"
-  for (number, parcel) in parcels.first_items(max_listed) {
-    jar = parcel.jar
-    text.add("\n  {number}. In {capitalized(parcel.port.name)}, from {the_family(parcel.giver)}")
-    text.add(" for {addressee(parcel.receiver)}")
-    text.add(
-      "\n     {jar.name}, {jar.condition.name}, {kitchen.cells(jar.culture)}: {kitchen.summary(jar.culture)}"
-    )
-    if not parcel.note.is_empty() { text.add("\n    {quoted(parcel.note)}") }
+  for number in numbers.first_items(max_listed) {
+    parcel = quays.parcels.get(number) else panic("an index has only the parcels that are waiting")
+    if not parcel.may_go_to(family) { panic("these keys find only what the family may collect") }
+    text.add(entry(number, parcel))
   }
 
-  if parcels.size > max_listed { text.add("\n  Older ones lie underneath.") }
+  if numbers.size > max_listed { text.add("\n  Older ones lie underneath.") }
+  text
+}
+
+fn entry(number: GiftNumber, parcel: Parcel) -> Text {
+  jar = parcel.jar
+  var text = "\n  {number}. In {capitalized(parcel.port.name)}, from {the_family(parcel.giver)}"
+  text.add(" for {addressee(parcel.receiver)}")
+  text.add(
+    "\n     {jar.name}, {jar.condition.name}, {kitchen.cells(jar.culture)}: {kitchen.summary(jar.culture)}"
+  )
+  if not parcel.note.is_empty() { text.add("\n    {quoted(parcel.note)}") }
   text
 }
 

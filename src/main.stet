@@ -8,6 +8,7 @@ import tasks
 import server/listener
 import server/rules
 import server/saved_state
+import server/saved_state_disk
 import server/store
 import ./commands
 import ./talk
@@ -27,7 +28,7 @@ fn main() {
   system.private_file_modes()
   options = cli.read<Options>("traveling-starter")
   folder: Path = options.data?.path() else "data"
-  with saved_state.Store = database.open_in(folder, saved_state.Options {}) {
+  with saved_state.Store = saved_state_disk.open_in(database, folder, saved_state.Options {}) {
     database.upkeep().run(() => {
       tag_old_gifts()
       listen(options.listen)

@@ -10,8 +10,8 @@ import ./refusal { Refusal }
 pub const max_waiting = 8   // The most parcels that one household may have waiting.
 const max_received = 1_000  // This bounds the number of ancestors that a jar has to list.
 
-// Each gift keeps a copy of its jar's ancestors for good, at about 100 bytes each. This bounds the
-// memory that one family's gifts can take.
+// Each gift keeps a copy of its jar's ancestors for good. This bounds the disk that one family's
+// gifts can take.
 pub const max_ancestors_given = 50_000
 
 // Gifts are numbered from 1, in the order that they were left.
@@ -57,10 +57,11 @@ pub data Tag { giver: Name, port: Port, note: Note }
 pub fn Gift.tag(self) -> Tag { Tag { giver: @giver, port: @port, note: @note } }
 
 pub type Quays {
-  pub readonly parcels: store.Table<GiftNumber, Parcel, store.InMemory, ParcelIndexes> =
+  // These are on disk, since one household's rows can have 50,000 ancestors between them.
+  pub readonly parcels: store.Table<GiftNumber, Parcel, store.OnDisk, ParcelIndexes> =
     store.Table(),
-  pub readonly gifts: store.Table<GiftNumber, Gift, store.InMemory, GiftIndexes> = store.Table(),
-  pub readonly tags: store.Table<GiftNumber, Tag> = store.Table(),
+  pub readonly gifts: store.Table<GiftNumber, Gift, store.OnDisk, GiftIndexes> = store.Table(),
+  pub readonly tags: store.Table<GiftNumber, Tag, store.OnDisk> = store.Table(),
 
   // The next gift's number is a table's only row, since a change to a plain field would wake every
   // connection. Until there is one, it's `first_number`, where earlier builds kept their count.
@@ -77,6 +78,13 @@ pub fn Quays.next_number(self) -> GiftNumber { @counter.get(0) else @first_numbe
 // How many ancestors are listed in all that a family has given, whether it's collected or waiting.
 pub fn Quays.ancestors_given_by(self, family: Name) -> Int {
   @parcels.sum_by(it => it.ancestors, family) + @gifts.sum_by(it => it.ancestors, family)
+}
+
+fn Quays.gifts_received_by(self, family: Name) -> Int { @gifts.count_by(it => it.receiver, family) }
+
+// A claim can't read an index that's on disk, so this asks what the code read there.
+spec fn was_counted_full(family: Name) -> Bool {
+  any Quays.gifts_received_by(_, receiver) returned count { receiver == family and count >= 1_000 }
 }
 
 // How many cells of a strain are waiting on all the quays.
@@ -151,6 +159,14 @@ pub fn Quays.leave(
       and household.differs_only_at(old household, jar_name)
   }
 
+  // The giver's ancestors are within the limit, by a count that was made with this parcel in it.
+  claim if succeeds {
+    last Quays.ancestors_given_by(quays, family) returned total
+      and identical(quays, self)
+      and family == giver
+      and total <= 50_000
+  }
+
   if @parcels.count_by(it => it.giver, giver) >= max_waiting {
     fail Refusal.too_many_parcels(max_waiting)
   }
@@ -169,7 +185,7 @@ pub fn Quays.leave(
 }
 
 // The giver may always take a parcel back.
-fn Parcel.may_go_to(self, family: Name) -> Bool {
+pub fn Parcel.may_go_to(self, family: Name) -> Bool {
   @receiver is none or @receiver == some(family) or @giver == family
 }
 
@@ -222,9 +238,8 @@ pub fn Quays.collect(
       and (parcel.receiver is none or parcel.receiver == some(family) or parcel.giver == family)
       and parcel.port == old household.port
       and old household.jars.size < 8
-      and (old household).labeled(jar_name) is none
-      and (parcel.giver == family or (old @gifts).count_by(it => it.receiver, family) < 1_000) {
-    succeeds
+      and (old household).labeled(jar_name) is none {
+    succeeds or (parcel.giver != family and was_counted_full(family))
   }
 
   parcel = @parcels.get(number) else fail Refusal.no_such_parcel(number)
@@ -233,9 +248,7 @@ pub fn Quays.collect(
   if parcel.giver == family {
     household.shelve(parcel.jar, jar_name)
   } else {
-    if @gifts.count_by(it => it.receiver, family) >= max_received {
-      fail Refusal.too_many_gifts(max_received)
-    }
+    if @gifts_received_by(family) >= max_received { fail Refusal.too_many_gifts(max_received) }
 
     household.shelve(parcel.jar.as_gift(number), jar_name)
     Parcel { jar, giver, port, note, .. } = parcel

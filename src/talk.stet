@@ -7,13 +7,14 @@ import tasks
 import server/listener
 import server/rate
 import server/rules
+import server/store
 import ./commands
 import ./home
 import ./household { Household }
 import ./kitchen
 import ./mailbox
 import ./names { Name, the_family }
-import ./protocol
+import ./protocol { Query }
 import ./queries
 import ./refusal { Refusal }
 import ./tasting
@@ -99,7 +100,7 @@ fn answer_player(family: Name, line: Str) -> Text? {
   claim never uses Household.opens_with
 
   match protocol.parse(line) {
-    :query(query) => queries.run(database.state(), family, query, Clock.now())
+    :query(query) => answer_query(family, query)
     :command(command) => {
       weather = Weather.all[Random.below(Weather.all.size)]
       database.change(rules.no_caller(), (world, tx) => {
@@ -109,6 +110,17 @@ fn answer_player(family: Name, line: Str) -> Text? {
       })
     }
     :quit => none
+  }
+}
+
+fn answer_query(family: Name, query: Query) -> Text {
+  now = Clock.now()
+  store.read_state(
+    database.state(),
+    world => queries.run(world, family, query, now),
+  ) catch error.Error(failure) {
+    Log.line("can't read the world: {failure}")
+    "! That couldn't be read. Try again soon."
   }
 }
 

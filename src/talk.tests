@@ -2,6 +2,7 @@
 import random
 import system { FakeDisk, FakeEnv }
 import server/saved_state
+import server/saved_state_disk
 import ./playing
 import ./random_play { families }
 
@@ -25,7 +26,7 @@ fn send(family: Name, line: Str) -> Text {
 }
 
 test "a dormant starter can be revived when the disk has no room left" {
-  with saved_state.Store = database.open_in("data") {
+  with saved_state.Store = saved_state_disk.open_in(database, "data") {
     arrive("ann")
     for line in ["divide mother flakes", "dry flakes"] { _ = send("ann", line) }
     _ = tasks.sleep(24h)
@@ -45,7 +46,7 @@ test "on a full disk, a revive is saved exactly when it has a jar to wake" (
   revivals: Revivals,
   is_away: Bool,
 ) {
-  with saved_state.Store = database.open_in("data") {
+  with saved_state.Store = saved_state_disk.open_in(database, "data") {
     arrive("ann")
     for line in ["divide mother flakes", "dry flakes", "divide mother spare"] {
       _ = send("ann", line)
@@ -80,7 +81,7 @@ test "however the disk fails, a visitor whose household is saved has been told i
   seed: u8,
 ) {
   var reply = ""
-  with saved_state.Store = database.open_in("data") {
+  with saved_state.Store = saved_state_disk.open_in(database, "data") {
     arrive("bo")
     (Disk.failing_syncs, Disk.false_sync_failures) = (failing_syncs, lucky_syncs)
     Disk.power_loss_after = changes_before_power_loss
@@ -89,9 +90,19 @@ test "however the disk fails, a visitor whose household is saved has been told i
 
   (Disk.failing_syncs, Disk.false_sync_failures, Disk.power_loss_after) = (0, 0, -1)
   Disk.restart(Int(seed))
-  with saved_state.Store = database.open_in("data") {
+  with saved_state.Store = saved_state_disk.open_in(database, "data") {
     world = database.state()
     expect world.households.has("ann") == reply.words().any(word => world.is_key_of("ann", word))
+  }
+}
+
+test "a quay that can't be read isn't shown as empty, and the kitchen still works" {
+  var opened = saved_state_disk.open_in(database, "data")
+  opened.fail_reads("ann")
+  with saved_state.Store = edit opened {
+    arrive("ann")
+    expect send("ann", "quay") == "! That couldn't be read. Try again soon."
+    expect send("ann", "feed mother").starts_with("You feed mother")
   }
 }
 
@@ -104,7 +115,7 @@ fn watch_mailbox(family: Name) -> saved_state.Watch {
 }
 
 test "leaving a gift wakes its receiver, and nobody else" {
-  with saved_state.Store = database.open_in("data") {
+  with saved_state.Store = saved_state_disk.open_in(database, "data") {
     for family in families { arrive(family) }
     _ = send("ann", "divide mother spare")
     bos = watch_mailbox("bo")
@@ -116,7 +127,7 @@ test "leaving a gift wakes its receiver, and nobody else" {
 
 test "whatever is played, a command wakes just the families that it writes to" (seed: u64) {
   var rng = random.new(seed)
-  with saved_state.Store = database.open_in("data") {
+  with saved_state.Store = saved_state_disk.open_in(database, "data") {
     for family in families { arrive(family) }
     for _ in 0..100 {
       var game = playing.Game { world: copy database.state().value }
