@@ -1,11 +1,15 @@
 #!/usr/bin/env python3
-# With 256 MB, 96 households give jars with long histories until each has used up its quota of
-# ancestors. Other families can still play and be founded, and no tree has changed.
+# crowded.py [HOUSEHOLDS MEMORY]
+#
+# Households give jars with long histories until each has used up its quota of ancestors, which
+# wouldn't fit in memory. Other families can still play and be founded, and no tree has changed.
+import sys
 from concurrent.futures import ThreadPoolExecutor
 
 from players import Player, Server, gift_number
 
-PAIRS = 48
+HOUSEHOLDS, MEMORY = sys.argv[1:] or ["24", "64M"]
+PAIRS = int(HOUSEHOLDS) // 2
 NO_ROOM = "! The trees of your gifts have room for only 50,000 ancestors in all.\n"
 
 
@@ -35,7 +39,7 @@ def play(pair):
         give_until_refused(giver, receiver)
 
 
-with Server(memory="256M") as server:
+with Server(memory=MEMORY) as server:
     ann = Player("ann")
     pairs = [(Player(f"first-{i}"), Player(f"second-{i}")) for i in range(PAIRS)]
     for pair in pairs:
