@@ -7,7 +7,7 @@ import ./quay { GiftNumber }
 
 pub const whole = 1_000_000_000
 
-pub type Share = Int where 0 <= it <= whole
+pub type Share = u32 where it <= whole
 
 // The three ways for cells to come into a kitchen. A gift has a descent of its own.
 pub type Ancestor = starter(family: Name) | gift(number: GiftNumber) | flour(Flour)
@@ -23,10 +23,11 @@ pub fn Source.lives_on_in(self, culture: Culture) -> Bool {
 
 // For each strain that's in the jar, the shares add up to `whole`, less a little for rounding.
 // Dividing, drying and voyages treat all of a strain's cells alike, so they don't change it.
-pub data Descent { sources: List<Source> }
+// It may list a thousand ancestors, so the copies of a jar share it.
+pub data Descent { sources: Frozen<List<Source>> }
 
 pub fn wholly_from(ancestor: Ancestor) -> Descent {
-  Descent { sources: [Source { ancestor, shares: [whole; 10] }] }
+  Descent { sources: Frozen.of([Source { ancestor, shares: [whole; 10] }]) }
 }
 
 // Returns the descent once `culture`, which has this one, has been fed.
@@ -71,7 +72,7 @@ fn mix(
     if shares.any(share => share > 0) { sources.push(Source { ancestor, shares }) }
   }
 
-  Descent { sources }
+  Descent { sources: Frozen.of(sources) }
 }
 
 fn add_weighted(edit weighted: Map<Ancestor, [Int; 10]>, descent: Descent, cells: [Int; 10]) {
