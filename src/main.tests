@@ -360,6 +360,18 @@ test "each of a household's connections gets its letters" {
   })
 }
 
+test "while a slow disk saves many families' commands, another's queries don't wait" {
+  with_server(() => {
+    for i in 0..=40 { _ = found("family-{i}") }
+    set_disk_fault(:slow(2s))
+    for i in 0..40 { _ = write_bytes("family-{i}", "feed mother\n", 1ms) }
+    expect write_bytes("family-40", "look\n", 100ms).bytes().starts_with("Day 1, Bellhaven.")
+
+    wait(1m)
+    for i in 0..40 { expect receive("family-{i}").starts_with("You feed mother") }
+  })
+}
+
 // ## Limits on a connection
 
 // Expects the server to stay silent for nearly this long, and then to say goodbye and hang up.

@@ -7,6 +7,7 @@ import tasks
 import server/listener
 import server/rate
 import server/rules
+import server/slots
 import server/store
 import ./commands
 import ./home
@@ -23,6 +24,11 @@ import ./world { World, database }
 
 const max_line_size = 1_024
 const foundings = rate.Rate { name: "foundings", n: 100, per: 1h, burst: 100 }
+
+// How many lines are worked on at once. Each may hold a megabyte, and the rest wait with none. The
+// commands share their waits for the disk, so there are more of those.
+const max_queries = 4
+const max_commands = 32
 
 pub const options: listener.Options = listener.Options {
   idle_timeout: 5m,
@@ -59,15 +65,28 @@ pub fn handle_connection(edit connection: listener.Connection) {
   var letters_seen = letters_before_last_visit(family)
   loop {
     line = next_line(edit connection, family, edit letters_seen)
-    answer = answer_player(family, line) catch e {
-      match e {
-        Refusal(refusal) => report_refusal(refusal)
-        error.Error(failure) => report_unsaved(failure)
-      }
-    }
 
-    reply(edit connection, answer else return reply(edit connection, farewell))
+    // A household's connections take turns, so only one can hold a reply that isn't being read.
+    is_staying = slots.run_when_free("family {family}", () => 1, forever, () => {
+      serve_line(edit connection, family, line)
+    })
+
+    if is_staying != some(true) { return }
   }
+}
+
+// Returns false if the player is leaving.
+fn serve_line(edit connection: listener.Connection, family: Name, line: Str) -> Bool {
+  answer = answer_player(family, line) catch e {
+    match e {
+      Refusal(refusal) => report_refusal(refusal)
+      error.Error(failure) => report_unsaved(failure)
+    }
+  }
+
+  is_staying = answer is not none
+  reply(edit connection, answer else farewell)
+  is_staying
 }
 
 fn letters_before_last_visit(family: Name) -> Int {
@@ -103,25 +122,31 @@ fn answer_player(family: Name, line: Str) -> Text? {
     :query(query) => answer_query(family, query)
     :command(command) => {
       weather = Weather.all[Random.below(Weather.all.size)]
-      database.change(rules.no_caller(), (world, tx) => {
+      in_turn("commands", max_commands, () => database.change(rules.no_caller(), (world, tx) => {
         // The store keeps a small reserve of disk and memory, and it goes to waking jars.
         if commands.wakes_a_jar(world, family, command, tx.now) { tx.allow_when_full() }
         commands.run(edit world, family, command, tx.now, weather)
-      })
+      }))
     }
     :quit => none
   }
 }
 
 fn answer_query(family: Name, query: Query) -> Text {
-  now = Clock.now()
-  store.read_state(
-    database.state(),
-    world => queries.run(world, family, query, now),
-  ) catch error.Error(failure) {
+  in_turn("queries", max_queries, () => {
+    now = Clock.now()
+    store.read_state(database.state(), world => queries.run(world, family, query, now))
+  }) catch error.Error(failure) {
     Log.line("can't read the world: {failure}")
     "! That couldn't be read. Try again soon."
   }
+}
+
+// Waits until fewer than `at_once` of a queue's calls are running, and then does the work.
+fn in_turn<R, E>(queue: Str, at_once: Int, work: fn() -> R fails E | error.Error) -> R
+    fails E | error.Error {
+  slots.run_when_free(queue, () => at_once, forever, work)
+    else fail error.new(503, code: "canceled")
 }
 
 // Returns the visitor's family, or none if the connection should end.
@@ -201,8 +226,10 @@ fn report_unsaved(failure: error.Error, advice: Str = "Look before you try it ag
 
 // An empty line marks the end of each reply. It's flushed, since the next line may already be here
 // and wait for the disk.
-fn reply(edit connection: listener.Connection, text: Str) {
-  connection.send("{text}\n\n")
+fn reply(edit connection: listener.Connection, take text: Text) {
+  text.add("\n\n")
+  text.shrink_to_fit()  // A tree can be half a megabyte, and is held until the client has read it.
+  connection.send(text)
   connection.flush()
 }
 
