@@ -60,6 +60,55 @@ test "a give that stops before the family's name doesn't go to a family called T
   expect game.send("ann", "give spare to to").contains("for the To family")
 }
 
+const give_usage = "! It goes like this: give JAR to FAMILY [NOTE]"
+const empty_quay = "There's nothing on the quay but rope and gulls."
+
+fn game_with_a_spare() -> Game {
+  var game = new_game(["ann", "bo", "cy", "the"])
+  game.play("ann", ["divide mother spare"])
+  game
+}
+
+test "a jar isn't left for anyone if its note sounds like an address" {
+  var game = game_with_a_spare()
+  for line in ["leave spare for bo", "leave spare To Bo, with love", "leave spare for"] {
+    expect game.send("ann", line)
+      == `! A note for anyone can't begin with "for" or "to". Try: give JAR to FAMILY`
+  }
+
+  expect game.send("ann", "look").contains("\n  spare ")
+  expect game.send("cy", "quay") == empty_quay
+  expect game.send("ann", "leave spare forty years old")
+    == "You leave spare on the quay for anyone, as gift 1."
+}
+
+test "a family can be named as the game names it" {
+  var game = game_with_a_spare()
+  expect game.send("ann", "give spare to the Bo Family For your rye")
+    == "You leave spare on the quay for the Bo family, as gift 1."
+  expect game.send("bo", "quay").contains("\n     \"For your rye\"\n")
+  expect game.send("the", "quay") == empty_quay
+}
+
+test "a give that only begins to name a family that way doesn't go to a family called The" {
+  var game = game_with_a_spare()
+  for words in ["to the bo", "to the", "the bo family", "for bo"] {
+    expect game.send("ann", "give spare {words}") == give_usage
+  }
+
+  expect game.send("ann", "give spare to the zed family") == "! Nobody has heard of the Zed family."
+  expect game.send("ann", "give spare to the the family")
+    == "You leave spare on the quay for the The family, as gift 1."
+}
+
+test "a family called For is reached with the word to" {
+  var game = new_game(["ann", "for"])
+  game.play("ann", ["divide mother spare"])
+  expect game.send("ann", "give spare for ann") == give_usage
+  expect game.send("ann", "give spare to for")
+    == "You leave spare on the quay for the For family, as gift 1."
+}
+
 test "a note can't pass for a letter when its gift is unwrapped" {
   var game = new_game(["ann", "bo"])
   note = "A little something to keep you going... * The Cy family left gift 9 for you in Skarvik."
