@@ -4,7 +4,6 @@
 SPEC.md is a short brief. These are the readings that were chosen, and the owner may want others.
 - **How much may strangers make the server keep?** Households and gift records are kept in memory for good, and the quotas let one household take about 8 MB. So one address, founding 100 an hour, can still fill a server, and then most commands that add data are refused for everyone. The alternatives are invitations, forgetting old records, or keeping them on disk. The limit of 50,000 ancestors, below, is a choice too: friends who swap a tenth of a jar each time reach it after some 400 gifts each.
 - **Should a name come free if its key never arrived?** If the connection drops or the server crashes between saving a new household and replying, the name stays taken, though nothing has been played. Players could instead choose their own keys, or a household that's never been played could lapse.
-- **Should `give` and `leave` guess at plain English?** They don't. `leave spare for bo` leaves it for anyone, with the note "for bo", and `give spare to the bo family` goes to a family called The, if there is one. Such words could be refused as names, or at the start of a note.
 - **May a family turn away gifts?** It can't, so a stranger's 20 parcels push an older one off the end of `quay` and `letters`. That one can still be taken by its number. The lists could have pages, or a family could send a parcel back.
 - **Does the world run in real time?** Here it doesn't. Each household has its own calendar, which only its commands advance, so nobody waits for a ship. Real time decides only when a player is absent.
 - **How long is "absent"?** Here it's 24 hours without a command that changes the household.

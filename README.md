@@ -38,6 +38,11 @@ Type `new okafor`, with a family name of your own, and keep the `return` line th
               | "For the road"
               `-- 14% the Ann family's starter from home (embermoss, bellows, tawnycap)
 
+- **Addressing a gift.** These rules hold in either case of letters, and the game guesses no further:
+  - `give JAR to FAMILY [NOTE]` and `give JAR to the NAME family [NOTE]` both give the jar to that family. In the second, the note is what follows "family".
+  - Any other `give` that has "the" where the family belongs gets the usage line. So does one that has "for" straight after the jar.
+  - A family called The is reached by `give JAR to the the family`, and one called For by `give JAR to for`.
+  - `leave JAR [NOTE]` is for anyone, so it's refused if the first word of its note is "for" or "to".
 - **While you're away** your jars go dormant, and `revive` brings them back.
 
 Each reply ends with an empty line, and a refusal begins with `!`. A letter about a gift can come between replies, and begins with `*`.

@@ -89,10 +89,14 @@ pub fn parse(line: Str) -> Request {
     ["sail", port] | ["sail", "to", port] =>
       :command(:sail(Port.from_name(port) else fail Refusal.no_such_port))
     ["bake", jar] => :command(:bake(parse_name(jar)))
+    ["give", jar, "to", "the", family, "family", ..] =>
+      :command(:give(parse_name(jar), parse_name(family), parse_note(line, 6)))
+    ["give", _, "to", "the", ..] | ["give", _, "the" | "for", ..] => fail usage_of("give")
     ["give", jar, "to", family, ..] =>
       :command(:give(parse_name(jar), parse_name(family), parse_note(line, 4)))
     ["give", jar, family, ..] =>
       :command(:give(parse_name(jar), parse_name(family), parse_note(line, 3)))
+    ["leave", _, "for" | "to", ..] => fail Refusal.note_is_an_address
     ["leave", jar, ..] => :command(:give(parse_name(jar), none, parse_note(line, 2)))
     ["take", number] => :command(:collect(parse_gift_number(number), none))
     ["take", number, jar] => :command(:collect(parse_gift_number(number), parse_name(jar)))

@@ -22,6 +22,7 @@ pub type Refusal =
   | no_such_port
   | already_there(Port)
   | bad_note
+  | note_is_an_address
   | bad_gift_number
   | gift_to_self
   | no_such_family(Name)
@@ -50,6 +51,8 @@ pub fn Refusal.explain(self) -> Text {
     :would_overflow(jar) => "That would make {jar} overflow."
     :last_heirloom(jar, heirloom) => "{jar} has the last of your {heirloom.name}. Divide it first."
     :bad_note => "A note is up to 100 printable characters."
+    :note_is_an_address =>
+      `A note for anyone can't begin with "for" or "to". Try: give JAR to FAMILY`
     :gift_to_self => "That's your own family."
     :no_such_family(name) => "Nobody has heard of {the_family(name)}."
     :too_many_parcels(most) => "You already have {most} gifts waiting to be collected."
