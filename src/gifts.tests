@@ -154,6 +154,39 @@ test "a household has at most eight gifts waiting, and a quay lists its newest t
   expect listed.contains("Older ones lie underneath.")
 }
 
+// The numbers of the gifts that a reply lists, in its order.
+fn numbers_in(reply: Str) -> List<Int> {
+  reply.lines().filter_map(line => line.cut_text(". In ").0.trim().to_int())
+}
+
+test "a gift that's buried under strangers' parcels can still be found" {
+  var game = game_with_a_spare()
+  game.play("ann", ["give spare to bo"])
+  for stranger in ["di", "ed", "flo"] {
+    game.found(Name(stranger), playing.usual_recipe)
+    for _ in 0..7 {
+      game.play(Name(stranger), ["divide mother spare 10", "give spare to bo"])
+    }
+  }
+
+  newest = game.send("bo", "quay")
+  expect numbers_in(newest) == List.filled_by(20, at => 22 - at)
+  expect newest.ends_with(
+    "\n  Older ones lie underneath: quay before 3\nTo collect one in this port: take NUMBER [NAME]"
+  )
+
+  older = game.send("bo", "quay before 3")
+  expect numbers_in(older) == [2, 1] and not older.contains("Older ones")
+  expect game.send("bo", "quay before 900") == newest
+  expect game.send("bo", "quay before 1") == "No older gifts are waiting."
+  expect game.send("cy", "quay before 3") == "No older gifts are waiting."
+
+  own = game.send("ann", "quay before 3")
+  expect numbers_in(own) == [1] and own.starts_with("Left by you:\n")
+  expect game.send("bo", "quay before x") == "! That needs a gift's number."
+  expect game.send("bo", "help").contains("\n  quay before NUMBER ")
+}
+
 test "a giver isn't thanked for a jar that has none of their gift's cells" {
   var game = new_game(["ann"])
   game.found("bo", Recipe { ..playing.usual_recipe, homeland: :orsa })
