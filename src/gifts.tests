@@ -1,3 +1,4 @@
+import random
 import ./home { Recipe }
 import ./playing { Game, new_game }
 
@@ -185,6 +186,59 @@ test "a gift that's buried under strangers' parcels can still be found" {
   expect numbers_in(own) == [1] and own.starts_with("Left by you:\n")
   expect game.send("bo", "quay before x") == "! That needs a gift's number."
   expect game.send("bo", "help").contains("\n  quay before NUMBER ")
+}
+
+// Thirty strangers and Bo leave parcels in two ports: for Bo, for Ann or for anyone. Some are taken
+// back, which leaves gaps in the numbers.
+fn crowded_quays(seed: u64) -> Game {
+  var rng = random.new(seed), game = new_game(["ann", "bo"])
+  for at in 0..=30 {
+    giver = Name(if at == 15 { "bo" } else { "stranger-{at}" })
+    if giver != "bo" { game.found(giver, playing.usual_recipe) }
+    if rng.chance(0.2) { game.play(giver, ["sail dunmere"]) }
+    for _ in 0..rng.below(9) {
+      game.play(giver, ["divide mother spare 10"])
+      line = ["give spare to bo", "give spare to ann", "leave spare"][rng.below(3)]
+      number = game.world.quays.next_number()
+      game.play(giver, [if line.ends_with(giver) { "leave spare" } else { line }])
+      if rng.chance(0.1) { game.play(giver, ["take {number} spare", "toss spare"]) }
+    }
+  }
+
+  game
+}
+
+// Reads one of the quay's lists as a player would, typing what its last line says until it ends.
+fn Game.read_to_the_end(edit self, family: Name, title: Str) -> List<Int> {
+  var numbers = List<Int>(), line: Text = "quay"
+  loop {
+    reply = @send(family, line)
+    rest = reply.cut_text("{title}:\n").1 else return numbers
+    lines = rest.lines()
+    list = lines[..(lines.find_where(it => not it.starts_with(" ")) else lines.size)].join("\n")
+    numbers.append(numbers_in(list))
+    line = list.cut_text("Older ones lie underneath: ").1 else return numbers
+    expect numbers_in(list).size == 20 and not numbers_in(@send(family, line)).is_empty()
+  }
+}
+
+test "a family can find every gift that it may collect, once, and no other" (seed: u64) {
+  set_time_limit(120s)
+  var game = crowded_quays(seed)
+  before = copy game
+  waiting = before.world.quays.parcels.all().reversed().to_list()
+  for family in [Name("ann"), Name("bo")] {
+    port = before.household(family).port
+    for (title, expected) in [
+      ("Waiting for you", waiting.filter(((_, it)) => it.receiver == some(family))),
+      ("Free to anyone here", waiting.filter(((_, it)) => it.receiver is none and it.port == port)),
+      ("Left by you", waiting.filter(((_, it)) => it.giver == family)),
+    ] {
+      expect game.read_to_the_end(family, title) == expected.map(((number, _)) => Int(number))
+    }
+
+    expect game.household(family) == before.household(family)
+  }
 }
 
 test "a giver isn't thanked for a jar that has none of their gift's cells" {
