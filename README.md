@@ -38,6 +38,7 @@ Type `new okafor`, with a family name of your own, and keep the `return` line th
               | "For the road"
               `-- 14% the Ann family's starter from home (embermoss, bellows, tawnycap)
 
+- **`quay`** lists the newest 20 gifts of each kind. `quay before NUMBER` lists those with lower numbers, and a list that's cut says which number to type.
 - **Addressing a gift.** These rules hold in either case of letters, and the game guesses no further:
   - `give JAR to FAMILY [NOTE]` and `give JAR to the NAME family [NOTE]` both give the jar to that family. In the second, the note is what follows "family".
   - Any other `give` that has "the" where the family belongs gets the usage line. So does one that has "for" straight after the jar.

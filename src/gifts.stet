@@ -104,32 +104,42 @@ pub fn thank_givers(edit world: World, family: Name, household: Household, jar: 
   for giver in givers { world.write_to(giver, news, now) }
 }
 
-// Lists the parcels that a family could collect.
-pub fn listing(world: World, family: Name, household: Household) -> Text {
+// Lists the parcels that a family could collect, or just those whose numbers are below `before`.
+pub fn listing(world: World, family: Name, household: Household, before: GiftNumber?) -> Text {
   // A parcel that's addressed to a family is shown only to them, and to its giver.
   claim before entry(_, parcel) {
     parcel.receiver is none or parcel.receiver == some(family) or parcel.giver == family
   }
 
+  quays = world.quays
+  here = household.port.name
   sections = [
-    section(world.quays, family, "Waiting for you", it => it.receiver, family),
-    section(world.quays, family, "Free to anyone here", it => it.free_in_port, household.port.name),
-    section(world.quays, family, "Left by you", it => it.giver, family),
+    section(quays, family, "Waiting for you", newest(quays, it => it.receiver, family, before)),
+    section(
+      quays,
+      family,
+      "Free to anyone here",
+      newest(quays, it => it.free_in_port, here, before),
+    ),
+    section(quays, family, "Left by you", newest(quays, it => it.giver, family, before)),
   ].filter_map(it => it)
+  if sections.is_empty() and before is not none { return "No older gifts are waiting." }
   if sections.is_empty() { return "There's nothing on the quay but rope and gulls." }
   "{sections.join("\n")}\nTo collect one in this port: take NUMBER [NAME]"
 }
 
-// Shows a family the newest parcels that have a key in an index. It reads them one at a time, as
-// each may have a thousand ancestors.
-fn section(
+// Finds one more parcel than a list has room for, which tells whether it's cut.
+fn newest(
   quays: Quays,
-  family: Name,
-  title: Str,
   index: pure fn(ParcelIndexes) -> store.Index<Text>,
   key: Str,
-) -> Text? {
-  numbers = quays.parcels.all_with_key(index, key).reversed().limit(max_listed + 1).keys()
+  before: GiftNumber?,
+) -> List<GiftNumber> {
+  quays.parcels.all_with_key(index, key).before(before).reversed().limit(max_listed + 1).keys()
+}
+
+// This reads the parcels one at a time, as each may have a thousand ancestors.
+fn section(quays: Quays, family: Name, title: Str, numbers: [GiftNumber]) -> Text? {
   if numbers.is_empty() { return none }
   var text = "{title}:"
   for number in numbers.first_items(max_listed) {
@@ -138,7 +148,10 @@ fn section(
     text.add(entry(number, parcel))
   }
 
-  if numbers.size > max_listed { text.add("\n  Older ones lie underneath.") }
+  if numbers.size > max_listed {
+    text.add("\n  Older ones lie underneath: quay before {numbers[max_listed - 1]}")
+  }
+
   text
 }
 

@@ -152,7 +152,7 @@ test "a household has at most eight gifts waiting, and a quay lists its newest t
   expect game.send("ann", "leave spare") == "! You already have 8 gifts waiting to be collected."
   listed = game.send("di", "quay")
   expect listed.contains("\n  5. ") and not listed.contains("\n  4. ")
-  expect listed.contains("Older ones lie underneath.")
+  expect listed.contains("Older ones lie underneath: quay before 5\n")
 }
 
 // The numbers of the gifts that a reply lists, in its order.

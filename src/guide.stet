@@ -25,6 +25,7 @@ const commands: [(Str, Str); _] = [
   ("give JAR to FAMILY [NOTE]", "leave a jar on this port's quay for a family"),
   ("leave JAR [NOTE]", "leave a jar on the quay for anyone"),
   ("quay", "see the gifts that are waiting"),
+  ("quay before NUMBER", "see the older ones, which have lower numbers"),
   ("take NUMBER [NAME]", "collect a gift, or take back your own"),
   ("tree JAR", "see whose gifts live on in a jar"),
   ("letters", "reread your latest news"),
@@ -37,9 +38,9 @@ pub fn help() -> Text {
   "Commands:\n{columns(commands.map(((form, meaning)) => row([form, meaning])))}"
 }
 
-// Returns the form of the command that begins with this word.
-pub fn usage(word: Str) -> Text? {
-  (form, _) = try commands.first_where(((form, _)) => form.cut(' ').0 == word)
+// Returns the form of the first command that begins with these words.
+pub fn usage(words: Str) -> Text? {
+  (form, _) = try commands.first_where(((form, _)) => "{form} ".starts_with("{words} "))
   form
 }
 

@@ -29,7 +29,7 @@ pub type Query =
   | home
   | look
   | look_at(jar: Name)
-  | quay
+  | quay(before: GiftNumber?)
   | letters
   | who
   | homecomings
@@ -65,7 +65,9 @@ pub fn parse(line: Str) -> Request {
     ["look", jar] => :query(:look_at(parse_name(jar)))
     ["help"] => :query(:help)
     ["home"] => :query(:home)
-    ["quay"] => :query(:quay)
+    ["quay"] => :query(:quay(none))
+    ["quay", "before", number] => :query(:quay(parse_gift_number(number)))
+    ["quay", "before", ..] => fail usage_of("quay before")
     ["tree", number] if number[0].is_digit() => :query(:tree_of_gift(parse_gift_number(number)))
     ["tree", jar] => :query(:tree_of_jar(parse_name(jar)))
     ["letters"] => :query(:letters)
@@ -106,7 +108,7 @@ pub fn parse(line: Str) -> Request {
   }
 }
 
-fn usage_of(word: Str) -> Refusal { :usage(guide.usage(word) else return :unknown_command) }
+fn usage_of(words: Str) -> Refusal { :usage(guide.usage(words) else return :unknown_command) }
 
 fn parse_name(word: Str) -> Name { Name.of(word) else fail Refusal.bad_name }
 

@@ -1,7 +1,6 @@
 test "a command that stops partway is told how it goes" {
-  for line in guide.help().lines()[1..] {
-    form = line.trim().cut_text("  ").0
-
+  forms = guide.help().lines()[1..].map(line => "{line.trim().cut_text("  ").0}")
+  for form in forms {
     // The words that have to be there, with a sample in place of each blank.
     words = form.words().filter(word => not word.starts_with("[")).map(word => {
       match word {
@@ -12,7 +11,10 @@ test "a command that stops partway is told how it goes" {
     })
 
     expect parse(words.join(" ")) succeeds
-    for size in 1..words.size { expect parse(words[..size].join(" ")) fails :usage(form) }
+    for size in 1..words.size {
+      start = words[..size].join(" ")
+      if not forms.has(start) { expect parse(start) fails :usage(form) }
+    }
   }
 }
 

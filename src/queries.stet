@@ -18,7 +18,7 @@ pub fn run(world: World, family: Name, query: Query, now: Moment) -> Text {
     :ports => guide.ports(household.port)
     :strains => guide.strains()
     :home => tasting.memory(household)
-    :quay => gifts.listing(world, family, household)
+    :quay(before) => gifts.listing(world, family, household, before)
     :tree_of_jar(name) => tree.of_jar(world, household.jar(name))
     :tree_of_gift(number) => tree.of_gift(world, number)
     :letters => {

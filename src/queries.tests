@@ -13,7 +13,10 @@ const turns_in_a_game = 200
 fn Game.probes(self, family: Name) -> List<Text> {
   var lines = guide.help().lines().map(form => "{form.trim().cut(' ').0}")
   for jar in @household(family).jars { lines.append(["look {jar.name}", "tree {jar.name}"]) }
-  for number in 1..=@world.quays.next_number() { lines.append(["tree {number}", "take {number}"]) }
+  for number in 1..=@world.quays.next_number() {
+    lines.append(["tree {number}", "take {number}", "quay before {number}"])
+  }
+
   lines
 }
 

@@ -4,7 +4,7 @@ import time
 import timeit
 from concurrent.futures import ThreadPoolExecutor
 
-from players import Player, Server
+from players import Player, Server, gift_number
 
 MAX_GIFTS = 1000
 CROWD = 90
@@ -65,11 +65,28 @@ def crowd_the_quay():
     with ThreadPoolExecutor(CROWD) as pool:
         replies = list(pool.map(lambda player: player.send(f"take {number}"), players))
     assert sum(not reply.startswith("!") for reply in replies) == 1
+    return players
 
+
+# Finding the oldest parcel takes no longer once there are 700 newer ones on top of it.
+def dig_through_the_quay(players):
+    oldest = gift_number(players[0].do("divide mother spare", "leave spare"))
+    line = f"quay before {oldest + 1}"
+    reply, alone = players[1].do(line), best_time(players[1], line)
+    for player in players[2:]:
+        player.do(*["divide mother spare 10", "leave spare"] * 8)
+    assert players[1].do(line) == reply and f"\n  {oldest}. " in reply
+    buried = best_time(players[1], line)
+    assert buried < 2 * alone + 0.0001, (buried, alone)
+
+
+def send_a_long_line(players):
     assert players[1].send("x" * 5000) == "! That line was too long.\n"
     players[2].do("look")
 
 
 with Server():
     compare_long_and_short_histories(*fill_a_shelf_with_gifts())
-    crowd_the_quay()
+    crowd = crowd_the_quay()
+    dig_through_the_quay(crowd)
+    send_a_long_line(crowd)
