@@ -26,6 +26,21 @@ pub fn give(
     world.quays.keeps_cells(household, old world.quays, old household)
   }
 
+  claim if succeeds {
+    number = (old world).quays.next_number()
+    (old world).quays.parcels.row(number) is none
+      and world.quays.parcels.differs_only_at((old world).quays.parcels, number)
+      and identical(world.quays.gifts, (old world).quays.gifts)
+      and identical(world.quays.tags, (old world).quays.tags)
+      and world.quays.parcels.row(number) is some(parcel)
+      and parcel.giver == family
+      and parcel.receiver == receiver
+      and parcel.note == note
+      and parcel.port == old household.port
+      and (old household).labeled(jar) == some(parcel.jar)
+      and household.labeled(jar) is none
+  }
+
   // The letter that has the note goes to nobody but the receiver.
   claim before World.write_to(_, addressee, _, _) { receiver == some(addressee) }
 
@@ -66,6 +81,15 @@ pub fn collect(
         household.labeled(jar) == (old household).labeled(jar)
       }
     }
+  }
+
+  claim if succeeds {
+    (old world).quays.parcels.row(number) is some(parcel)
+      and parcel.port == old household.port
+      and (parcel.receiver is none or parcel.receiver == some(family) or parcel.giver == family)
+      and world.quays.parcels.row(number) is none
+      and world.quays.parcels.differs_only_at((old world).quays.parcels, number)
+      and world.quays.has_recorded((old world).quays, number, parcel, family)
   }
 
   // A number that's too long for a name is far beyond any gift's.
@@ -112,17 +136,11 @@ pub fn listing(world: World, family: Name, household: Household, before: GiftNum
   }
 
   quays = world.quays
-  here = household.port.name
   sections = [
-    section(quays, family, "Waiting for you", newest(quays, it => it.receiver, family, before)),
-    section(
-      quays,
-      family,
-      "Free to anyone here",
-      newest(quays, it => it.free_in_port, here, before),
-    ),
-    section(quays, family, "Left by you", newest(quays, it => it.giver, family, before)),
-  ].filter_map(it => it)
+    ("Waiting for you", newest(quays, it => it.receiver, family, before)),
+    ("Free to anyone here", newest(quays, it => it.free_in_port, household.port.name, before)),
+    ("Left by you", newest(quays, it => it.giver, family, before)),
+  ].filter_map(((title, numbers)) => section(quays, family, title, numbers))
   if sections.is_empty() and before is not none { return "No older gifts are waiting." }
   if sections.is_empty() { return "There's nothing on the quay but rope and gulls." }
   "{sections.join("\n")}\nTo collect one in this port: take NUMBER [NAME]"

@@ -280,5 +280,9 @@ pub fn Quays.untagged_gifts(self, most: Int) -> List<GiftNumber> {
 pub fn Quays.add_tags(edit self, numbers: [GiftNumber]) {
   claim identical(@parcels, old @parcels) and identical(@gifts, old @gifts)
 
+  claim every number: GiftNumber {
+    if (old @tags).row(number) is some(tag) { @tags.row(number) == some(tag) }
+  }
+
   for number in numbers { @tags.insert(number, @gift(number).tag()) }
 }
