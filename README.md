@@ -9,6 +9,19 @@ A game for many players over TCP. You've emigrated with one jar of your family's
 
 The world is saved in the data folder. Players connect with any line-by-line client, such as `nc 127.0.0.1 9000`. Nothing is encrypted, so a key can be read by anyone on the path.
 
+### Sizing a server
+
+`STET_MEMORY=256M` sets the server's limit on memory. Changes that add data are refused once three quarters of it is in use. This is the most that one household can cost, with eight jars of 1,000 ancestors, 1,000 gifts collected, 50,000 ancestors given, and the longest names and notes:
+
+| | At most | What it is |
+|-|-|-|
+| Memory | 1.2 MB | 0.6 MB for its shelf and letters, and 0.6 MB for a tree that it isn't reading. Each connection adds about 20 KB |
+| Disk | 18 MB | 4.5 MB of rows, and the older copies that the store hasn't yet merged or rewritten |
+
+The store itself needs about 80 MB for its caches and the work in hand, and holds up to 350 MB of the disk in reserve. It refuses most changes until it has that room. So 100 such households fit in 256 MB of memory and 2.2 GB of disk. In slow/fullest.py they took 180 MB and 420 MB at the peaks that it measures.
+
+Data from before gifts were kept on disk is moved there at the first start, which takes a few seconds. Earlier builds can't open it afterward, so take a backup.
+
 ## Playing
 
 Type `new okafor`, with a family name of your own, and keep the `return` line that you're given. Then try these, and `help` for the rest:
@@ -63,11 +76,12 @@ These are proved of what each command saves, from the point where its line has b
 These are proved of one part of the server, and the code around that part is only tested:
 
 - Bringing a household up to date after 24 hours' absence leaves no jar lively, and loses no cell. That every reply and command does so first is tested.
-- The quay hands a parcel to anyone it's meant for who is in its port, has room and a free name for it, and has collected fewer than 1,000 gifts. That `take` then succeeds is tested.
+- The quay hands a parcel to anyone it's meant for who is in its port, has room and a free name for it, and is counted as having collected fewer than 1,000 gifts. That the count is right, and that `take` then succeeds, is tested.
+- The quay accepts a parcel only if its giver's count of ancestors, with that parcel, is at most 50,000. That the count is right is tested.
 - A connection runs commands and queries only for a family that it founded, or for which it passed the check of a key. The check itself is tested: that it compares the whole hash, that near misses are refused, and that a new key is the one whose hash is saved.
-- A parcel that's addressed to a family is listed only for them and its giver, and its letter goes only to them. Anyone else who tries to take it is refused as if it weren't there.
+- The letter about a parcel that's addressed to a family goes only to them. Anyone but they and its giver who tries to take it is refused as if it weren't there. That it's listed only for those two is checked on every call.
 
-The store's rules are proved for every change that's saved, and are also checked at run time: a household is never removed and keeps its key and recipe, a parcel doesn't change on the quay, a gift's record is never changed or removed, and a new parcel never takes its giver's count of ancestors past 50,000. That the count is right is tested.
+The store's rules are proved for every change that's saved, and are also checked at run time: a household is never removed and keeps its key and recipe, a parcel doesn't change on the quay, and a gift's record is never changed or removed. One more is only checked at run time: a new parcel never takes its giver's count of ancestors past 50,000.
 
 The compiler checks that only commands and founding save a household, and that no module but household.stet can read a key's hash.
 
@@ -75,7 +89,7 @@ The proofs cover calls that return, so they don't rule out a panic, which would 
 
 ## What's only tested
 
-- That a line is parsed as the right command, and all that the replies and letters say.
+- That a line is parsed as the right command, which includes whom a gift is for, and all that the replies and letters say.
 - That commands other than `revive` succeed when they should, and the amounts by which feeding, drying and voyages change a jar.
 - The shares in family trees. Random play, with a different recipe for each family and in every port, checks that every strain in every jar has an ancestor that really had it, and that a tree has a branch for each ancestor that lives on.
 - That no reply to a signed-in player depends on a key, and that none to a third family depends on the note of an uncollected gift. Each is tested by playing one game in two worlds that differ only in that secret. Timing isn't compared.
@@ -84,6 +98,9 @@ The proofs cover calls that return, so they don't rule out a panic, which would 
 - That a visitor whose household is saved is told its key, if the server is still running to say so.
 - That a note stays inside one line of a reply, so it can't pass for a letter or a refusal.
 - That a command wakes only the connections that it has a letter for, and that a tree isn't slowed much by ancestors that it has no room to draw.
+- That a family can find every gift that's waiting for it, and that `quay before` isn't slowed by the newer ones.
+- That others can play, in 256 MB, while 100 households fill every quota, work at once or stop reading. The scripts in slow/ do that at full size, and those in test/ do smaller versions.
+- That a world that an earlier build saved opens, and reads as it did.
 - That `revive` still wakes a jar when the disk is full. It uses the store's reserve, which is about a megabyte, and fails once that's spent.
 - That only one of several players racing for a gift or a name gets it, and that several connections to one household lose none of each other's changes.
 - The limits in NOTES.md, such as those on silence, lines, lists and founding.
@@ -94,7 +111,9 @@ The proofs cover calls that return, so they don't rule out a panic, which would 
 |-|-|
 | almanac, flavor, home, voyage | The fixed facts: strains, flours, ports, recipes and weather |
 | culture, loaf, descent, jar | What's in a jar, how it bakes, and where it came from |
-| household, quay, mailbox, world | The saved state, and the rules for changing it |
-| protocol, names, refusal, commands, gifts, queries | From a line to a change or an answer. None of it waits |
+| household, quay, mailbox, world | The saved state, and the rules for changing it. Parcels and gifts are on disk, and the rest is in memory |
+| protocol, names, refusal, commands, gifts, queries | From a line to a change or an answer |
 | kitchen, tasting, tree, neighbors, guide, layout | The text that players read |
 | main, talk | The listener, sign-in and each connection |
+
+`stet test --scripts` runs the scripts in test/ on the built server. Those in slow/ take minutes and are run by hand, as slow/fullest.py says.

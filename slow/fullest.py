@@ -1,6 +1,6 @@
 #!/usr/bin/env python3
 # With 256 MB, 100 households take all the room that the limits allow, and then keep the server as
-# busy as they can. A bystander plays throughout. It takes about five minutes, and prints the sizes
+# busy as they can. A bystander plays throughout. It takes about five minutes, and prints the peaks
 # that README.md gives. After `stet build`, run this in an empty folder:
 #
 #   PROGRAM=PROJECT/tmp/main PORT=9000 PROJECT/slow/fullest.py
