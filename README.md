@@ -18,7 +18,7 @@ The world is saved in the data folder. Players connect with any line-by-line cli
 | Memory | 1.2 MB | 0.6 MB for its shelf and letters, and 0.6 MB for a tree that it isn't reading. Each connection adds about 20 KB |
 | Disk | 18 MB | 4.5 MB of rows, and the older copies that the store hasn't yet merged or rewritten |
 
-The store itself needs about 80 MB for its caches and the work in hand, and holds up to 350 MB of the disk in reserve. It refuses most changes until it has that room. So 100 such households fit in 256 MB of memory and 2.2 GB of disk. In slow/fullest.py they took 180 MB and 420 MB at the peaks that it measures.
+The store itself needs about 80 MB for its caches and the work in hand, and holds up to 350 MB of the disk in reserve. It refuses most changes until it has that room. So 100 such households fit in 256 MB of memory and 2.2 GB of disk. In slow/fullest.py they took about 185 MB and 430 MB at the peaks that it measures.
 
 Data from before gifts were kept on disk is moved there at the first start, which takes a few seconds. Earlier builds can't open it afterward, so take a backup.
 
