@@ -1,7 +1,7 @@
 # Notes
 
 ## Open questions
-- **Should the server outlast many more than 100 households at their limits?** Shelves are still kept in memory, so by README.md's figures about 200 of the fullest would fill 256 MB, and one address can found that many in an hour. Shelves could move to the disk too, which would slow the commands of large households.
+None.
 
 ## Rules that must always hold
 1. Dividing or blending my jars never makes or loses a single cell of any strain.
@@ -12,18 +12,20 @@
 6. Nobody else can touch my jars.
 7. What the server has told me is done stays done, even if it crashes.
 8. Nothing that the server tells other players gives away my key, or the note of a gift that's waiting for me.
-9. Whatever 100 other households do, I can go on playing.
+9. Whatever 100 other households do, even at their limits, I can go on playing. More than 100 isn't promised.
 10. I can find every gift that's waiting for me, however many came after it, and none that's addressed between two other families.
+11. I win each port's ribbon at most once, only by serving there a loaf that earns it, and I never lose it.
+12. I'm thanked exactly once for each win that my gifts earned thanks in, and never otherwise.
 
 ## Other rules that a player would notice
-- Each household has its own calendar, which only its commands advance. Real time decides only when a player is absent, which is after 24 hours without a command that changes the household.
+- Each household has its own calendar, which only its commands advance. Real time decides only when a player is absent, which is after 24 hours without a command that changes the household or its wish. Being thanked doesn't end an absence.
 - A family's first jar is the root of its tree, and the one place where strains enter the world other than flour.
 - Every household lands in Bellhaven, with a recipe drawn at random.
-- A feeding, a drying, a bake and soaking dried flakes each take a day. Dividing, blending, gifts and waking a dormant jar take none.
-- Only a lively jar can be fed, blended, dried or baked with. A dried or dormant one can be divided, given away or tossed, and voyages don't affect it.
+- A feeding, a drying, a bake, serving at a feast and soaking dried flakes each take a day. Dividing, blending, gifts, wishes and waking a dormant jar take none.
+- Only a lively jar can be fed, blended, dried, baked with or served. A dried or dormant one can be divided, given away or tossed, and voyages don't affect it.
 - When a jar is divided, a cell that can't be shared stays behind. A division that would leave the new jar empty is refused.
 - Feeding brings any jar to about 10,000 cells, so a larger one shrinks.
-- Feeding never takes an heirloom below one cell, and the last jar with the family's heirloom can't be tossed or given away.
+- Feeding never takes an heirloom below one cell, and the last jar with the family's heirloom can't be tossed, given away or served.
 - Baking uses up no cells. A jar with fewer than 2,000 gives less rise.
 - A shelf holds 8 jars, each with a different name, and a jar holds 100,000 cells. One command feeds for at most 14 days.
 - A gift has to be collected in the port where it was left. It doesn't change or go dormant on the quay, and its giver can take it back until then.
@@ -33,8 +35,14 @@
 - Once a gift is collected, anyone can read its note and its tree, with `tree NUMBER`.
 - A tree shows starters, gifts and flours, and not each division and blend. An ancestor has a share of each strain, and leaves the tree when those strains have died out or its shares are under a billionth. A jar's own ancestors are all drawn, but past 6 generations or 60 branches, a gift has only its number to go on from.
 - A family's first loaf from home sends a letter to each family that gave it a gift that's in the jar.
+- `serve` is refused for the first of these that applies: the family hasn't baked its loaf from home, it has this port's ribbon, the jar is missing or isn't lively, either of the feast's heirlooms is under a fifth of its cells, or it has the last of the family's heirloom.
+- Serving never changes a family's nearest loaf from home. A jar that wins leaves the game, and one that doesn't stays as it was.
+- A giver's gifts are added up first and rounded afterward, so two that a tree shows as 5% each may come to 9%, and earn no thanks.
+- `honors` ranks by most ribbons, then most thanks, then the earliest day of the latest ribbon, then name.
+- A new wish counts as the newest even if it's for the same strain. A family may wish for a strain that it has.
+- A wish ends when its family collects another family's gift with even one cell of the strain, whether it was left for them or for anyone.
 - `quay before` takes any number from 1 up, and applies it to all three lists, so a player follows each list by the number at its own end.
-- The lists in `who`, `homecomings` and `letters` stop at 20. A returning player is sent the letters since their last change, even if they've seen them.
+- The lists in `who`, `homecomings`, `honors`, `wishes` and `letters` stop at 20. A returning player is sent the letters since their last change, even if they've seen them.
 - If the disk fails so that a new household may or may not be saved, the refusal has its key.
 - When the disk is full, a `revive` that has no jar to wake is refused like any other change.
 - If the disk can't be read, `quay` and `tree` say so, and can be tried again.
