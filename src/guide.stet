@@ -30,6 +30,7 @@ const commands: [(Str, Str); _] = [
   ("tree JAR", "see whose gifts live on in a jar"),
   ("letters", "reread your latest news"),
   ("homecomings", "see who has found their loaf again"),
+  ("feasts", "see what each port bakes for its feast"),
   ("help", "this list"),
   ("quit", "leave; your jars will keep"),
 ]

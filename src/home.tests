@@ -71,7 +71,8 @@ test "every family can recover its loaf alone, even from the last cell of its he
 
   day = game.household("ann").day
   expect game.send("ann", "bake part-0").contains("It's gone by noon.")
-  expect game.send("ann", "home").ends_with("You baked it again on day {day}.")
+  expect game.send("ann", "home")
+    .ends_with("You baked it again on day {day}.\nThe ports have feasts of their own. Try: feasts")
 }
 
 test "a family hears, once, that its gift helped to bake another's loaf" {

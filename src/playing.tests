@@ -1,6 +1,8 @@
 // Helpers for tests that play the game without a network or a disk.
 import server/saved_state
+import ./almanac { Strain }
 import ./commands
+import ./culture { Cells, Culture }
 import ./home { Recipe }
 import ./household { Household, KeyHash }
 import ./jar { Jar }
@@ -50,6 +52,28 @@ pub fn Game.household(self, family: Name) -> Household { @world.household(family
 
 pub fn Game.jar(self, family: Name, name: Name) -> Jar {
   @household(family).jar(name) catch e { panic("{e.explain()}") }
+}
+
+// Puts a jar with exactly these cells on a family's shelf, as if they had brought it from home.
+pub fn stock(edit world: World, family: Name, name: Name, cells: [(Strain, Int)], now: Moment) {
+  counts = Map.of_pairs(cells)
+  mix = Culture.of(strain => Cells(counts.get(strain) else 0)) else panic("it's empty")
+  var household = world.household(family, now)
+  household.shelve(Jar(name, mix, :starter(family)), name) catch e { panic("{e.explain()}") }
+  world.save(family, household)
+}
+
+pub fn Game.stock(edit self, family: Name, name: Name, cells: [(Strain, Int)]) {
+  stock(edit @world, family, name, cells, @now)
+}
+
+// Has a family bake a loaf that's near enough to the one from home, and returns the reply.
+pub fn Game.come_home(edit self, family: Name) -> Text {
+  Recipe { homeland, major, minor } = @household(family).recipe
+  @stock(family, "home", [(homeland.heirloom, 4_000), (major, 3_300), (minor, 2_700)])
+  reply = @send(family, "bake home")
+  @play(family, ["toss home"])
+  reply
 }
 
 // Returns whether the store's rules would let this change be saved.

@@ -33,6 +33,7 @@ pub type Query =
   | letters
   | who
   | homecomings
+  | feasts
   | tree_of_jar(jar: Name)
   | tree_of_gift(number: GiftNumber)
 
@@ -73,6 +74,7 @@ pub fn parse(line: Str) -> Request {
     ["letters"] => :query(:letters)
     ["who"] => :query(:who)
     ["homecomings"] => :query(:homecomings)
+    ["feasts"] => :query(:feasts)
     ["ports"] => :query(:ports)
     ["strains"] => :query(:strains)
     ["feed", jar] => :command(:feed(parse_name(jar), 1))

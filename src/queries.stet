@@ -1,4 +1,5 @@
 // The requests that only read.
+import ./feasting
 import ./gifts
 import ./guide
 import ./kitchen
@@ -31,6 +32,7 @@ pub fn run(world: World, family: Name, query: Query, now: Moment) -> Text {
     }
     :who => neighbors.who(world, now)
     :homecomings => neighbors.homecomings(world)
+    :feasts => feasting.listing()
     :look => kitchen.look(household)
     :look_at(name) => kitchen.census(household.jar(name))
   }

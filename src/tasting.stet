@@ -5,6 +5,8 @@ import ./layout { bar, columns, in_words, paragraph, row }
 import ./loaf { Loaf, home_likeness, vigorous_size }
 import ./jar { Jar }
 
+const feast_hint = "The ports have feasts of their own. Try: feasts"
+
 // The family's memory of the loaf from home.
 pub fn memory(household: Household) -> Text {
   homeland = household.recipe.homeland
@@ -20,7 +22,7 @@ pub fn memory(household: Household) -> Text {
 }
 
 fn progress(household: Household) -> Text {
-  if household.recovered_on is some(day) { return "You baked it again on day {day}." }
+  if household.recovered_on is some(day) { return "You baked it again on day {day}.\n{feast_hint}" }
   goal = "Bake a loaf that's {home_likeness}% like it."
   best = household.best_likeness else return goal
   "{goal} Your nearest so far was {best}%."
@@ -40,11 +42,12 @@ pub fn notes(household: Household, jar: Jar, bake: Bake) -> Text {
     rows.push([quality.name, "{level}", "{wanted}", gauge(level, wanted)])
   }
 
-  """
+  text = """
     {paragraph(story)}
     {columns(rows, [:left, :right, :right])}
     {paragraph("It's {bake.likeness}% like home. {verdict(household, bake)}")}
     """
+  if bake.is_homecoming { "{text}\n{feast_hint}" } else { text }
 }
 
 // A bar in which `+` is what a loaf has too much of, and `.` is what it lacks.
