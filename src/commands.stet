@@ -1,5 +1,6 @@
 // The requests that change the world. Each edits a draft, which is discarded if it's refused.
 import ./almanac { Port, Strain }
+import ./feasting
 import ./gifts
 import ./household { Household }
 import ./kitchen
@@ -178,6 +179,7 @@ pub fn run(
       if bake.is_homecoming { gifts.thank_givers(edit world, family, household, jar, now) }
       tasting.notes(household, jar, bake)
     }
+    :serve(name) => feasting.serve(edit world, edit household, family, name)
     :give(name, receiver, note) =>
       gifts.give(edit world, edit household, family, name, receiver, note, now)
     :collect(number, name) => gifts.collect(edit world, edit household, family, number, name, now)
@@ -213,7 +215,7 @@ spec fn pouring(command: Command) -> (Name, Name, Int)? {
 
 spec fn may_change_cells(command: Command, name: Name) -> Bool {
   match command {
-    :feed(jar, _) | :dry(jar) | :toss(jar) | :give(jar, _, _) => name == jar
+    :feed(jar, _) | :dry(jar) | :toss(jar) | :serve(jar) | :give(jar, _, _) => name == jar
     :divide(jar, other, _) | :blend(jar, other) | :spoon(jar, other, _) | :rename(jar, other) =>
       name == jar or name == other
     :collect(number, chosen_name) => gifts.is_shelved_as(name, number, chosen_name)
@@ -234,6 +236,7 @@ spec fn brings(world: World, family: Name, command: Command, jar: Name, strain: 
       and world.quays.parcels.row(number) is some(parcel)
       and parcel.jar.culture.has(strain)
     :dry(_) | :revive(_) | :revive_dormant | :sail(_) | :bake(_) | :give(..) | :toss(_) => false
+    :serve(_) => false
   }
 }
 

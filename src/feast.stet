@@ -3,6 +3,9 @@ import ./almanac { Port, Strain }
 import ./culture { Culture }
 import ./loaf { Loaf }
 
+// A loaf that's at least this like a port's feast loaf wins its ribbon.
+pub const ribbon_likeness = 90
+
 // The player isn't told the wild strain.
 pub data Feast { first: Strain, second: Strain, wild: Strain }
 
@@ -27,4 +30,9 @@ pub fn Feast.loaf(self) -> Loaf {
   })
 
   loaf.bake(starter else panic("it has the heirlooms"))
+}
+
+// Whether each of the two heirlooms is at least a fifth of a culture.
+pub fn Feast.accepts(self, culture: Culture) -> Bool {
+  5 * min(culture.count(@first), culture.count(@second)) >= culture.total()
 }

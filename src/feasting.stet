@@ -2,20 +2,38 @@
 import ./almanac { Port }
 import ./feast
 import ./flavor { Quality }
+import ./honors { Standing }
+import ./household { Household }
 import ./layout { columns, row }
-import ./names { capitalized }
+import ./names { Name, capitalized }
+import ./refusal { Refusal }
+import ./tasting
+import ./world { World }
 
-pub fn listing() -> Text {
-  var rows = List<List<Text>>()
-  rows.push(row(["port", "heirlooms"]) + Quality.all.map(quality => "{quality.name}"))
+pub fn listing(standing: Standing) -> Text {
+  qualities = Quality.all.map(quality => "{quality.name}")
+  var rows: List<List<Text>> = [row(["port", "heirlooms"]) + qualities + row(["ribbon"])]
   for port in Port.all {
     dish = feast.of(port)
+    heirlooms = "{dish.first.name}, {dish.second.name}"
     levels = Quality.all.map(quality => "{dish.loaf().level(quality)}")
-    rows.push(row([capitalized(port.name), "{dish.first.name}, {dish.second.name}"]) + levels)
+    ribbon = if standing.ribbons.get(port) is some(day) { "day {day}" } else { "-" }
+    rows.push(row([capitalized(port.name), heirlooms]) + levels + row([ribbon]))
   }
 
   """
     The feast loaves, from north to south. Each takes one wild strain too.
     {columns(rows, [:left, :left, :right, :right, :right, :right, :right, :right])}
+    To bake for this port's feast: serve JAR
     """
+}
+
+pub fn serve(edit world: World, edit household: Household, family: Name, name: Name) -> Text {
+  port = household.port
+  if household.recovered_on is none { fail Refusal.no_homecoming }
+  if world.honors.of(family).ribbons.has(port) { fail Refusal.has_ribbon(port) }
+
+  serving = household.serve(name)
+  if serving.wins() { world.honors.award(family, port, household.day) }
+  tasting.feast_notes(household, serving)
 }

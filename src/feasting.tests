@@ -1,16 +1,18 @@
-import ./playing { new_game }
+import ./home { Recipe }
+import ./playing { Game, new_game }
 
 test "feasts lists each port's heirlooms and loaf, but not its wild strain" {
   var game = new_game(["ann"])
   expect game.send("ann", "feasts") == """
     The feast loaves, from north to south. Each takes one wild strain too.
-      port       heirlooms             rise  tang  cream  fruit  malt  smoke
-      Skarvik    honeyveil, saltlark     40    27     21     21    44     40
-      Dunmere    embermoss, dewbell      24    41     51     31     3     21
-      Bellhaven  dewbell, saltlark       37    42     34     24    24     10
-      Castalla   embermoss, honeyveil    57    17     13     31    47     24
-      Zafira     embermoss, saltlark     24    72     10     13    21     34
-      Marabel    dewbell, honeyveil      43    20     31     72    17      0
+      port       heirlooms             rise  tang  cream  fruit  malt  smoke  ribbon
+      Skarvik    honeyveil, saltlark     40    27     21     21    44     40  -
+      Dunmere    embermoss, dewbell      24    41     51     31     3     21  -
+      Bellhaven  dewbell, saltlark       37    42     34     24    24     10  -
+      Castalla   embermoss, honeyveil    57    17     13     31    47     24  -
+      Zafira     embermoss, saltlark     24    72     10     13    21     34  -
+      Marabel    dewbell, honeyveil      43    20     31     72    17      0  -
+    To bake for this port's feast: serve JAR
     """
 }
 
@@ -21,4 +23,105 @@ test "a family hears of the feasts at its homecoming, and in home from then on" 
   expect game.come_home("ann").ends_with(hint)
   expect game.send("ann", "home").ends_with("You baked it again on day 3.{hint}")
   expect not game.send("ann", "bake mother").contains("feasts")
+}
+
+// Ann's heirloom is dewbell. She has baked her loaf from home, and is in Bellhaven on day 50.
+fn game_on_day_50() -> Game {
+  var game = new_game(["bo", "cy", "di", "ed"])
+  game.found("ann", Recipe { ..playing.usual_recipe, homeland: :lowen })
+  _ = game.come_home("ann")
+  while game.household("ann").day < 50 { game.play("ann", ["bake mother"]) }
+  game
+}
+
+fn game_with_fair(dewbell: Int, saltlark: Int, bellows: Int) -> Game {
+  var game = game_on_day_50()
+  game.stock("ann", "fair", [(:dewbell, dewbell), (:saltlark, saltlark), (:bellows, bellows)])
+  game
+}
+
+test "a feast loaf wins the port's ribbon once, and the port keeps the jar" {
+  var game = game_with_fair(3_500, 3_500, 3_000)
+  who = game.send("ann", "who")
+  expect game.send("ann", "serve fair") == """
+    You bake with fair. The loaf is springy and even, and tastes of green apple
+    sharpness, fresh buttermilk and a breath of pear.
+             loaf  feast
+      rise     37     37  #######
+      tang     42     42  ########
+      cream    34     34  #######
+      fruit    24     24  #####
+      malt     24     24  #####
+      smoke    10     10  ##
+    It's 100% like the feast loaf. Bellhaven keeps your jar, and gives you its ribbon, on day 51.
+    """
+  expect game.send("ann", "look fair") == "! You have no jar called fair."
+  expect game.world.quays.parcels.size() == 0
+  expect game.send("ann", "feasts").contains(" 24     10  day 51\n")
+  expect not game.send("bo", "feasts").contains("day")
+  expect game.send("ann", "who") == who and not who.contains("100%")
+  expect game.send("ann", "serve mother") == "! You already have Bellhaven's ribbon."
+}
+
+test "a loaf that's just 90% like the feast loaf wins" {
+  var game = game_with_fair(3_240, 3_240, 3_520)
+  lines = game.send("ann", "serve fair").lines().map(line => "{line}")
+  expect lines[3..9].map(line => line.words().list()[1]).join(" ") == "41 38 32 22 22 9"
+  expect lines[9].starts_with("It's 90% like the feast loaf. Bellhaven keeps your jar")
+}
+
+test "a loaf that falls short takes a day, and changes nothing else" {
+  (heirlooms, bellows, notes) = each(
+    (3_200, 3_600, "\nIt's 89% like the feast loaf. It wants more tang and less rise."),
+    (2_000, 6_000, "\nIt's 52% like the feast loaf."),
+    (350, 300, "\nIt's 87% like the feast loaf."),
+  )
+  var game = game_with_fair(heirlooms, 0, bellows)
+  game.stock("bo", "salt", [(:saltlark, heirlooms)])
+  game.play("bo", ["give salt to ann"])
+  game.play("ann", ["take 1", "blend gift-1 into fair"])
+  before = copy game
+  reply = game.send("ann", "serve fair")
+  expect reply.contains(notes)
+  expect (reply.contains("too thin") and reply.contains("rise     18")) == (bellows == 300)
+
+  ann = game.household("ann")
+  expect ann.day == 51 and ann.jars == before.household("ann").jars
+  expect ann.best_likeness == before.household("ann").best_likeness
+  expect game.world.honors.standings.size() == 0
+  expect game.world.mailbox("bo") == before.world.mailbox("bo")
+}
+
+const too_few_heirlooms =
+  "! Bellhaven's feast needs a jar that's at least a fifth dewbell and a fifth saltlark."
+
+test "a jar that's one cell short of a fifth of either heirloom is refused" {
+  (dewbell, saltlark) = each((2_000, 1_999), (1_999, 2_000))
+  var game = game_with_fair(dewbell, saltlark, 6_001)
+  expect game.send("ann", "serve fair") == too_few_heirlooms
+}
+
+test "the last of a family's heirloom can't be served, even in a jar that wouldn't win" {
+  var game = game_with_fair(3_500, 3_500, each(3_000, 9_000))
+  game.play("ann", ["toss mother"])
+  expect game.send("ann", "serve fair") == "! fair has the last of your dewbell. Divide it first."
+}
+
+test "serve gives the first of its refusals that applies" {
+  var game = game_with_fair(2_000, 1_999, 6_001)
+  for line in ["serve mother", "serve aunt"] {
+    expect game.send("bo", line) == "! First bake your own loaf from home."
+  }
+
+  game.play("ann", ["toss mother"])
+  expect game.send("ann", "serve fair") == too_few_heirlooms
+  game.now += 24h
+  expect game.send("ann", "serve fair") == "! fair is dormant. First: revive fair"
+  expect game.send("ann", "serve aunt") == "! You have no jar called aunt."
+
+  game.stock("ann", "best", [(:dewbell, 3_500), (:saltlark, 3_500), (:bellows, 3_000)])
+  game.play("ann", ["revive best", "serve best"])
+  for line in ["serve fair", "serve aunt"] {
+    expect game.send("ann", line) == "! You already have Bellhaven's ribbon."
+  }
 }

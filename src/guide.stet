@@ -31,6 +31,7 @@ const commands: [(Str, Str); _] = [
   ("letters", "reread your latest news"),
   ("homecomings", "see who has found their loaf again"),
   ("feasts", "see what each port bakes for its feast"),
+  ("serve JAR", "bake for this port's feast; it keeps a winning jar"),
   ("help", "this list"),
   ("quit", "leave; your jars will keep"),
 ]

@@ -3,6 +3,7 @@ import sha256
 import server/store
 import ./almanac { Port, Strain }
 import ./culture { Portion }
+import ./feast { ribbon_likeness }
 import ./home { Recipe }
 import ./jar { Jar }
 import ./loaf { Likeness, Loaf, home_likeness }
@@ -221,12 +222,18 @@ pub fn Household.part_with(edit self, name: Name) -> Jar {
     (old self).labeled(name) == some(result) and @labeled(name) is none
   }
 
+  jar = @jar(name)
+  @jars = @jars_without(name)
+  jar
+}
+
+// Fails if the other jars have none of the family's heirloom.
+fn Household.jars_without(self, name: Name) -> List<Jar> {
   var rest = copy @jars
-  jar = rest.remove(@position(name))
+  _ = rest.remove(@position(name))
   heirloom = @recipe.homeland.heirloom
   if not rest.any(it => it.culture.has(heirloom)) { fail Refusal.last_heirloom(name, heirloom) }
-  @jars = rest
-  jar
+  rest
 }
 
 // ## Tending
@@ -331,6 +338,26 @@ pub fn Household.bake(edit self, name: Name) -> Bake {
   @best_likeness = max(@best_likeness else 0, likeness)
   if is_homecoming { @recovered_on = @day }
   Bake { loaf: baked, likeness, is_homecoming }
+}
+
+// `likeness` is to the port's feast loaf.
+pub data Serving { jar: Jar, loaf: Loaf, likeness: Likeness }
+
+pub fn Serving.wins(self) -> Bool { @likeness >= ribbon_likeness }
+
+// Bakes for this port's feast, which takes a day. The port keeps a jar that wins.
+pub fn Household.serve(edit self, name: Name) -> Serving {
+  jar = @jar(name)
+  jar.check_is_lively()
+  dish = feast.of(@port)
+  if not dish.accepts(jar.culture) { fail Refusal.short_of_heirlooms(@port) }
+  rest = @jars_without(name)
+
+  baked = loaf.bake(jar.culture)
+  serving = Serving { jar, loaf: baked, likeness: baked.likeness(dish.loaf()) }
+  @day += 1
+  if serving.wins() { @jars = rest }
+  serving
 }
 
 // ## Absence

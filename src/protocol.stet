@@ -49,6 +49,7 @@ pub type Command =
   | revive_dormant
   | sail(to: Port)
   | bake(jar: Name)
+  | serve(jar: Name)
   | give(jar: Name, receiver: Name?, note: Note)
   | collect(number: GiftNumber, jar: Name?)
 
@@ -93,6 +94,7 @@ pub fn parse(line: Str) -> Request {
     ["sail", port] | ["sail", "to", port] =>
       :command(:sail(Port.from_name(port) else fail Refusal.no_such_port))
     ["bake", jar] => :command(:bake(parse_name(jar)))
+    ["serve", jar] => :command(:serve(parse_name(jar)))
     ["give", jar, "to", "the", family, "family", ..] =>
       :command(:give(parse_name(jar), parse_name(family), parse_note(line, 6)))
     ["give", _, "to", "the", ..] | ["give", _, "the" | "for", ..] => fail usage_of("give")

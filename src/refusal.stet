@@ -1,5 +1,6 @@
 // Why a command was refused. A refused command changes nothing.
 import ./almanac { Port, Strain }
+import ./feast
 import ./jar { Condition }
 import ./names { Name, capitalized, the_family }
 
@@ -32,6 +33,9 @@ pub type Refusal =
   | parcel_elsewhere(Port)
   | too_many_gifts(most: Int)
   | no_such_gift(number: Int)
+  | no_homecoming
+  | has_ribbon(Port)
+  | short_of_heirlooms(Port)
 
 pub fn Refusal.explain(self) -> Text {
   match self {
@@ -65,5 +69,12 @@ pub fn Refusal.explain(self) -> Text {
     :bad_gift_number => "That needs a gift's number."
     :no_such_port => "No ship goes there. Try: ports"
     :already_there(port) => "You're already in {capitalized(port.name)}."
+    :no_homecoming => "First bake your own loaf from home."
+    :has_ribbon(port) => "You already have {capitalized(port.name)}'s ribbon."
+    :short_of_heirlooms(port) => {
+      dish = feast.of(port)
+      shares = "a fifth {dish.first.name} and a fifth {dish.second.name}"
+      "{capitalized(port.name)}'s feast needs a jar that's at least {shares}."
+    }
   }
 }

@@ -1,9 +1,11 @@
 // Puts loaves into words.
+import ./feast
 import ./flavor { Quality }
-import ./household { Bake, Household }
+import ./household { Bake, Household, Serving }
 import ./layout { bar, columns, in_words, paragraph, row }
 import ./loaf { Loaf, home_likeness, vigorous_size }
 import ./jar { Jar }
+import ./names { capitalized }
 
 const feast_hint = "The ports have feasts of their own. Try: feasts"
 
@@ -29,25 +31,42 @@ fn progress(household: Household) -> Text {
 }
 
 pub fn notes(household: Household, jar: Jar, bake: Bake) -> Text {
-  remembered = household.recipe.loaf()
-  var story =
-    "You bake with {jar.name}. The loaf is {crumb(bake.loaf)}, and tastes of {tastes(bake.loaf)}."
+  text = """
+    {comparison(jar, bake.loaf, "home", household.recipe.loaf())}
+    {paragraph("It's {bake.likeness}% like home. {verdict(household, bake)}")}
+    """
+  if bake.is_homecoming { "{text}\n{feast_hint}" } else { text }
+}
+
+pub fn feast_notes(household: Household, serving: Serving) -> Text {
+  port = household.port
+  goal = feast.of(port).loaf()
+  outcome = if serving.wins() {
+    "{capitalized(port.name)} keeps your jar, and gives you its ribbon, on day {household.day}."
+  } else {
+    advice(serving.loaf, goal)
+  }
+
+  """
+    {comparison(serving.jar, serving.loaf, "feast", goal)}
+    It's {serving.likeness}% like the feast loaf. {outcome}
+    """
+}
+
+// Describes the loaf that a jar baked, and sets it beside the one that it was meant to be.
+fn comparison(jar: Jar, baked: Loaf, goal_name: Str, goal: Loaf) -> Text {
+  var story = "You bake with {jar.name}. The loaf is {crumb(baked)}, and tastes of {tastes(baked)}."
   if jar.culture.total() < vigorous_size {
     story.add(" The starter was too thin to lift it fully.")
   }
 
-  var rows: List<List<Text>> = [["", "loaf", "home"]]
+  var rows: List<List<Text>> = [["", "loaf", goal_name]]
   for quality in Quality.all {
-    (level, wanted) = (bake.loaf.level(quality), remembered.level(quality))
+    (level, wanted) = (baked.level(quality), goal.level(quality))
     rows.push([quality.name, "{level}", "{wanted}", gauge(level, wanted)])
   }
 
-  text = """
-    {paragraph(story)}
-    {columns(rows, [:left, :right, :right])}
-    {paragraph("It's {bake.likeness}% like home. {verdict(household, bake)}")}
-    """
-  if bake.is_homecoming { "{text}\n{feast_hint}" } else { text }
+  "{paragraph(story)}\n{columns(rows, [:left, :right, :right])}"
 }
 
 // A bar in which `+` is what a loaf has too much of, and `.` is what it lacks.

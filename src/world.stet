@@ -2,6 +2,7 @@
 import server/saved_state
 import server/store
 import ./almanac { Strain }
+import ./honors { Honors }
 import ./household { Household }
 import ./jar { Jar }
 import ./mailbox { Letter, Mailbox }
@@ -24,6 +25,7 @@ pub type World {
   pub readonly households: store.Table<Name, Household, store.InMemory, HouseholdIndexes> =
     store.Table(max_rows: max_households),
   pub quays: Quays = Quays.new(),
+  pub honors: Honors = Honors.new(),
   mailboxes: store.Table<Name, Mailbox> = store.Table(),
 }
 
@@ -64,6 +66,14 @@ pub World is saved_state.Stored {
       and after.quays.tags.all_old_rows(before.quays.tags, _ => false)
     kept_gifts = tx.keeps_rule("a gift's record is never changed or removed", gifts_stay)
     proved require kept_gifts
+
+    honors_stay = after.honors.standings.all_changes(before.honors.standings, (_, was, now) => {
+      earlier = was else return true
+      now is some(later) and later.keeps_all_of(earlier)
+    })
+
+    kept_honors = tx.keeps_rule("a family keeps its honors for good", honors_stay)
+    proved require kept_honors
   }
 }
 

@@ -1,0 +1,30 @@
+// What families have earned at the ports' feasts. It's kept apart from their households, so that
+// one family's win never changes another's.
+import server/store
+import ./almanac { Port }
+import ./names { Name }
+
+// `ribbons` has the day on which each port's was won, by the family's own calendar.
+pub data Standing { ribbons: Map<Port, Int> = Map() }
+
+// Whether it still has every ribbon that it had earlier, with the same day.
+pub fn Standing.keeps_all_of(self, earlier: Standing) -> Bool {
+  earlier.ribbons.all((port, day) => @ribbons.get(port) == some(day))
+}
+
+pub type Honors {
+  // A family has a row only once it has earned something.
+  pub readonly standings: store.Table<Name, Standing> = store.Table(),
+}
+
+pub Honors is store.Tables
+
+pub fn Honors.new() -> Honors { Honors {} }
+
+pub fn Honors.of(self, family: Name) -> Standing { @standings.get(family) else Standing {} }
+
+pub fn Honors.award(edit self, family: Name, port: Port, day: Int) {
+  var standing = @of(family)
+  standing.ribbons[port] = day
+  @standings.put(family, standing)
+}
