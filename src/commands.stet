@@ -179,7 +179,7 @@ pub fn run(
       if bake.is_homecoming { gifts.thank_givers(edit world, family, household, jar, now) }
       tasting.notes(household, jar, bake)
     }
-    :serve(name) => feasting.serve(edit world, edit household, family, name)
+    :serve(name) => feasting.serve(edit world, edit household, family, name, now)
     :give(name, receiver, note) =>
       gifts.give(edit world, edit household, family, name, receiver, note, now)
     :collect(number, name) => gifts.collect(edit world, edit household, family, number, name, now)

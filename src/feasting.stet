@@ -5,10 +5,15 @@ import ./flavor { Quality }
 import ./honors { Standing }
 import ./household { Household }
 import ./layout { columns, row }
-import ./names { Name, capitalized }
+import ./names { Name, capitalized, the_family }
 import ./refusal { Refusal }
 import ./tasting
+import ./tree
 import ./world { World }
+import ./jar { Jar }
+
+// A giver is thanked for a win if their gifts are at least this much of the jar.
+const thanked_percent = 10
 
 pub fn listing(standing: Standing) -> Text {
   qualities = Quality.all.map(quality => "{quality.name}")
@@ -28,12 +33,30 @@ pub fn listing(standing: Standing) -> Text {
     """
 }
 
-pub fn serve(edit world: World, edit household: Household, family: Name, name: Name) -> Text {
+pub fn serve(
+  edit world: World,
+  edit household: Household,
+  family: Name,
+  name: Name,
+  now: Moment,
+) -> Text {
   port = household.port
   if household.recovered_on is none { fail Refusal.no_homecoming }
   if world.honors.of(family).ribbons.has(port) { fail Refusal.has_ribbon(port) }
 
   serving = household.serve(name)
-  if serving.wins() { world.honors.award(family, port, household.day) }
+  if serving.wins() {
+    world.honors.award(family, port, household.day)
+    win = "{capitalized(the_family(family))} won {capitalized(port.name)}'s ribbon"
+    thank_givers(edit world, serving.jar, "{win}, and your gift was in it.", now)
+  }
+
   tasting.feast_notes(household, serving)
+}
+
+fn thank_givers(edit world: World, jar: Jar, news: Str, now: Moment) {
+  for giver in tree.main_givers(world.quays, jar, thanked_percent) {
+    world.honors.thank(giver)
+    world.write_to(giver, news, now)
+  }
 }

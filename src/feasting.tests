@@ -1,4 +1,5 @@
 import ./home { Recipe }
+import ./mailbox
 import ./playing { Game, new_game }
 
 test "feasts lists each port's heirlooms and loaf, but not its wild strain" {
@@ -40,6 +41,18 @@ fn game_with_fair(dewbell: Int, saltlark: Int, bellows: Int) -> Game {
   game
 }
 
+// Passes a jar of nothing but saltlark from each giver to the next, and then into Ann's fair.
+fn Game.add_saltlark(edit self, givers: [Name], cells: Int) {
+  @stock(givers[0], "salt", [(:saltlark, cells)])
+  for at, giver in givers {
+    (receiver, number) = (givers.get(at + 1) else Name("ann"), @world.quays.next_number())
+    @play(giver, ["give salt to {receiver}"])
+    @play(receiver, ["take {number} salt"])
+  }
+
+  @play("ann", ["blend salt into fair"])
+}
+
 test "a feast loaf wins the port's ribbon once, and the port keeps the jar" {
   var game = game_with_fair(3_500, 3_500, 3_000)
   who = game.send("ann", "who")
@@ -77,9 +90,7 @@ test "a loaf that falls short takes a day, and changes nothing else" {
     (350, 300, "\nIt's 87% like the feast loaf."),
   )
   var game = game_with_fair(heirlooms, 0, bellows)
-  game.stock("bo", "salt", [(:saltlark, heirlooms)])
-  game.play("bo", ["give salt to ann"])
-  game.play("ann", ["take 1", "blend gift-1 into fair"])
+  game.add_saltlark(["bo"], heirlooms)
   before = copy game
   reply = game.send("ann", "serve fair")
   expect reply.contains(notes)
@@ -124,4 +135,48 @@ test "serve gives the first of its refusals that applies" {
   for line in ["serve fair", "serve aunt"] {
     expect game.send("ann", line) == "! You already have Bellhaven's ribbon."
   }
+}
+
+// ## Thanks
+
+fn game_with_four_givers() -> Game {
+  var game = game_with_fair(3_500, 0, 3_000)
+  for _ in 0..2 { game.add_saltlark(["bo"], 480) }
+  game.add_saltlark(["cy"], 940)
+  game.add_saltlark(["ed", "di"], 1_600)
+  game
+}
+
+test "a win thanks each family whose own gifts are a tenth of the jar, and doesn't wake them" {
+  var game = game_with_four_givers()
+  game.now += 24h
+  before = copy game
+  game.play("ann", ["revive", "serve fair"])
+
+  letter = "* The Ann family won Bellhaven's ribbon, and your gift was in it."
+  for (name, thanks) in [("bo", 1), ("cy", 0), ("di", 1), ("ed", 0)] {
+    family = Name(name)
+    seen = before.world.mailbox(family).received
+    expect mailbox.show(game.world.mailbox(family).after(seen)) == letter.repeat(thanks)
+    expect game.world.honors.of(family).thanks == thanks
+    expect game.world.households.get(family) == before.world.households.get(family)
+  }
+
+  expect game.send("ann", "who").count("  away") == 4
+}
+
+test "a giver is thanked just when the tree shows their one gift as 10%" {
+  cells = each(948..=952)
+  var game = game_with_fair(3_500, 3_500 - cells, 3_000)
+  game.add_saltlark(["bo"], cells)
+  expect game.send("ann", "tree fair").contains(" 10% gift 1") == (cells >= 950)
+  game.play("ann", ["serve fair"])
+  expect game.world.honors.of("bo").thanks == if cells >= 950 { 1 } else { 0 }
+}
+
+test "a family isn't thanked for its own cells, whether it took them back or was given them" {
+  var game = game_with_fair(3_500, 0, 3_000)
+  game.add_saltlark(["ann", "bo"], 3_500)
+  game.play("ann", ["leave fair", "take 3 fair", "serve fair"])
+  expect game.world.honors.of("ann").thanks == 0 and game.world.honors.of("bo").thanks == 1
 }

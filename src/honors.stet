@@ -5,11 +5,11 @@ import ./almanac { Port }
 import ./names { Name }
 
 // `ribbons` has the day on which each port's was won, by the family's own calendar.
-pub data Standing { ribbons: Map<Port, Int> = Map() }
+pub data Standing { ribbons: Map<Port, Int> = Map(), thanks: Int = 0 }
 
-// Whether it still has every ribbon that it had earlier, with the same day.
+// Whether it still has every ribbon that it had earlier, with the same day, and as many thanks.
 pub fn Standing.keeps_all_of(self, earlier: Standing) -> Bool {
-  earlier.ribbons.all((port, day) => @ribbons.get(port) == some(day))
+  earlier.ribbons.all((port, day) => @ribbons.get(port) == some(day)) and @thanks >= earlier.thanks
 }
 
 pub type Honors {
@@ -26,5 +26,11 @@ pub fn Honors.of(self, family: Name) -> Standing { @standings.get(family) else S
 pub fn Honors.award(edit self, family: Name, port: Port, day: Int) {
   var standing = @of(family)
   standing.ribbons[port] = day
+  @standings.put(family, standing)
+}
+
+pub fn Honors.thank(edit self, family: Name) {
+  var standing = @of(family)
+  standing.thanks += 1
   @standings.put(family, standing)
 }

@@ -22,9 +22,11 @@ pub fn in_words(items: [Text]) -> Text {
   if items.size == 1 { last } else { "{items[..items.size - 1].join(", ")} and {last}" }
 }
 
+pub fn rounded_percent(part: Int, whole: Int) -> Int { (200 * part + whole) / (2 * whole) }
+
 // Rounds to the nearest percent, but never shows something as nothing, or a part as the whole.
 pub fn percent(part: Int, whole: Int) -> Text {
-  rounded = (200 * part + whole) / (2 * whole)
+  rounded = rounded_percent(part, whole)
   if rounded == 0 and part > 0 { return "<1%" }
   if rounded == 100 and part < whole { ">99%" } else { "{rounded}%" }
 }

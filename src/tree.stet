@@ -4,9 +4,9 @@ import ./culture { per_strain }
 import ./descent { Ancestor, Descent, whole }
 import ./gifts { quoted }
 import ./jar { Jar }
-import ./layout { percent }
-import ./names { capitalized, the_family }
-import ./quay { GiftNumber }
+import ./layout { percent, rounded_percent }
+import ./names { Name, capitalized, the_family }
+import ./quay { GiftNumber, Quays }
 import ./refusal { Refusal }
 import ./world { World }
 
@@ -33,9 +33,24 @@ pub fn of_gift(world: World, number: GiftNumber) -> Text {
   draw(world, if gift.note.is_empty() { title } else { "{title}\n|{quoted(gift.note)}" }, gift.jar)
 }
 
+// Adds up by giver the gifts that are main branches of a jar's tree, and returns the givers whose
+// totals round to at least this percentage.
+pub fn main_givers(quays: Quays, jar: Jar, least_percent: Int) -> List<Name> {
+  branches = main_branches(jar)
+  var totals = Map<Name, Int>()
+  for branch in branches {
+    if branch.ancestor is :gift(number) {
+      totals.get_or_insert(quays.tag(number).giver, 0) += branch.size()
+    }
+  }
+
+  root_size = branches.sum(branch => branch.size())
+  totals.retain((_, total) => rounded_percent(total, root_size) >= least_percent)
+  totals.keys()
+}
+
 fn draw(world: World, title: Str, jar: Jar) -> Text {
-  parts = per_strain(strain => whole * jar.culture.count(strain) / jar.culture.total())
-  branches = branches_of(jar.descent, parts)
+  branches = main_branches(jar)
   var drawing = Drawing {
     text: title,
     room: max_branches - branches.size,
@@ -44,6 +59,11 @@ fn draw(world: World, title: Str, jar: Jar) -> Text {
 
   drawing.add(world, branches, "", 1)
   drawing.text
+}
+
+fn main_branches(jar: Jar) -> List<Branch> {
+  parts = per_strain(strain => whole * jar.culture.count(strain) / jar.culture.total())
+  branches_of(jar.descent, parts)
 }
 
 // Returns the ancestors of which something is left, the largest first. Parts are rounded up, so
