@@ -163,6 +163,15 @@ test "a win thanks each family whose own gifts are a tenth of the jar, and doesn
   }
 
   expect game.send("ann", "who").count("  away") == 4
+  expect game.send("ann", "honors") == """
+    Honors from the feasts, the greatest first:
+      family  ribbons  thanks
+      Ann           1       0
+      Bo            0       1
+      Di            0       1
+    You have 1 ribbon and 0 thanks.
+    """
+  expect game.send("cy", "honors").ends_with("\nYou have 0 ribbons and 0 thanks.")
 }
 
 test "a giver is thanked just when the tree shows their one gift as 10%" {

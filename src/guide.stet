@@ -32,6 +32,7 @@ const commands: [(Str, Str); _] = [
   ("homecomings", "see who has found their loaf again"),
   ("feasts", "see what each port bakes for its feast"),
   ("serve JAR", "bake for this port's feast; it keeps a winning jar"),
+  ("honors", "see who has the most ribbons and thanks"),
   ("help", "this list"),
   ("quit", "leave; your jars will keep"),
 ]

@@ -12,9 +12,20 @@ pub fn Standing.keeps_all_of(self, earlier: Standing) -> Bool {
   earlier.ribbons.all((port, day) => @ribbons.get(port) == some(day)) and @thanks >= earlier.thanks
 }
 
+// Families with the same rank are in the order of their names.
+pub data StandingIndexes { rank: store.Index<(Int, Int, Int)> }
+
+pub StandingIndexes is store.Indexes<Name, Standing> {
+  fn add_keys(edit self, _family: Name, standing: Standing) {
+    latest_day = standing.ribbons.values().max() else 0
+    @rank.add((-standing.ribbons.size, -standing.thanks, latest_day))
+  }
+}
+
 pub type Honors {
   // A family has a row only once it has earned something.
-  pub readonly standings: store.Table<Name, Standing> = store.Table(),
+  pub readonly standings: store.Table<Name, Standing, store.InMemory, StandingIndexes> =
+    store.Table(),
 }
 
 pub Honors is store.Tables

@@ -1,4 +1,4 @@
-import ./playing { new_game }
+import ./playing { Game, new_game }
 
 test "the store lets a family gain honors, but not lose them" {
   var game = new_game(["ann"])
@@ -13,4 +13,33 @@ test "the store lets a family gain honors, but not lose them" {
   }
 
   expect not game.would_save((edit world) => world.honors.standings.remove("ann"))
+}
+
+fn Game.honor(edit self, family: Name, ribbon_days: [Int], thanks: Int) {
+  for at, day in ribbon_days { @world.honors.award(family, Port.all[at], day) }
+  for _ in 0..thanks { @world.honors.thank(family) }
+}
+
+fn families_in(reply: Str) -> List<Text> {
+  lines = reply.lines()
+  lines[2..lines.size - 1].map(line => "{line.trim().cut(' ').0}")
+}
+
+test "honors ranks by ribbons, then thanks, then the day of the latest ribbon, then name" {
+  var game = new_game(["ann"])
+  expect game.send("ann", "honors") == "No family has won a ribbon yet."
+  game.honor("ann", [51, 90], 0)
+  game.honor("cy", [60, 80], 0)
+  game.honor("bo", [70, 80], 0)
+  game.honor("di", [200, 300], 1)
+  game.honor("ed", [], 5)
+  expect families_in(game.send("ann", "honors")) == ["Di", "Bo", "Cy", "Ann", "Ed"]
+}
+
+test "honors lists twenty families, and tells one that's further down what it has" {
+  var game = new_game(["family-1"])
+  for i in 1..=21 { game.honor(Name("family-{i}"), [], i) }
+  reply = game.send("family-1", "honors")
+  expect families_in(reply) == List.filled_by(20, at => "Family-{21 - at}")
+  expect reply.ends_with("\nYou have 0 ribbons and 1 thanks.")
 }

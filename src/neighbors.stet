@@ -38,3 +38,19 @@ pub fn homecomings(world: World) -> Text {
   if rows.is_empty() { return "No family has baked its loaf from home yet." }
   "Loaves that were found again, the soonest first:\n{columns(rows)}"
 }
+
+// Lists the families that have done best at the feasts, and then what this one has earned.
+pub fn honors(world: World, family: Name) -> Text {
+  rows = world.honors.standings.all_by(it => it.rank).limit(max_listed).map(entry => {
+    standing = entry.value()
+    row([capitalized(entry.key()), "{standing.ribbons.size}", "{standing.thanks}"])
+  })
+
+  if rows.is_empty() { return "No family has won a ribbon yet." }
+  own = world.honors.of(family)
+  """
+    Honors from the feasts, the greatest first:
+    {columns([row(["family", "ribbons", "thanks"])] + rows, [:left, :right, :right])}
+    You have {own.ribbons.size.with_noun("ribbon", "ribbons")} and {own.thanks} thanks.
+    """
+}

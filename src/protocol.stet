@@ -34,6 +34,7 @@ pub type Query =
   | who
   | homecomings
   | feasts
+  | honors
   | tree_of_jar(jar: Name)
   | tree_of_gift(number: GiftNumber)
 
@@ -76,6 +77,7 @@ pub fn parse(line: Str) -> Request {
     ["who"] => :query(:who)
     ["homecomings"] => :query(:homecomings)
     ["feasts"] => :query(:feasts)
+    ["honors"] => :query(:honors)
     ["ports"] => :query(:ports)
     ["strains"] => :query(:strains)
     ["feed", jar] => :command(:feed(parse_name(jar), 1))

@@ -33,6 +33,7 @@ pub fn run(world: World, family: Name, query: Query, now: Moment) -> Text {
     :who => neighbors.who(world, now)
     :homecomings => neighbors.homecomings(world)
     :feasts => feasting.listing(world.honors.of(family))
+    :honors => neighbors.honors(world, family)
     :look => kitchen.look(household)
     :look_at(name) => kitchen.census(household.jar(name))
   }
