@@ -187,6 +187,14 @@ pub fn run(
       _ = household.part_with(name)
       "You tip {name} off the quay, and the gulls take an interest."
     }
+    :wish(strain) => {
+      world.wishes.put_up(family, strain)
+      "You put up a wish for {strain.name}."
+    }
+    :withdraw_wish => {
+      world.wishes.withdraw(family)
+      "You wish for nothing."
+    }
   }
 
   world.save(family, household)
@@ -220,7 +228,7 @@ spec fn may_change_cells(command: Command, name: Name) -> Bool {
       name == jar or name == other
     :collect(number, chosen_name) => gifts.is_shelved_as(name, number, chosen_name)
     :sail(_) => true
-    :revive(_) | :revive_dormant | :bake(_) => false
+    :revive(_) | :revive_dormant | :bake(_) | :wish(_) | :withdraw_wish => false
   }
 }
 
@@ -236,7 +244,7 @@ spec fn brings(world: World, family: Name, command: Command, jar: Name, strain: 
       and world.quays.parcels.row(number) is some(parcel)
       and parcel.jar.culture.has(strain)
     :dry(_) | :revive(_) | :revive_dormant | :sail(_) | :bake(_) | :give(..) | :toss(_) => false
-    :serve(_) => false
+    :serve(_) | :wish(_) | :withdraw_wish => false
   }
 }
 

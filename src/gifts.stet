@@ -98,6 +98,7 @@ pub fn collect(
   story = if parcel.giver == family {
     "You take back your own gift."
   } else {
+    world.wishes.grant(family, parcel.jar.culture)
     world.write_to(
       parcel.giver,
       "{capitalized(the_family(family))} collected your gift {number}.",

@@ -22,6 +22,8 @@ const commands: [(Str, Str); _] = [
   ("toss JAR", "throw a jar away"),
   ("sail PORT", "take ship; the voyage is hard on lively jars"),
   ("who", "see the other households, and what they long for"),
+  ("wish STRAIN", "ask everyone for a strain; to stop: wish nothing"),
+  ("wishes", "see your wish, and those that you could grant"),
   ("give JAR to FAMILY [NOTE]", "leave a jar on this port's quay for a family"),
   ("leave JAR [NOTE]", "leave a jar on the quay for anyone"),
   ("quay", "see the gifts that are waiting"),

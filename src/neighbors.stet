@@ -1,5 +1,5 @@
 // Shows a player the other households.
-import ./almanac { Port }
+import ./almanac { Port, Strain }
 import ./household { Household }
 import ./layout { columns, row }
 import ./names { Name, capitalized }
@@ -52,5 +52,21 @@ pub fn honors(world: World, family: Name) -> Text {
     Honors from the feasts, the greatest first:
     {columns([row(["family", "ribbons", "thanks"])] + rows, [:left, :right, :right])}
     You have {own.ribbons.size.with_noun("ribbon", "ribbons")} and {own.thanks} thanks.
+    """
+}
+
+// Shows a family its own wish, and the newest that it could grant.
+pub fn wishes(world: World, family: Name, household: Household) -> Text {
+  shelved = Strain.all.filter(strain => household.jars.any(jar => jar.culture.has(strain)))
+  rows = world.wishes.newest(family, shelved, max_listed).map(((wisher, wish)) => {
+    port = world.households.read(wisher, it => it.port) else panic("a household is never removed")
+    row([capitalized(wisher), capitalized(port.name), wish.strain.name])
+  })
+
+  own = if world.wishes.of(family) is some(strain) { "You wish for {strain.name}.\n" } else { "" }
+  if rows.is_empty() { return "{own}Nobody else wishes for a strain that you have." }
+  """
+    {own}Wishes that you could grant, the newest first:
+    {columns([row(["family", "port", "strain"])] + rows)}
     """
 }

@@ -1,5 +1,5 @@
 // Parses a line into a request. Extra spaces don't matter, and case only does in a gift's note.
-import ./almanac { Port }
+import ./almanac { Port, Strain }
 import ./culture { Portion }
 import ./guide
 import ./names { Name, Note }
@@ -35,6 +35,7 @@ pub type Query =
   | homecomings
   | feasts
   | honors
+  | wishes
   | tree_of_jar(jar: Name)
   | tree_of_gift(number: GiftNumber)
 
@@ -53,6 +54,8 @@ pub type Command =
   | serve(jar: Name)
   | give(jar: Name, receiver: Name?, note: Note)
   | collect(number: GiftNumber, jar: Name?)
+  | wish(Strain)
+  | withdraw_wish
 
 const max_feeding_days = 14
 
@@ -78,6 +81,7 @@ pub fn parse(line: Str) -> Request {
     ["homecomings"] => :query(:homecomings)
     ["feasts"] => :query(:feasts)
     ["honors"] => :query(:honors)
+    ["wishes"] => :query(:wishes)
     ["ports"] => :query(:ports)
     ["strains"] => :query(:strains)
     ["feed", jar] => :command(:feed(parse_name(jar), 1))
@@ -109,6 +113,8 @@ pub fn parse(line: Str) -> Request {
     ["take", number] => :command(:collect(parse_gift_number(number), none))
     ["take", number, jar] => :command(:collect(parse_gift_number(number), parse_name(jar)))
     ["toss", jar] => :command(:toss(parse_name(jar)))
+    ["wish", "nothing"] => :command(:withdraw_wish)
+    ["wish", strain] => :command(:wish(Strain.from_name(strain) else fail Refusal.no_such_strain))
     ["quit"] => :quit
     [word, ..] => fail usage_of(word)
   }

@@ -6,6 +6,7 @@ test "a command that stops partway is told how it goes" {
       match word {
         "N%" | "NUMBER" => "5"
         "PORT" => "zafira"
+        "STRAIN" => "saltlark"
         else => word.lower_ascii()
       }
     })

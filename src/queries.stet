@@ -34,6 +34,7 @@ pub fn run(world: World, family: Name, query: Query, now: Moment) -> Text {
     :homecomings => neighbors.homecomings(world)
     :feasts => feasting.listing(world.honors.of(family))
     :honors => neighbors.honors(world, family)
+    :wishes => neighbors.wishes(world, family, household)
     :look => kitchen.look(household)
     :look_at(name) => kitchen.census(household.jar(name))
   }

@@ -1,6 +1,6 @@
 // Makes up games in which three families, each with a recipe of its own, play at random.
 import random { Rng }
-import ./almanac { Port }
+import ./almanac { Port, Strain }
 import ./home
 import ./household { KeyHash }
 import ./names { Name }
@@ -24,6 +24,7 @@ pub type Act =
   | give
   | leave
   | collect
+  | wish
   | be_away
 
 pub data Turn { family: Name, act: Act, line: Text }
@@ -73,6 +74,7 @@ fn line_for(act: Act, game: Game, family: Name, edit rng: Rng) -> Text {
       here = waiting.filter(((_, parcel)) => parcel.port == game.household(family).port)
       "take {rng.choice(if here.is_empty() { waiting } else { here })?.0 else 1} {other}"
     }
+    :wish => "wish {pick(edit rng, Strain.all).name}"
     :be_away => "revive"
   }
 }

@@ -36,6 +36,7 @@ pub type Refusal =
   | no_homecoming
   | has_ribbon(Port)
   | short_of_heirlooms(Port)
+  | no_such_strain
 
 pub fn Refusal.explain(self) -> Text {
   match self {
@@ -69,6 +70,7 @@ pub fn Refusal.explain(self) -> Text {
     :bad_gift_number => "That needs a gift's number."
     :no_such_port => "No ship goes there. Try: ports"
     :already_there(port) => "You're already in {capitalized(port.name)}."
+    :no_such_strain => "There's no such strain. Try: strains"
     :no_homecoming => "First bake your own loaf from home."
     :has_ribbon(port) => "You already have {capitalized(port.name)}'s ribbon."
     :short_of_heirlooms(port) => {

@@ -9,6 +9,7 @@ import ./mailbox { Letter, Mailbox }
 import ./names { Name }
 import ./quay { Quays, max_ancestors_given }
 import ./refusal { Refusal }
+import ./wishes { Wishes }
 
 const max_households = 100_000
 
@@ -26,6 +27,7 @@ pub type World {
     store.Table(max_rows: max_households),
   pub quays: Quays = Quays.new(),
   pub honors: Honors = Honors.new(),
+  pub wishes: Wishes = Wishes.new(),
   mailboxes: store.Table<Name, Mailbox> = store.Table(),
 }
 
