@@ -37,7 +37,7 @@ None.
 - A family's first loaf from home sends a letter to each family that gave it a gift that's in the jar.
 - `serve` is refused for the first of these that applies: the family hasn't baked its loaf from home, it has this port's ribbon, the jar is missing or isn't lively, either of the feast's heirlooms is under a fifth of its cells, or it has the last of the family's heirloom.
 - Serving never changes a family's nearest loaf from home. A jar that wins leaves the game, and one that doesn't stays as it was.
-- A giver's gifts are added up first and rounded afterward, so two that a tree shows as 5% each may come to 9%, and earn no thanks.
+- A giver's gifts are added up first and rounded afterward, so two that a tree shows as 5% each may come to 9%, and earn no thanks. The shares are the tree's own, in billionths, so exactly 9.5% of the cells can round either way.
 - `honors` ranks by most ribbons, then most thanks, then the earliest day of the latest ribbon, then name.
 - A new wish counts as the newest even if it's for the same strain. A family may wish for a strain that it has.
 - A wish ends when its family collects another family's gift with even one cell of the strain, whether it was left for them or for anyone.

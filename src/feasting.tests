@@ -1,3 +1,5 @@
+import random { Rng }
+import ./almanac { Strain }
 import ./home { Recipe }
 import ./mailbox
 import ./playing { Game, new_game }
@@ -188,4 +190,102 @@ test "a family isn't thanked for its own cells, whether it took them back or was
   game.add_saltlark(["ann", "bo"], 3_500)
   game.play("ann", ["leave fair", "take 3 fair", "serve fair"])
   expect game.world.honors.of("ann").thanks == 0 and game.world.honors.of("bo").thanks == 1
+}
+
+// ## A plain model of the honors
+
+const bakers: List<Name> = ["al", "ann", "ann-marie", "b"]
+
+// Each port's two heirlooms and its wild strain, from north to south.
+const menus: [[Strain; 3]; 6] = [
+  [:honeyveil, :saltlark, :ashwhisker],
+  [:embermoss, :dewbell, :milkmaid],
+  [:dewbell, :saltlark, :bellows],
+  [:embermoss, :honeyveil, :tawnycap],
+  [:embermoss, :saltlark, :vixen],
+  [:dewbell, :honeyveil, :monsoon],
+]
+
+data Win { family: Name, port: Port, day: Int, thanked: List<Name> }
+
+// Cells that go into a jar, as a gift unless they're the baker's own.
+data Helping { giver: Name, strain: Strain, cells: Int }
+
+// The total is odd. A tree keeps shares in billionths, so it may round exactly 9.5% either way.
+fn draw_helpings(edit rng: Rng, menu: [Strain; 3]) -> List<Helping> {
+  List.filled_by(9, at => Helping {
+    giver: bakers[rng.below(bakers.size)],
+    strain: menu[at % 3],
+    cells: 2 * rng.between(200, 900) + 1,
+  })
+}
+
+fn Game.mix_fair(edit self, baker: Name, helpings: [Helping]) {
+  for at, helping in helpings {
+    @stock(helping.giver, "part", [(helping.strain, helping.cells)])
+    if helping.giver != baker {
+      number = @world.quays.next_number()
+      @play(helping.giver, ["leave part"])
+      @play(baker, ["take {number} part"])
+    }
+
+    @play(baker, [if at == 0 { "rename part fair" } else { "blend part into fair" }])
+  }
+}
+
+fn earns_ribbon(helpings: [Helping], menu: [Strain; 3]) -> Bool {
+  cells = menu.map(strain => helpings.filter(it => it.strain == strain).sum(it => it.cells))
+  difference = Quality.all.sum(quality => {
+    strengths = menu.map(strain => strain.strength(quality))
+    baked = 10 * [0, 1, 2].sum(at => cells[at] * strengths[at]) / cells.sum()
+    (baked - (35 * strengths[0] + 35 * strengths[1] + 30 * strengths[2]) / 10).abs()
+  })
+
+  cells[..2].all(count => 5 * count >= cells.sum()) and difference <= 15
+}
+
+// A share of 9.5% rounds up.
+fn earns_thanks(helpings: [Helping], giver: Name) -> Bool {
+  given = helpings.filter(it => it.giver == giver).sum(it => it.cells)
+  1_000 * given >= 95 * helpings.sum(it => it.cells)
+}
+
+fn expected_honors(wins: [Win]) -> List<Text> {
+  bakers
+    .map(family => {
+      days = wins.filter(win => win.family == family).map(win => win.day)
+      (-days.size, -wins.count(win => win.thanked.has(family)), days.last() else 0, family)
+    })
+    .filter(((ribbons, thanks, _, _)) => ribbons != 0 or thanks != 0)
+    .sorted()
+    .map(((ribbons, thanks, _, family)) => "{capitalized(family)} {-ribbons} {-thanks}")
+}
+
+test "whatever is served, the honors are those that a list of the wins gives" (seed: u64) {
+  set_time_limit(120s)
+  var rng = random.new(seed), game = new_game(bakers), wins = List<Win>()
+  for family in bakers { _ = game.come_home(family) }
+  while wins.size < 8 {
+    (family, port) = (bakers[rng.below(bakers.size)], Port.all[rng.below(6)])
+    for traveler in bakers { _ = game.send(traveler, "sail {port.name}") }
+    helpings = draw_helpings(edit rng, menus[Int(port)])
+    game.mix_fair(family, helpings)
+
+    before = copy game
+    is_win = earns_ribbon(helpings, menus[Int(port)])
+      and not wins.any(win => win.family == family and win.port == port)
+    thanked = bakers.filter(giver => is_win and giver != family and earns_thanks(helpings, giver))
+    if is_win {
+      wins.push(Win { family, port, day: game.household(family).day + 1, thanked })
+    }
+
+    expect game.send(family, "serve fair").contains("gives you its ribbon") == is_win
+    expect game.send(family, "toss fair").starts_with("!") == is_win
+    rows = game.send(family, "honors").lines().map(line => line.words().list().join(" "))
+    expect rows.filter(it => it[it.size - 1].is_digit()) == expected_honors(wins)
+    for giver in bakers {
+      letters = game.world.mailbox(giver).received - before.world.mailbox(giver).received
+      expect letters == thanked.count(it => it == giver)
+    }
+  }
 }

@@ -5,6 +5,8 @@ import tasks
 import server/scenarios {
   close, day, move_clock, power_loss, set_disk_fault, start, wait, write_bytes,
 }
+import ./names { Name }
+import ./playing { Game }
 
 with scenarios
 
@@ -369,6 +371,99 @@ test "while a slow disk saves many families' commands, another's queries don't w
 
     wait(1m)
     for i in 0..40 { expect receive("family-{i}").starts_with("You feed mother") }
+  })
+}
+
+// ## Feasts
+
+// Ann and Bo have each come home, and have two jars that would win here. Cy gave the saltlark.
+fn prepare_feast(edit game: Game) {
+  for family in ["ann", "bo", "cy"] {
+    game.found(Name(family), playing.usual_recipe, sha256.sha256("key"))
+  }
+
+  for at, family in [Name("ann"), Name("bo")] {
+    _ = game.come_home(family)
+    game.stock("cy", "salt", [(:saltlark, 3_500)])
+    game.play("cy", ["give salt to {family}"])
+    game.stock(family, "fair", [(:dewbell, 3_500), (:bellows, 3_000)])
+    game.play(family, ["take {at + 1} salt", "blend salt into fair", "divide fair twin"])
+  }
+}
+
+fn save_feast_once() {
+  with saved_state.Store = saved_state_disk.open_in(database, "data") {
+    if not database.state().households.has("ann") {
+      database.change(rules.no_caller(), (world, tx) => {
+        var game = Game { world: copy world, now: tx.now }
+        prepare_feast(edit game)
+        world = game.world
+      })
+    }
+  }
+}
+
+fn main_before_a_feast() -> u8 {
+  save_feast_once() catch _ { return 1 }
+  main()
+}
+
+fn with_feast(scenario: fn()) {
+  scenarios.run(main_before_a_feast, settings: ["--listen", "127.0.0.1:8090"], scenario)
+}
+
+test "ribbons, thanks and wishes survive a power failure" {
+  with_feast(() => {
+    come_back("ann", "return ann key")
+    for line in ["serve fair", "wish vixen"] { _ = send("ann", line) }
+    queries = ["feasts", "honors", "wishes"]
+    replies = queries.map(line => send("ann", line))
+    expect replies[1].contains("Cy            0       1") and replies[2].contains("for vixen.")
+    power_loss()
+    start([])
+    come_back("later", "return ann key")
+    expect queries.map(line => send("later", line)) == replies
+  })
+}
+
+test "whatever fails, a win takes the jar and gives the ribbon and the thanks, or does nothing" {
+  with_feast(() => {
+    come_back("ann", "return ann key")
+    reply = simulate(() => send("ann", "serve fair"))
+
+    come_back("later", "return ann key")
+    wait_for_earlier_changes("later")
+    has_won = send("later", "feasts").contains("day 3")
+    expect has_won or not reply.contains("keeps your jar")
+    expect not (has_won and reply.contains("it didn't happen"))
+    expect send("later", "look").contains("fair  ") != has_won
+    expect send("later", "honors").contains("Cy") == has_won
+
+    // Trying again never brings a second ribbon, thanks or letter.
+    expect send("later", "serve twin").contains("keeps your jar") != has_won
+    come_back("cy", "return cy key")
+    expect send("cy", "honors").ends_with("You have 0 ribbons and 1 thanks.")
+    expect send("cy", "letters").count("won Bellhaven's ribbon") == 1
+  })
+}
+
+test "when two families each serve two jars at once, each wins once, and no thanks is lost" {
+  with_feast(() => {
+    for at in 0..4 {
+      come_back("baker-{at}", "return {["ann", "bo"][at / 2]} key")
+    }
+
+    replies = simulate(only: [], () => {
+      tasks.map_index(4, at => send("baker-{at}", ["serve fair", "serve twin"][at % 2]))
+    })
+
+    for pair in replies.chunks(2) {
+      expect pair.count(reply => reply.contains("keeps your jar")) == 1
+      expect pair.count(reply => reply == "! You already have Bellhaven's ribbon.") == 1
+    }
+
+    come_back("cy", "return cy key")
+    expect send("cy", "honors").ends_with("You have 0 ribbons and 2 thanks.")
   })
 }
 

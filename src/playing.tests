@@ -55,16 +55,12 @@ pub fn Game.jar(self, family: Name, name: Name) -> Jar {
 }
 
 // Puts a jar with exactly these cells on a family's shelf, as if they had brought it from home.
-pub fn stock(edit world: World, family: Name, name: Name, cells: [(Strain, Int)], now: Moment) {
+pub fn Game.stock(edit self, family: Name, name: Name, cells: [(Strain, Int)]) {
   counts = Map.of_pairs(cells)
   mix = Culture.of(strain => Cells(counts.get(strain) else 0)) else panic("it's empty")
-  var household = world.household(family, now)
+  var household = @household(family)
   household.shelve(Jar(name, mix, :starter(family)), name) catch e { panic("{e.explain()}") }
-  world.save(family, household)
-}
-
-pub fn Game.stock(edit self, family: Name, name: Name, cells: [(Strain, Int)]) {
-  stock(edit @world, family, name, cells, @now)
+  @world.save(family, household)
 }
 
 // Has a family bake a loaf that's near enough to the one from home, and returns the reply.
