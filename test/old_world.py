@@ -1,8 +1,7 @@
 #!/usr/bin/env python3
-# Opens a world that was saved when every table was kept in memory, and expects the replies that it
-# gave then. Gifts 1 and 2 are collected and blended in, and 3 and 4 are waiting. Every jar is
-# dried, so that none has gone dormant since.
+# Opens worlds that earlier builds saved, expects the replies that they gave then, and plays on.
 import json
+import shutil
 import tarfile
 from pathlib import Path
 
@@ -11,9 +10,9 @@ from players import Player, Server
 SAVED = Path(__file__).parent / "old_world"
 
 
-def expect_old_replies():
+def expect_old_replies(world):
     players = []
-    for saved in json.loads((SAVED / "replies.json").read_text()):
+    for saved in json.loads((SAVED / world / "replies.json").read_text()):
         player = Player(saved["family"], way_back=saved["way_back"])
         for line, reply in saved["replies"].items():
             assert player.send(line) == reply, f"{player.family}: {line}"
@@ -21,16 +20,44 @@ def expect_old_replies():
     return players
 
 
-with tarfile.open(SAVED / "data.tar.gz") as archive:
-    archive.extractall()
+def reopen(world, play_on):
+    with tarfile.open(next((SAVED / world).glob("data.tar.*"))) as archive:
+        archive.extractall()
 
-with Server(memory="256M") as server:
-    expect_old_replies()
-    server.kill_and_restart()
-    ann, bo, cy = expect_old_replies()
+    with Server(memory="256M") as server:
+        expect_old_replies(world)
+        server.kill_and_restart()
+        play_on(server, *expect_old_replies(world))
+    shutil.rmtree("data")
 
+
+# Every table was kept in memory. Gifts 1 and 2 are collected and blended in, and 3 and 4 are
+# waiting. Every jar is dried, so that none has gone dormant since.
+def pass_on_an_old_gift(_server, ann, _bo, cy):
     ann.do("take 3 bos")
     assert ann.give("bos", "cy") == 5
     cy.do("take 5 anns")
     tree = cy.do("tree anns")
     assert all(f"% gift {number}, from the " in tree for number in [5, 3, 1]), tree
+
+
+# Ann has baked her loaf from home. The saltlark in her fair is 480 cells from Bo twice, 940 from
+# Cy, and 1,600 from Di, who had it from Ed. Everyone has been away since.
+def win_with_an_old_jar(server, ann, bo, cy, di, ed):
+    for player in [ann, bo, cy, di, ed]:
+        assert player.do("honors") == "No family has won a ribbon yet.\n"
+        assert player.do("wishes") == "Nobody else wishes for a strain that you have.\n"
+
+    assert ann.do("revive", "serve fair").endswith("gives you its ribbon, on day 51.\n")
+    ann.do("wish saltlark")
+    server.kill_and_restart()
+
+    rows = [line.split() for line in ann.again().do("honors").splitlines()[2:-1]]
+    assert rows == [["Ann", "1", "0"], ["Bo", "0", "1"], ["Di", "0", "1"]], rows
+    letter = "* The Ann family won Bellhaven's ribbon, and your gift was in it."
+    assert [it.again().do("letters").count(letter) for it in [bo, cy, di, ed]] == [1, 0, 1, 0]
+    assert bo.again().do("wishes").split()[-3:] == ["Ann", "Bellhaven", "saltlark"]
+
+
+reopen("in_memory", pass_on_an_old_gift)
+reopen("before_feasts", win_with_an_old_jar)
