@@ -162,7 +162,7 @@ fn section(quays: Quays, family: Name, title: Str, numbers: [GiftNumber]) -> Tex
   if numbers.is_empty() { return none }
   var text = "{title}:"
   for number in numbers.first_items(max_listed) {
-    parcel = quays.parcels.get(number) else panic("an index has only the parcels that are waiting")
+    parcel = quays.parcel(number)
     if not parcel.may_go_to(family) { panic("these keys find only what the family may collect") }
     text.add(entry(number, parcel))
   }

@@ -14,9 +14,15 @@ import ./commands
 import ./talk
 import ./world { database }
 
-// Once its old gifts are tagged, the world changes only by a player's command, or by a household's
-// being founded.
-claim never uses saved_state.Database.change except [talk.answer_player, talk.found, tag_old_gifts]
+// Once its old gifts are tagged and in the ledger, the world changes only by a player's command, or
+// by a household's being founded.
+claim never uses saved_state.Database.change except [
+  talk.answer_player,
+  talk.found,
+  tag_old_gifts,
+  complete_ledger,
+]
+
 claim never uses world.World.save except [commands.run]
 
 data Options is cli.Cli {
@@ -31,6 +37,7 @@ fn main() {
   with saved_state.Store = saved_state_disk.open_in(database, folder, saved_state.Options {}) {
     database.upkeep().run(() => {
       tag_old_gifts()
+      complete_ledger()
       listen(options.listen)
     })
   }
@@ -42,6 +49,16 @@ fn tag_old_gifts() {
     numbers = store.read_state(database.state(), world => world.quays.untagged_gifts(500))
     if numbers.is_empty() { return }
     database.change(rules.no_caller(), (world, _) => world.quays.add_tags(numbers))
+  }
+}
+
+// Nor does it write here. The ledger is small, so a first start may take its room from the reserve.
+fn complete_ledger() {
+  while not database.state().quays.is_ledger_complete() {
+    database.change(rules.no_caller(), (world, tx) => {
+      tx.allow_when_full()
+      world.quays.extend_ledger(500)
+    })
   }
 }
 

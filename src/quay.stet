@@ -4,6 +4,7 @@ import server/store
 import ./almanac { Port, Strain }
 import ./household { Household }
 import ./jar { Jar }
+import ./ledger { Ledger }
 import ./names { Name, Note }
 import ./refusal { Refusal }
 
@@ -24,13 +25,11 @@ pub data ParcelIndexes {
   giver: store.Index<Text>,
   receiver: store.Index<Text>,
   free_in_port: store.Index<Text>,
-  ancestors: store.Index<Text>,
 }
 
 pub ParcelIndexes is store.Indexes<GiftNumber, Parcel> {
   fn add_keys(edit self, _number: GiftNumber, parcel: Parcel) {
     @giver.add(parcel.giver)
-    @ancestors.add_amount(parcel.giver, parcel.jar.descent.sources.size)
     match parcel.receiver {
       some(receiver) => @receiver.add(receiver)
       none => @free_in_port.add(parcel.port.name)
@@ -40,15 +39,6 @@ pub ParcelIndexes is store.Indexes<GiftNumber, Parcel> {
 
 // A parcel that has changed hands, with its jar as it was then.
 pub data Gift { jar: Jar, giver: Name, receiver: Name, port: Port, note: Note }
-
-pub data GiftIndexes { receiver: store.Index<Text>, ancestors: store.Index<Text> }
-
-pub GiftIndexes is store.Indexes<GiftNumber, Gift> {
-  fn add_keys(edit self, _number: GiftNumber, gift: Gift) {
-    @receiver.add(gift.receiver)
-    @ancestors.add_amount(gift.giver, gift.jar.descent.sources.size)
-  }
-}
 
 // What a tree says of a gift. It's kept apart from the gift's record, so that it can be read
 // without the jar, which may have a thousand ancestors.
@@ -60,8 +50,9 @@ pub type Quays {
   // These are on disk, since one household's rows can have 50,000 ancestors between them.
   pub readonly parcels: store.Table<GiftNumber, Parcel, store.OnDisk, ParcelIndexes> =
     store.Table(),
-  pub readonly gifts: store.Table<GiftNumber, Gift, store.OnDisk, GiftIndexes> = store.Table(),
+  pub readonly gifts: store.Table<GiftNumber, Gift, store.OnDisk> = store.Table(),
   pub readonly tags: store.Table<GiftNumber, Tag, store.OnDisk> = store.Table(),
+  pub readonly ledger: Ledger = Ledger.new(),
 
   // The next gift's number is a table's only row, since a change to a plain field would wake every
   // connection. Until there is one, it's `first_number`, where earlier builds kept their count.
@@ -76,16 +67,24 @@ pub fn Quays.new() -> Quays { Quays {} }
 pub fn Quays.next_number(self) -> GiftNumber { @counter.get(0) else @first_number }
 
 // How many ancestors are listed in all that a family has given, whether it's collected or waiting.
-pub fn Quays.ancestors_given_by(self, family: Name) -> Int {
-  @parcels.sum_by(it => it.ancestors, family) + @gifts.sum_by(it => it.ancestors, family)
+pub spec fn Quays.ancestors_given_by(self, family: Name) -> Int {
+  @parcels.sum(parcel => if parcel.giver == family { parcel.jar.descent.sources.size } else { 0 })
+    + @gifts.sum(gift => if gift.giver == family { gift.jar.descent.sources.size } else { 0 })
 }
 
-fn Quays.gifts_received_by(self, family: Name) -> Int { @gifts.count_by(it => it.receiver, family) }
-
-// A claim can't read an index that's on disk, so this asks what the code read there.
-spec fn was_counted_full(family: Name) -> Bool {
-  any Quays.gifts_received_by(_, receiver) returned count { receiver == family and count >= 1_000 }
+pub spec fn Quays.gifts_received_by(self, family: Name) -> Int {
+  @gifts.sum(gift => if gift.receiver == family { 1 } else { 0 })
 }
+
+// Whether the ledger says just what a recount of the parcels and gifts themselves would.
+pub spec fn Quays.has_true_ledger(self) -> Bool {
+  @is_ledger_complete() and every family: Name {
+    @ledger.tally(family).ancestors_given == @ancestors_given_by(family)
+      and @ledger.tally(family).gifts_received == @gifts_received_by(family)
+  }
+}
+
+pub proof fn new_quays_have_a_true_ledger() { claim Quays.new().has_true_ledger() }
 
 // How many cells of a strain are waiting on all the quays.
 pub spec fn Quays.total(self, strain: Strain) -> Int {
@@ -159,12 +158,9 @@ pub fn Quays.leave(
       and household.differs_only_at(old household, jar_name)
   }
 
-  // The giver's ancestors are within the limit, by a count that was made with this parcel in it.
-  claim if succeeds {
-    last Quays.ancestors_given_by(quays, family) returned total
-      and identical(quays, self)
-      and family == giver
-      and total <= 50_000
+  // With this parcel, the giver's ancestors are still within the limit.
+  claim if succeeds and (old self).has_true_ledger() {
+    @has_true_ledger() and @ancestors_given_by(giver) <= 50_000
   }
 
   if @parcels.count_by(it => it.giver, giver) >= max_waiting {
@@ -172,15 +168,22 @@ pub fn Quays.leave(
   }
 
   jar = household.part_with(jar_name)
-  number = @next_number()
-  @counter.put(0, number + 1)
-  @parcels.insert(number, Parcel { jar, giver, receiver, port: household.port, note })
+  number = @add_parcel(Parcel { jar, giver, receiver, port: household.port, note })
 
   // The total includes the new parcel. A refusal discards the whole change.
-  if @ancestors_given_by(giver) > max_ancestors_given {
+  if @ledger.tally(giver).ancestors_given > max_ancestors_given {
     fail Refusal.too_many_ancestors(max_ancestors_given)
   }
 
+  number
+}
+
+fn Quays.add_parcel(edit self, take parcel: Parcel) -> GiftNumber {
+  number = @next_number()
+  @counter.put(0, number + 1)
+  @ledger.advance_to(number + 1)
+  @ledger.add_parcel(parcel)
+  @parcels.insert(number, parcel)
   number
 }
 
@@ -238,9 +241,13 @@ pub fn Quays.collect(
       and (parcel.receiver is none or parcel.receiver == some(family) or parcel.giver == family)
       and parcel.port == old household.port
       and old household.jars.size < 8
-      and (old household).labeled(jar_name) is none {
-    succeeds or (parcel.giver != family and was_counted_full(family))
+      and (old household).labeled(jar_name) is none
+      and (old self).has_true_ledger()
+      and (parcel.giver == family or (old self).gifts_received_by(family) < 1_000) {
+    succeeds
   }
+
+  claim if succeeds and (old self).has_true_ledger() { @has_true_ledger() }
 
   parcel = @parcels.get(number) else fail Refusal.no_such_parcel(number)
   if not parcel.may_go_to(family) { fail Refusal.no_such_parcel(number) }
@@ -248,17 +255,26 @@ pub fn Quays.collect(
   if parcel.giver == family {
     household.shelve(parcel.jar, jar_name)
   } else {
-    if @gifts_received_by(family) >= max_received { fail Refusal.too_many_gifts(max_received) }
+    if @ledger.tally(family).gifts_received >= max_received {
+      fail Refusal.too_many_gifts(max_received)
+    }
 
     household.shelve(parcel.jar.as_gift(number), jar_name)
     Parcel { jar, giver, port, note, .. } = parcel
     gift = Gift { jar, giver, receiver: family, port, note }
     @tags.insert(number, gift.tag())
+    @ledger.add_gift(gift)
     @gifts.insert(number, gift)
   }
 
+  @ledger.remove_parcel(parcel)
   @parcels.remove(number)
   parcel
+}
+
+// The number has to be that of a parcel that's waiting.
+pub fn Quays.parcel(self, number: GiftNumber) -> Parcel {
+  @parcels.get(number) else panic("only the parcels that are waiting are listed")
 }
 
 // The number has to come from a jar's descent.
@@ -285,4 +301,20 @@ pub fn Quays.add_tags(edit self, numbers: [GiftNumber]) {
   }
 
   for number in numbers { @tags.insert(number, @gift(number).tag()) }
+}
+
+// Earlier builds kept no ledger. It has to be complete before another gift is left or collected.
+pub fn Quays.is_ledger_complete(self) -> Bool { @ledger.next_entry() == @next_number() }
+
+// Enters the first few parcels and gifts that the ledger lacks.
+pub fn Quays.extend_ledger(edit self, most: Size) {
+  if @is_ledger_complete() { return }
+  first = @ledger.next_entry()
+  waiting = @parcels.all().from(first).limit(most + 1).keys()
+  collected = @gifts.all().from(first).limit(most + 1).keys()
+  end = (waiting + collected).sorted().get(most) else @next_number()
+
+  for number in waiting.filter(it => it < end) { @ledger.add_parcel(@parcel(number)) }
+  for number in collected.filter(it => it < end) { @ledger.add_gift(@gift(number)) }
+  @ledger.advance_to(end)
 }

@@ -1,5 +1,8 @@
 // These break the store's rules on purpose, so that it's noticed if one is weakened.
+import random
 import ./playing { Game, new_game }
+import ./random_play
+import ./recount
 
 // Gift 1 has been collected, and parcel 2 is still waiting.
 fn game_with_gifts() -> Game {
@@ -46,6 +49,22 @@ test "the store refuses a parcel whose ancestors don't fit in its giver's room" 
   // Each of these has one ancestor, and so do the two that Ann has given.
   count = each(49_998, 49_999)
   expect game.would_save((edit world) => {
-    for at in 0..count { world.quays.parcels.put(3 + at, parcel) }
+    for _ in 0..count { _ = world.quays.add_parcel(parcel) }
   }) == (count == 49_998)
+}
+
+test "quays that were saved without a ledger get a true one, in batches of any size" (seed: u64) {
+  var rng = random.new(seed)
+  var game = random_play.new_game(edit rng)
+  for _ in 0..400 {
+    turn = random_play.next_turn(edit game, edit rng)
+    _ = game.send(turn.family, turn.line)
+  }
+
+  game.world.quays.ledger = Ledger.new()
+  while not game.world.quays.is_ledger_complete() {
+    game.world.quays.extend_ledger(rng.between(1, 6))
+  }
+
+  recount.expect_true_ledger(game.world)
 }

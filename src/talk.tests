@@ -5,6 +5,7 @@ import server/saved_state
 import server/saved_state_disk
 import ./playing
 import ./random_play { families }
+import ./recount
 
 with Fs, Disk, FileInfo, FileControl = FakeDisk.new(), Env = FakeEnv {}
 
@@ -103,6 +104,27 @@ test "a quay that can't be read isn't shown as empty, and the kitchen still work
     arrive("ann")
     expect send("ann", "quay") == "! That couldn't be read. Try again soon."
     expect send("ann", "feed mother").starts_with("You feed mother")
+  }
+}
+
+test "whatever is played between power failures, the ledger agrees with a recount" (seed: u64) {
+  set_time_limit(120s)
+  var rng = random.new(seed)
+  for start in 0..4 {
+    with saved_state.Store = saved_state_disk.open_in(database, "data") {
+      if start == 0 {
+        for family in families { arrive(family) }
+      }
+
+      for _ in 0..75 {
+        var game = playing.Game { world: copy database.state().value }
+        turn = random_play.next_turn(edit game, edit rng)
+        _ = send(turn.family, turn.line)
+        store.read_state(database.state(), world => recount.expect_true_ledger(world))
+      }
+    }
+
+    Disk.restart(rng.below(256))
   }
 }
 

@@ -37,7 +37,7 @@ pub const database = saved_state.Database<World>.new()
 
 pub World is saved_state.Stored {
   // These cover every change, including any that's added later and isn't a player's command. Each
-  // is checked before the change is saved, and all but one are proved too.
+  // is proved, and all but the last are also checked before the change is saved.
   fn rules(before: World, after: World, edit tx: saved_state.Tx) {
     // The heirloom that a household is proved to keep is the one in its recipe.
     families_stay = after.households.all_changes(before.households, (_, was, now) => {
@@ -56,13 +56,13 @@ pub World is saved_state.Stored {
     kept_parcels = tx.keeps_rule("a parcel doesn't change on the quay", parcels_keep)
     proved require kept_parcels
 
-    // A proof can't follow totals that are on disk, so Quays.leave has a claim of its own.
     trees_fit = after.quays.parcels.all_new_values(
       before.quays.parcels,
       parcel => parcel.giver,
-      giver => after.quays.ancestors_given_by(giver) <= max_ancestors_given,
+      giver => after.quays.ledger.tally(giver).ancestors_given <= max_ancestors_given,
     )
-    tx.guard_rule("a new parcel fits in its giver's room for ancestors", trees_fit)
+    kept_room = tx.keeps_rule("a new parcel fits in its giver's room for ancestors", trees_fit)
+    proved require kept_room
 
     gifts_stay = after.quays.gifts.all_old_rows(before.quays.gifts, _ => false)
       and after.quays.tags.all_old_rows(before.quays.tags, _ => false)
@@ -76,6 +76,11 @@ pub World is saved_state.Stored {
 
     kept_honors = tx.keeps_rule("a family keeps its honors for good", honors_stay)
     proved require kept_honors
+
+    // The ledger stays true. To check that here would mean reading every gift.
+    if not tx.skips_proof {
+      proved require if before.quays.has_true_ledger() { after.quays.has_true_ledger() }
+    }
   }
 }
 

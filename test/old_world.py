@@ -59,5 +59,17 @@ def win_with_an_old_jar(server, ann, bo, cy, di, ed):
     assert bo.again().do("wishes").split()[-3:] == ["Ann", "Bellhaven", "saltlark"]
 
 
+# In the same world, Flo has collected 1,000 gifts, and given exactly 50,000 ancestors. The last 250
+# of those are in parcel 1207.
+def meet_the_old_limits(_server, *_players):
+    flo = Player("flo", way_back="return flo key-of-flo")
+    assert flo.send("take 7") == "! Your family tree has room for only 1,000 gifts.\n"
+    no_room = "! The trees of your gifts have room for only 50,000 ancestors in all.\n"
+    assert flo.send("leave spare") == no_room
+    flo.do("take 1207 back", "leave spare")
+    assert flo.send("leave back") == no_room
+
+
 reopen("in_memory", pass_on_an_old_gift)
 reopen("before_feasts", win_with_an_old_jar)
+reopen("before_feasts", meet_the_old_limits)

@@ -1,0 +1,13 @@
+// Checks the ledger against the parcels and gifts themselves.
+import ./world { World }
+
+pub fn expect_true_ledger(world: World) {
+  (parcels, collected) = (world.quays.parcels.all().values(), world.quays.gifts.all().values())
+  for family in world.households.all().keys() {
+    given = parcels.filter(it => it.giver == family).map(it => it.jar)
+      + collected.filter(it => it.giver == family).map(it => it.jar)
+    tally = world.quays.ledger.tally(family)
+    expect tally.ancestors_given == given.sum(jar => jar.descent.sources.size)
+    expect tally.gifts_received == collected.count(it => it.receiver == family)
+  }
+}
