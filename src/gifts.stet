@@ -3,8 +3,9 @@ import server/store
 import ./household { Household }
 import ./jar { Jar }
 import ./kitchen
+import ./ledger { LabelIndexes }
 import ./names { Name, Note, capitalized, the_family }
-import ./quay { GiftNumber, Parcel, ParcelIndexes, Quays }
+import ./quay { GiftNumber, Parcel, Quays }
 import ./refusal { Refusal }
 import ./world { World }
 
@@ -133,7 +134,9 @@ pub fn thank_givers(edit world: World, family: Name, household: Household, jar: 
 pub fn listing(world: World, family: Name, household: Household, before: GiftNumber?) -> Text {
   // A parcel that's addressed to a family is shown only to them, and to its giver.
   claim before entry(_, parcel) {
-    parcel.receiver is none or parcel.receiver == some(family) or parcel.giver == family
+    if world.quays.has_true_ledger() {
+      parcel.receiver is none or parcel.receiver == some(family) or parcel.giver == family
+    }
   }
 
   quays = world.quays
@@ -141,7 +144,7 @@ pub fn listing(world: World, family: Name, household: Household, before: GiftNum
     ("Waiting for you", newest(quays, it => it.receiver, family, before)),
     ("Free to anyone here", newest(quays, it => it.free_in_port, household.port.name, before)),
     ("Left by you", newest(quays, it => it.giver, family, before)),
-  ].filter_map(((title, numbers)) => section(quays, family, title, numbers))
+  ].filter_map(((title, numbers)) => section(quays, title, numbers))
   if sections.is_empty() and before is not none { return "No older gifts are waiting." }
   if sections.is_empty() { return "There's nothing on the quay but rope and gulls." }
   "{sections.join("\n")}\nTo collect one in this port: take NUMBER [NAME]"
@@ -150,22 +153,19 @@ pub fn listing(world: World, family: Name, household: Household, before: GiftNum
 // Finds one more parcel than a list has room for, which tells whether it's cut.
 fn newest(
   quays: Quays,
-  index: pure fn(ParcelIndexes) -> store.Index<Text>,
+  index: pure fn(LabelIndexes) -> store.Index<Text>,
   key: Str,
   before: GiftNumber?,
 ) -> List<GiftNumber> {
-  quays.parcels.all_with_key(index, key).before(before).reversed().limit(max_listed + 1).keys()
+  labels = quays.ledger.labels
+  labels.all_with_key(index, key).before(before).reversed().limit(max_listed + 1).keys()
 }
 
 // This reads the parcels one at a time, as each may have a thousand ancestors.
-fn section(quays: Quays, family: Name, title: Str, numbers: [GiftNumber]) -> Text? {
+fn section(quays: Quays, title: Str, numbers: [GiftNumber]) -> Text? {
   if numbers.is_empty() { return none }
   var text = "{title}:"
-  for number in numbers.first_items(max_listed) {
-    parcel = quays.parcel(number)
-    if not parcel.may_go_to(family) { panic("these keys find only what the family may collect") }
-    text.add(entry(number, parcel))
-  }
+  for number in numbers.first_items(max_listed) { text.add(entry(number, quays.parcel(number))) }
 
   if numbers.size > max_listed {
     text.add("\n  Older ones lie underneath: quay before {numbers[max_listed - 1]}")

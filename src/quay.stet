@@ -4,7 +4,7 @@ import server/store
 import ./almanac { Port, Strain }
 import ./household { Household }
 import ./jar { Jar }
-import ./ledger { Ledger }
+import ./ledger { Label, Ledger }
 import ./names { Name, Note }
 import ./refusal { Refusal }
 
@@ -21,21 +21,7 @@ pub type GiftNumber = Int where it >= 1
 // With no `receiver`, it's for whoever comes first.
 pub data Parcel { jar: Jar, giver: Name, receiver: Name?, port: Port, note: Note }
 
-pub data ParcelIndexes {
-  giver: store.Index<Text>,
-  receiver: store.Index<Text>,
-  free_in_port: store.Index<Text>,
-}
-
-pub ParcelIndexes is store.Indexes<GiftNumber, Parcel> {
-  fn add_keys(edit self, _number: GiftNumber, parcel: Parcel) {
-    @giver.add(parcel.giver)
-    match parcel.receiver {
-      some(receiver) => @receiver.add(receiver)
-      none => @free_in_port.add(parcel.port.name)
-    }
-  }
-}
+pub fn Parcel.label(self) -> Label { Label { giver: @giver, receiver: @receiver, port: @port } }
 
 // A parcel that has changed hands, with its jar as it was then.
 pub data Gift { jar: Jar, giver: Name, receiver: Name, port: Port, note: Note }
@@ -48,8 +34,7 @@ pub fn Gift.tag(self) -> Tag { Tag { giver: @giver, port: @port, note: @note } }
 
 pub type Quays {
   // These are on disk, since one household's rows can have 50,000 ancestors between them.
-  pub readonly parcels: store.Table<GiftNumber, Parcel, store.OnDisk, ParcelIndexes> =
-    store.Table(),
+  pub readonly parcels: store.Table<GiftNumber, Parcel, store.OnDisk> = store.Table(),
   pub readonly gifts: store.Table<GiftNumber, Gift, store.OnDisk> = store.Table(),
   pub readonly tags: store.Table<GiftNumber, Tag, store.OnDisk> = store.Table(),
   pub readonly ledger: Ledger = Ledger.new(),
@@ -78,10 +63,14 @@ pub spec fn Quays.gifts_received_by(self, family: Name) -> Int {
 
 // Whether the ledger says just what a recount of the parcels and gifts themselves would.
 pub spec fn Quays.has_true_ledger(self) -> Bool {
-  @is_ledger_complete() and every family: Name {
-    @ledger.tally(family).ancestors_given == @ancestors_given_by(family)
-      and @ledger.tally(family).gifts_received == @gifts_received_by(family)
-  }
+  @is_ledger_complete()
+    and every family: Name {
+      @ledger.tally(family).ancestors_given == @ancestors_given_by(family)
+        and @ledger.tally(family).gifts_received == @gifts_received_by(family)
+    }
+    and every number: GiftNumber {
+      @ledger.labels.row(number) == @parcels.row(number).map(parcel => parcel.label())
+    }
 }
 
 pub proof fn new_quays_have_a_true_ledger() { claim Quays.new().has_true_ledger() }
@@ -163,7 +152,7 @@ pub fn Quays.leave(
     @has_true_ledger() and @ancestors_given_by(giver) <= 50_000
   }
 
-  if @parcels.count_by(it => it.giver, giver) >= max_waiting {
+  if @ledger.labels.count_by(it => it.giver, giver) >= max_waiting {
     fail Refusal.too_many_parcels(max_waiting)
   }
 
@@ -182,13 +171,13 @@ fn Quays.add_parcel(edit self, take parcel: Parcel) -> GiftNumber {
   number = @next_number()
   @counter.put(0, number + 1)
   @ledger.advance_to(number + 1)
-  @ledger.add_parcel(parcel)
+  @ledger.add_parcel(number, parcel)
   @parcels.insert(number, parcel)
   number
 }
 
 // The giver may always take a parcel back.
-pub fn Parcel.may_go_to(self, family: Name) -> Bool {
+fn Parcel.may_go_to(self, family: Name) -> Bool {
   @receiver is none or @receiver == some(family) or @giver == family
 }
 
@@ -267,7 +256,7 @@ pub fn Quays.collect(
     @gifts.insert(number, gift)
   }
 
-  @ledger.remove_parcel(parcel)
+  @ledger.remove_parcel(number, parcel)
   @parcels.remove(number)
   parcel
 }
@@ -314,7 +303,7 @@ pub fn Quays.extend_ledger(edit self, most: Size) {
   collected = @gifts.all().from(first).limit(most + 1).keys()
   end = (waiting + collected).sorted().get(most) else @next_number()
 
-  for number in waiting.filter(it => it < end) { @ledger.add_parcel(@parcel(number)) }
+  for number in waiting.filter(it => it < end) { @ledger.add_parcel(number, @parcel(number)) }
   for number in collected.filter(it => it < end) { @ledger.add_gift(@gift(number)) }
   @ledger.advance_to(end)
 }

@@ -10,4 +10,8 @@ pub fn expect_true_ledger(world: World) {
     expect tally.ancestors_given == given.sum(jar => jar.descent.sources.size)
     expect tally.gifts_received == collected.count(it => it.receiver == family)
   }
+
+  expect world.quays.ledger.labels.all().keys() == world.quays.parcels.all().keys()
+  expect world.quays.ledger.labels.all().values().map(it => (it.giver, it.receiver, it.port))
+    == parcels.map(it => (it.giver, it.receiver, it.port))
 }

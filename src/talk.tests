@@ -98,10 +98,14 @@ test "however the disk fails, a visitor whose household is saved has been told i
 }
 
 test "a quay that can't be read isn't shown as empty, and the kitchen still works" {
-  var opened = saved_state_disk.open_in(database, "data")
-  opened.fail_reads("ann")
-  with saved_state.Store = edit opened {
+  with saved_state.Store = saved_state_disk.open_in(database, "data") {
     arrive("ann")
+    for line in ["divide mother spare", "leave spare"] { _ = send("ann", line) }
+  }
+
+  var opened = saved_state_disk.open_in(database, "data")
+  opened.fail_reads("\u{1}")  // This byte is in the key of parcel 1.
+  with saved_state.Store = edit opened {
     expect send("ann", "quay") == "! That couldn't be read. Try again soon."
     expect send("ann", "feed mother").starts_with("You feed mother")
   }
