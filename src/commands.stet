@@ -149,6 +149,16 @@ pub fn run(
   // No other command touches a parcel, or the record of a gift.
   claim if command is not :give(..) | :collect(..) { identical(world.quays, old world.quays) }
 
+  // A jar that's served wins this port's ribbon exactly when it earns it, and then each of its main
+  // givers is thanked once. Nothing else gives or takes a ribbon or thanks.
+  claim if succeeds and command is :serve(name) {
+    (old world).households.row(family) is some(before)
+      and feasting.has_judged(world, old world, family, before, name)
+  }
+
+  claim if command is not :serve(_) { identical(world.honors, old world.honors) }
+  claim if succeeds { world.honors.keeps_all_of(old world.honors) }
+
   var household = world.household(family, now)
   household.mark_active(now)
   reply = match command {

@@ -36,3 +36,10 @@ pub fn Feast.loaf(self) -> Loaf {
 pub fn Feast.accepts(self, culture: Culture) -> Bool {
   5 * min(culture.count(@first), culture.count(@second)) >= culture.total()
 }
+
+pub spec fn earns_ribbon(culture: Culture, port: Port) -> Bool {
+  feast = of(port)
+  5 * culture.count(feast.first) >= culture.total()
+    and 5 * culture.count(feast.second) >= culture.total()
+    and loaf.bake(culture).likeness(feast.loaf()) >= 90
+}

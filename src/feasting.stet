@@ -12,9 +12,6 @@ import ./tree
 import ./world { World }
 import ./jar { Jar }
 
-// A giver is thanked for a win if their gifts are at least this much of the jar.
-const thanked_percent = 10
-
 pub fn listing(standing: Standing) -> Text {
   qualities = Quality.all.map(quality => "{quality.name}")
   var rows: List<List<Text>> = [row(["port", "heirlooms"]) + qualities + row(["ribbon"])]
@@ -40,6 +37,12 @@ pub fn serve(
   name: Name,
   now: Moment,
 ) -> Text {
+  claim household.has_no_new_strain(old household)
+  claim household.no_jar_gained_a_strain(old household)
+  claim household.differs_only_at(old household, name)
+  claim if succeeds { has_judged(world, old world, family, old household, name) }
+  claim if succeeds { world.honors.keeps_all_of(old world.honors) }
+
   port = household.port
   if household.recovered_on is none { fail Refusal.no_homecoming }
   if world.honors.of(family).ribbons.has(port) { fail Refusal.has_ribbon(port) }
@@ -54,8 +57,53 @@ pub fn serve(
   tasting.feast_notes(household, serving)
 }
 
+// Whether the honors are those of `before`, and exactly what a family earned by serving this jar.
+pub spec fn has_judged(
+  world: World,
+  before: World,
+  family: Name,
+  household: Household,
+  name: Name,
+) -> Bool {
+  jar = household.labeled(name) else return false
+  is_win = feast.earns_ribbon(jar.culture, household.port)
+  household.recovered_on is not none
+    and before.honors.of(family).ribbons.get(household.port) is none
+    and every other: Name {
+      every port: Port {
+        world.honors.of(other).ribbons.get(port)
+          == if is_win and other == family and port == household.port {
+            some(household.day + 1)
+          } else {
+            before.honors.of(other).ribbons.get(port)
+          }
+      }
+    }
+    and every giver: Name {
+      is_thanked = is_win and tree.is_main_giver(before.quays, jar, giver)
+      world.honors.of(giver).thanks
+        == before.honors.of(giver).thanks + if is_thanked { 1 } else { 0 }
+    }
+}
+
 fn thank_givers(edit world: World, jar: Jar, news: Str, now: Moment) {
-  for giver in tree.main_givers(world.quays, jar, thanked_percent) {
+  claim world.honors.keeps_all_of(old world.honors)
+  claim every giver: Name {
+    (standing, earlier) = (world.honors.of(giver), (old world).honors.of(giver))
+    is_thanked = tree.is_main_giver(world.quays, jar, giver)
+    identical(standing.ribbons, earlier.ribbons)
+      and standing.thanks == earlier.thanks + if is_thanked { 1 } else { 0 }
+  }
+
+  givers = tree.main_givers(world.quays, jar)
+  for giver in givers {
+    invariant every other: Name {
+      (standing, earlier) = (world.honors.of(other), (old world).honors.of(other))
+      is_done = givers.has(other) and not _rest.has(other)
+      identical(standing.ribbons, earlier.ribbons)
+        and standing.thanks == earlier.thanks + if is_done { 1 } else { 0 }
+    }
+
     world.honors.thank(giver)
     world.write_to(giver, news, now)
   }

@@ -34,6 +34,14 @@ pub fn Honors.new() -> Honors { Honors {} }
 
 pub fn Honors.of(self, family: Name) -> Standing { @standings.get(family) else Standing {} }
 
+pub spec fn Honors.keeps_all_of(self, before: Honors) -> Bool {
+  every family: Name {
+    if before.standings.row(family) is some(earlier) {
+      @standings.row(family) is some(later) and later.keeps_all_of(earlier)
+    }
+  }
+}
+
 pub fn Honors.award(edit self, family: Name, port: Port, day: Int) {
   var standing = @of(family)
   standing.ribbons[port] = day

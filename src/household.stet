@@ -347,6 +347,14 @@ pub fn Serving.wins(self) -> Bool { @likeness >= ribbon_likeness }
 
 // Bakes for this port's feast, which takes a day. The port keeps a jar that wins.
 pub fn Household.serve(edit self, name: Name) -> Serving {
+  claim @has_no_new_strain(old self) and @differs_only_at(old self, name)
+  claim if succeeds {
+    (old self).labeled(name) == some(result.jar)
+      and result.wins() == feast.earns_ribbon(result.jar.culture, @port)
+      and @labeled(name) == if result.wins() { none } else { some(result.jar) }
+      and @day == old @day + 1
+  }
+
   jar = @jar(name)
   jar.check_is_lively()
   dish = feast.of(@port)

@@ -22,7 +22,11 @@ pub fn in_words(items: [Text]) -> Text {
   if items.size == 1 { last } else { "{items[..items.size - 1].join(", ")} and {last}" }
 }
 
-pub fn rounded_percent(part: Int, whole: Int) -> Int { (200 * part + whole) / (2 * whole) }
+pub fn rounded_percent(part: Int, whole: Int) -> Int {
+  require whole > 0
+
+  (200 * part + whole) / (2 * whole)
+}
 
 // Rounds to the nearest percent, but never shows something as nothing, or a part as the whole.
 pub fn percent(part: Int, whole: Int) -> Text {

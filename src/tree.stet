@@ -15,6 +15,8 @@ import ./world { World }
 const max_branches = 60
 const max_depth = 6
 
+const main_giver_percent = 10
+
 // `parts` is how much of the jar at the root is of each strain and came by this branch.
 type Branch { ancestor: Ancestor, parts: [Int; 10] }
 
@@ -34,19 +36,70 @@ pub fn of_gift(world: World, number: GiftNumber) -> Text {
 }
 
 // Adds up by giver the gifts that are main branches of a jar's tree, and returns the givers whose
-// totals round to at least this percentage.
-pub fn main_givers(quays: Quays, jar: Jar, least_percent: Int) -> List<Name> {
+// totals round to at least `main_giver_percent`.
+pub fn main_givers(quays: Quays, jar: Jar) -> Set<Name> {
+  claim every giver: Name { result.has(giver) == is_main_giver(quays, jar, giver) }
+
   branches = main_branches(jar)
+  root_size = branches.sum(branch => branch.size())
+  var givers = Set<Name>()
+  totals = totals_by_giver(quays, branches)
+  prove root_size == branches.sum(branch => branch.parts.sum())
+  for giver, total in totals {
+    invariant every other: Name {
+      givers.has(other)
+        == (not _rest.has(other)
+          and totals.get(other) is some(given)
+          and 200 * given >= 19 * root_size)
+    }
+
+    if is_main_share(total, root_size) { givers.add(giver) }
+  }
+
+  givers
+}
+
+fn is_main_share(part: Int, root_size: Int) -> Bool {
+  claim result == (200 * part >= 19 * root_size)
+
+  rounded_percent(part, root_size) >= main_giver_percent
+}
+
+fn totals_by_giver(quays: Quays, branches: [Branch]) -> Map<Name, Int> {
+  claim has_totals(result, quays, branches)
+
   var totals = Map<Name, Int>()
-  for branch in branches {
+  for done, branch in branches {
+    invariant has_totals(totals, quays, branches[..done])
+
     if branch.ancestor is :gift(number) {
       totals.get_or_insert(quays.tag(number).giver, 0) += branch.size()
     }
   }
 
-  root_size = branches.sum(branch => branch.size())
-  totals.retain((_, total) => rounded_percent(total, root_size) >= least_percent)
-  totals.keys()
+  totals
+}
+
+spec fn has_totals(totals: Map<Name, Int>, quays: Quays, branches: [Branch]) -> Bool {
+  every giver: Name {
+    totals.has(giver) == branches.any(branch => branch.is_from(quays, giver))
+      and (totals.get(giver) else 0) == given_by(quays, branches, giver)
+  }
+}
+
+// A share of 9.5% rounds up.
+pub spec fn is_main_giver(quays: Quays, jar: Jar, giver: Name) -> Bool {
+  branches = main_branches(jar)
+  branches.any(branch => branch.is_from(quays, giver))
+    and 200 * given_by(quays, branches, giver) >= 19 * branches.sum(branch => branch.parts.sum())
+}
+
+spec fn given_by(quays: Quays, branches: [Branch], giver: Name) -> Int {
+  branches.sum(branch => if branch.is_from(quays, giver) { branch.parts.sum() } else { 0 })
+}
+
+spec fn Branch.is_from(self, quays: Quays, giver: Name) -> Bool {
+  @ancestor is :gift(number) and quays.tags.row(number)?.giver == some(giver)
 }
 
 fn draw(world: World, title: Str, jar: Jar) -> Text {
