@@ -43,3 +43,11 @@ test "honors lists twenty families, and tells one that's further down what it ha
   expect families_in(reply) == List.filled_by(20, at => "Family-{21 - at}")
   expect reply.ends_with("\nYou have 0 ribbons and 1 thanks.")
 }
+
+test "honors does no work for the families that it doesn't show" {
+  var game = new_game(["ann"])
+  for i in 0..20 { game.honor(Name("early-{i}"), [50], 0) }
+  alone = game.cost_of("ann", :honors)
+  for i in 0..20_000 { game.honor(Name("late-{i}"), [50], 0) }
+  expect game.cost_of("ann", :honors) < 2 * alone
+}

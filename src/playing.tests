@@ -1,4 +1,5 @@
 // Helpers for tests that play the game without a network or a disk.
+import sim
 import server/saved_state
 import ./almanac { Strain }
 import ./commands
@@ -46,6 +47,13 @@ fn Game.answer(self, edit draft: World, family: Name, line: Str) -> Text {
 // Sends lines that mustn't be refused.
 pub fn Game.play(edit self, family: Name, lines: [Str]) {
   for line in lines { expect not @send(family, line).starts_with("!") }
+}
+
+// Work takes no time in a test, so the memory that a query asks for stands in for its speed.
+pub fn Game.cost_of(self, family: Name, query: protocol.Query) -> Int {
+  sim.bytes_allocated(() => {
+    _ = queries.run(@world, family, query, @now) catch e { panic("{e.explain()}") }
+  })
 }
 
 pub fn Game.household(self, family: Name) -> Household { @world.household(family, @now) }

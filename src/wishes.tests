@@ -80,3 +80,17 @@ test "wishes agrees with a plain list, however they're replaced and withdrawn" (
     expect game.listed_wishes(family) == expected.first_items(20)
   }
 }
+
+test "wishes does no work for the older wishes, or those for strains that the family lacks" {
+  var game = new_game(["ann"])
+  for i in 0..20 { game.found(Name("shown-{i}"), playing.usual_recipe) }
+  costs = [0, 10_000].map(hidden => {
+    var crowded = copy game
+    for i in 0..hidden { crowded.world.wishes.put_up(Name("older-{i}"), :bellows) }
+    for i in 0..20 { crowded.world.wishes.put_up(Name("shown-{i}"), :bellows) }
+    for i in 0..hidden { crowded.world.wishes.put_up(Name("newer-{i}"), :saltlark) }
+    crowded.cost_of("ann", :wishes)
+  })
+
+  expect costs[1] < 2 * costs[0]
+}

@@ -5,6 +5,7 @@ import shutil
 import tarfile
 from pathlib import Path
 
+from hogs import pass_a_pinch
 from players import Player, Server
 
 SAVED = Path(__file__).parent / "old_world"
@@ -59,6 +60,21 @@ def win_with_an_old_jar(server, ann, bo, cy, di, ed):
     assert bo.again().do("wishes").split()[-3:] == ["Ann", "Bellhaven", "saltlark"]
 
 
+# Ann first collects as many gifts as she may, which come to a hundredth of her jar.
+def win_with_the_largest_tree(_server, ann, _bo, _cy, di, ed):
+    ann.do("revive")
+    ed.do("revive")
+    for count in range(996):
+        if count % 100 == 0:
+            ed.do("feed mother")
+        pass_a_pinch("mother", ed, ann)
+
+    ann.do("feed mother", "spoon 1% of mother into fair")
+    assert ann.do("tree fair").count("% gift ") == 1000
+    assert "gives you its ribbon" in ann.do("serve fair")
+    assert di.do("honors").endswith(" 1 thanks.\n") and ed.do("honors").endswith(" 0 thanks.\n")
+
+
 # In the same world, Flo has collected 1,000 gifts, and given exactly 50,000 ancestors. The last 250
 # of those are in parcel 1207.
 def meet_the_old_limits(_server, *_players):
@@ -72,4 +88,5 @@ def meet_the_old_limits(_server, *_players):
 
 reopen("in_memory", pass_on_an_old_gift)
 reopen("before_feasts", win_with_an_old_jar)
+reopen("before_feasts", win_with_the_largest_tree)
 reopen("before_feasts", meet_the_old_limits)
