@@ -1,6 +1,6 @@
 # The Traveling Starter
 
-A game for many players over TCP. You've emigrated with one jar of your family's sourdough starter, and the crossing has changed it. Sail between six ports whose warmth and flour favor different strains, and feed, dry, divide, blend and swap jars until a loaf tastes like the one from home.
+A game for many players over TCP. You've emigrated with one jar of your family's sourdough starter, and the crossing has changed it. Sail between six ports whose warmth and flour favor different strains, and feed, dry, divide, blend and swap jars until a loaf tastes like the one from home. Then bake for the ports' feasts, which no family can do alone.
 
 ## Running it
 
@@ -18,9 +18,9 @@ The world is saved in the data folder. Players connect with any line-by-line cli
 | Memory | 1.2 MB | 0.6 MB for its shelf and letters, and 0.6 MB for a tree that it isn't reading. Each connection adds about 20 KB |
 | Disk | 18 MB | 4.5 MB of rows, and the older copies that the store hasn't yet merged or rewritten |
 
-The store itself needs about 80 MB for its caches and the work in hand, and holds up to 350 MB of the disk in reserve. It refuses most changes until it has that room. So 100 such households fit in 256 MB of memory and 2.2 GB of disk. In slow/fullest.py they took about 185 MB and 430 MB at the peaks that it measures.
+The store itself needs about 80 MB for its caches and the work in hand, and holds up to 350 MB of the disk in reserve. It refuses most changes until it has that room. So 100 such households fit in 256 MB of memory and 2.2 GB of disk. In slow/fullest.py they took about 180 MB and 525 MB at the peaks that it measures.
 
-Data from before gifts were kept on disk is moved there at the first start, which takes a few seconds. Earlier builds can't open it afterward, so take a backup.
+The first start on data from before the feasts reads every gift once, to count it. With 100 such households that takes about 7 seconds, and 40 MB of memory beyond the world's own. Data from before gifts were kept on disk is moved there too. Earlier builds can't open either afterward, so take a backup.
 
 ## Playing
 
@@ -57,6 +57,9 @@ Type `new okafor`, with a family name of your own, and keep the `return` line th
   - Any other `give` that has "the" where the family belongs gets the usage line. So does one that has "for" straight after the jar.
   - A family called The is reached by `give JAR to the the family`, and one called For by `give JAR to for`.
   - `leave JAR [NOTE]` is for anyone, so it's refused if the first word of its note is "for" or "to".
+- **Feasts.** Each port's feast loaf comes from two heirlooms and a wild strain that you have to work out. `feasts` lists them. Once you've baked your loaf from home, `serve JAR` bakes for the port that you're in, with a jar that's at least a fifth each of its heirlooms. A loaf that's 90% like the feast loaf wins the port's ribbon, and the port keeps the jar.
+- **Thanks.** A win sends thanks and a letter to each family whose gifts, among the main branches of the jar's tree, come to 10% of it. `honors` ranks families by their ribbons, and then their thanks.
+- **Wishes.** `wish STRAIN` asks everyone for a strain, until you collect another family's gift that has it, wish for another, or type `wish nothing`. `wishes` shows your own, and the newest 20 that you could grant.
 - **While you're away** your jars go dormant, and `revive` brings them back.
 
 Each reply ends with an empty line, and a refusal begins with `!`. A letter about a gift can come between replies, and begins with `*`.
@@ -71,17 +74,23 @@ These are proved of what each command saves, from the point where its line has b
 - **Reviving.** The rules never refuse `revive`, or `revive JAR` for a jar on your shelf. Plain `revive` leaves every jar lively but the dried ones, and `revive JAR` leaves that jar lively. Every command that succeeds, these included, begins the 24 hours again.
 - **The heirloom.** A household always has a jar with its own heirloom strain in it, and no two of its jars have the same name.
 - **Gifts.** Giving and collecting keep the total of every strain on the shelf and the quays. A parcel has exactly the cells of the jar that was given, and arrives with them, in the port where it was left. Collecting removes it from the quay. Unless its giver is taking it back, that also makes a true record of the gift. One that's addressed to a family goes only to them, or back to its giver. No other command touches a parcel or a record.
+- **Ribbons.** `serve` succeeds only for a family that has baked its loaf from home and lacks this port's ribbon. It then gives them that ribbon exactly when the jar is at least a fifth each of the port's heirlooms, and its loaf is 90% like the feast loaf. Nothing else gives, changes or takes away anyone's ribbon. The feasts' recipes, and how a loaf and its likeness are worked out, are only tested.
+- **Thanks.** A win adds exactly one thanks for each family whose gifts are at least 9.5% of the main branches of the jar's tree. Nothing else changes anyone's thanks. The sizes of the branches, and the letters, are only tested.
 - **Other households.** A command never changes another household's jars, and founding a household never replaces one.
 
 These are proved of one part of the server, and the code around that part is only tested:
 
 - Bringing a household up to date after 24 hours' absence leaves no jar lively, and loses no cell. That every reply and command does so first is tested.
-- The quay hands a parcel to anyone it's meant for who is in its port, has room and a free name for it, and is counted as having collected fewer than 1,000 gifts. That the count is right, and that `take` then succeeds, is tested.
-- The quay accepts a parcel only if its giver's count of ancestors, with that parcel, is at most 50,000. That the count is right is tested.
 - A connection runs commands and queries only for a family that it founded, or for which it passed the check of a key. The check itself is tested: that it compares the whole hash, that near misses are refused, and that a new key is the one whose hash is saved.
-- The letter about a parcel that's addressed to a family goes only to them. Anyone but they and its giver who tries to take it is refused as if it weren't there. That it's listed only for those two is checked on every call.
+- The letter about a parcel that's addressed to a family goes only to them. Anyone but they and its giver who tries to take it is refused as if it weren't there.
 
-The store's rules are proved for every change that's saved, and are also checked at run time: a household is never removed and keeps its key and recipe, a parcel doesn't change on the quay, and a gift's record is never changed or removed. One more is only checked at run time: a new parcel never takes its giver's count of ancestors past 50,000.
+The store's rules are proved for every change that's saved, and are also checked at run time: a household is never removed and keeps its key and recipe, a parcel doesn't change on the quay, a gift's record is never changed or removed, a family never loses a ribbon or thanks, and a new parcel never takes its giver's count of ancestors past 50,000.
+
+That count is in a ledger, along with each family's count of gifts and each parcel's address. It's proved that a new world's ledger agrees with a recount of the parcels and gifts themselves, and that every saved change keeps it so. Building the ledger for a world that an earlier build saved is only tested. With a true ledger, these are proved:
+
+- No saved parcel takes its giver past 50,000 ancestors.
+- The quay hands a parcel to anyone it's meant for who is in its port, has room and a free name for it, and has collected fewer than 1,000 gifts. That `take` then succeeds is tested.
+- `quay` lists no gift that's addressed between two other families.
 
 The compiler checks that only commands and founding save a household, and that no module but household.stet can read a key's hash.
 
@@ -94,13 +103,15 @@ The proofs cover calls that return, so they don't rule out a panic, which would 
 - The shares in family trees. Random play, with a different recipe for each family and in every port, checks that every strain in every jar has an ancestor that really had it, and that a tree has a branch for each ancestor that lives on.
 - That no reply to a signed-in player depends on a key, and that none to a third family depends on the note of an uncollected gift. Each is tested by playing one game in two worlds that differ only in that secret. Timing isn't compared.
 - That a lone player can recover each of the 120 family recipes, even from the last cell of the heirloom.
-- That confirmed changes survive crashes and disk faults, and that leaving or collecting a gift happens entirely or not at all.
+- That confirmed changes survive crashes and disk faults, and that leaving a gift, collecting one or winning a ribbon happens entirely or not at all.
 - That a visitor whose household is saved is told its key, if the server is still running to say so.
 - That a note stays inside one line of a reply, so it can't pass for a letter or a refusal.
 - That a command wakes only the connections that it has a letter for, and that a tree isn't slowed much by ancestors that it has no room to draw.
 - That a family can find every gift that's waiting for it, and that `quay before` isn't slowed by the newer ones.
 - That others can play, in 256 MB, while 100 households fill every quota, work at once or stop reading. The scripts in slow/ do that at full size, and those in test/ do smaller versions.
-- That a world that an earlier build saved opens, and reads as it did.
+- That a world that an earlier build saved opens, reads as it did, and keeps its homecomings and its counts of gifts.
+- That the ledger still agrees with a recount after power failures, in random play.
+- The order of `honors`, and all the rules for wishes. Each list is compared with a plain model, and asks for under twice the memory when there are 20,000 rows that it doesn't show.
 - That `revive` still wakes a jar when the disk is full. It uses the store's reserve, which is about a megabyte, and fails once that's spent.
 - That only one of several players racing for a gift or a name gets it, and that several connections to one household lose none of each other's changes.
 - The limits in NOTES.md, such as those on silence, lines, lists and founding.
@@ -109,10 +120,10 @@ The proofs cover calls that return, so they don't rule out a panic, which would 
 
 | In src/ | What it has |
 |-|-|
-| almanac, flavor, home, voyage | The fixed facts: strains, flours, ports, recipes and weather |
+| almanac, flavor, home, feast, voyage | The fixed facts: strains, flours, ports, recipes, feasts and weather |
 | culture, loaf, descent, jar | What's in a jar, how it bakes, and where it came from |
-| household, quay, mailbox, world | The saved state, and the rules for changing it. Parcels and gifts are on disk, and the rest is in memory |
-| protocol, names, refusal, commands, gifts, queries | From a line to a change or an answer |
+| household, quay, ledger, honors, wishes, mailbox, world | The saved state, and the rules for changing it. Parcels and gifts are on disk, and the rest is in memory |
+| protocol, names, refusal, commands, gifts, feasting, queries | From a line to a change or an answer |
 | kitchen, tasting, tree, neighbors, guide, layout | The text that players read |
 | main, talk | The listener, sign-in and each connection |
 
