@@ -52,7 +52,7 @@ fn tag_old_gifts() {
   }
 }
 
-// Nor does it write here. The ledger is small, so a first start may take its room from the reserve.
+// Only an old world's first start writes here. The ledger is small, so it may use the reserve.
 fn complete_ledger() {
   while not database.state().quays.is_ledger_complete() {
     database.change(rules.no_caller(), (world, tx) => {
