@@ -16,16 +16,18 @@ None.
 10. I can find every gift that's waiting for me, however many came after it, and none that's addressed between two other families.
 11. I win each port's ribbon at most once, only by serving there a loaf that earns it, and I never lose it.
 12. I'm thanked exactly once for each win that my gifts earned thanks in, and never otherwise.
+13. A jar that I skim loses one strain, and keeps every cell of the others. No other jar changes.
 
 ## Other rules that a player would notice
 - Each household has its own calendar, which only its commands advance. Real time decides only when a player is absent, which is after 24 hours without a command that changes the household or its wish. Being thanked doesn't end an absence.
 - A family's first jar is the root of its tree, and the one place where strains enter the world other than flour.
 - Every household lands in Bellhaven, with a recipe drawn at random.
-- A feeding, a drying, a bake, serving at a feast and soaking dried flakes each take a day. Dividing, blending, gifts, wishes and waking a dormant jar take none.
-- Only a lively jar can be fed, blended, dried, baked with or served. A dried or dormant one can be divided, given away or tossed, and voyages don't affect it.
+- A feeding, a skimming, a drying, a bake, serving at a feast and soaking dried flakes each take a day. Dividing, blending, gifts, wishes and waking a dormant jar take none.
+- Only a lively jar can be fed, skimmed, blended, dried, baked with or served. A dried or dormant one can be divided, given away or tossed, and voyages don't affect it.
 - When a jar is divided, a cell that can't be shared stays behind. A division that would leave the new jar empty is refused.
 - Feeding brings any jar to about 10,000 cells, so a larger one shrinks.
 - Feeding never takes an heirloom below one cell, and the last jar with the family's heirloom can't be tossed, given away or served.
+- `skim` is refused for the first of these that applies: the jar is missing or isn't lively, it has a single strain, or the strain that would go is the family's heirloom and no other jar on its shelf has any. The last is rule 4's doing, and is worded as it is for `toss`.
 - Baking uses up no cells. A jar with fewer than 2,000 gives less rise.
 - A shelf holds 8 jars, each with a different name, and a jar holds 100,000 cells. One command feeds for at most 14 days.
 - A gift has to be collected in the port where it was left. It doesn't change or go dormant on the quay, and its giver can take it back until then.
@@ -33,7 +35,7 @@ None.
 - A household may have 8 gifts waiting, and may collect 1,000 in all.
 - The jars that a household gives may have 50,000 ancestors in all, counting the main branches of each one's tree. A gift that's taken back doesn't count. Past that, `give` and `leave` are refused.
 - Once a gift is collected, anyone can read its note and its tree, with `tree NUMBER`.
-- A tree shows starters, gifts and flours, and not each division and blend. An ancestor has a share of each strain, and leaves the tree when those strains have died out or its shares are under a billionth. A jar's own ancestors are all drawn, but past 6 generations or 60 branches, a gift has only its number to go on from.
+- A tree shows starters, gifts and flours, and not each division and blend. An ancestor has a share of each strain, and leaves the tree when those strains have died out or been skimmed off, or its shares are under a billionth. If a strain comes back, only what brought it back is credited. A jar's own ancestors are all drawn, but past 6 generations or 60 branches, a gift has only its number to go on from.
 - A family's first loaf from home sends a letter to each family that gave it a gift that's in the jar.
 - `serve` is refused for the first of these that applies: the family hasn't baked its loaf from home, it has this port's ribbon, the jar is missing or isn't lively, either of the feast's heirlooms is under a fifth of its cells, or it has the last of the family's heirloom.
 - Serving never changes a family's nearest loaf from home. A jar that wins leaves the game, and one that doesn't stays as it was.
