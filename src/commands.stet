@@ -179,6 +179,10 @@ pub fn run(
       household.rename(name, new_name)
       "You scratch out {name}, and write {new_name}."
     }
+    :skim(name) => {
+      strain = household.skim(name)
+      "You skim the {strain.name} off {name}.\n{kitchen.census(household.jar(name))}"
+    }
     :dry(name) => dry(edit household, name)
     :revive(name) => revive(edit household, name)
     :revive_dormant => revive_dormant(edit household)
@@ -233,7 +237,8 @@ spec fn pouring(command: Command) -> (Name, Name, Int)? {
 
 spec fn may_change_cells(command: Command, name: Name) -> Bool {
   match command {
-    :feed(jar, _) | :dry(jar) | :toss(jar) | :serve(jar) | :give(jar, _, _) => name == jar
+    :feed(jar, _) | :skim(jar) | :dry(jar) | :toss(jar) | :serve(jar) | :give(jar, _, _) =>
+      name == jar
     :divide(jar, other, _) | :blend(jar, other) | :spoon(jar, other, _) | :rename(jar, other) =>
       name == jar or name == other
     :collect(number, chosen_name) => gifts.is_shelved_as(name, number, chosen_name)
@@ -254,7 +259,7 @@ spec fn brings(world: World, family: Name, command: Command, jar: Name, strain: 
       and world.quays.parcels.row(number) is some(parcel)
       and parcel.jar.culture.has(strain)
     :dry(_) | :revive(_) | :revive_dormant | :sail(_) | :bake(_) | :give(..) | :toss(_) => false
-    :serve(_) | :wish(_) | :withdraw_wish => false
+    :skim(_) | :serve(_) | :wish(_) | :withdraw_wish => false
   }
 }
 

@@ -1,4 +1,5 @@
-import ./playing { new_game }
+import ./home { Recipe }
+import ./playing { Game, new_game }
 
 test "a household lands in Bellhaven with one jar" {
   var game = new_game(["ann"])
@@ -198,4 +199,112 @@ test "spooning is dividing and then blending, with no need for a spare jar" {
   expect game.send("ann", "spoon 5 dough into dough") == "! A jar can't be poured into itself."
   game.play("ann", ["dry mother"])
   expect game.send("ann", "spoon 5 mother into dough") == "! mother is dried. First: revive mother"
+}
+
+// ## Skimming
+
+// Ann is in Bellhaven on day 20. Her mother has 3,000 dewbell, 1,500 bellows and 1,500 tawnycap.
+fn game_on_day_20() -> Game {
+  var game = new_game(["ann"], Recipe { homeland: :lowen, major: :milkmaid, minor: :monsoon })
+  while game.household("ann").day < 20 { game.play("ann", ["bake mother"]) }
+  expect game.cells("mother") == [(:dewbell, 3_000), (:bellows, 1_500), (:tawnycap, 1_500)]
+  game
+}
+
+fn game_with_whey() -> Game {
+  var game = game_on_day_20()
+  game.stock("ann", "whey", [(:dewbell, 7_997), (:milkmaid, 1_917), (:ashwhisker, 85)])
+  game
+}
+
+fn Game.cells(self, jar: Name) -> List<(Strain, Int)> {
+  culture = @jar("ann", jar).culture
+  culture.strains().map(strain => (strain, Int(culture.count(strain))))
+}
+
+fn Game.expect_refusal(edit self, line: Str, refusal: Str) {
+  before = @household("ann")
+  expect @send("ann", line) == "! {refusal}"
+  expect @household("ann") == before
+}
+
+test "each skim takes a day and the commonest strain, until only one is left" {
+  var game = game_with_whey()
+  mother = game.jar("ann", "mother")
+  expect game.send("ann", "skim whey") == """
+    You skim the dewbell off whey.
+    whey: lively, 2,002 cells
+      milkmaid    1,917  96%  ###################
+      ashwhisker     85   4%  #
+    """
+  expect game.household("ann").day == 21
+
+  reply = game.send("ann", "Skim Whey")
+  expect reply == "You skim the milkmaid off whey.\n{game.send("ann", "look whey")}"
+  expect game.cells("whey") == [(:ashwhisker, 85)] and game.household("ann").day == 22
+
+  game.expect_refusal("skim whey", "whey is all ashwhisker, so there'd be nothing left.")
+  expect game.jar("ann", "mother") == mother
+}
+
+test "of strains with equally many cells, the one that's listed first is skimmed" {
+  (vixen, gone, kept) = each((1_500, "milkmaid", Strain.vixen), (1_501, "vixen", Strain.milkmaid))
+  var game = game_on_day_20()
+  mother = game.jar("ann", "mother")
+  game.stock("ann", "even", [(:vixen, vixen), (:milkmaid, 1_500), (:bellows, 1_499)])
+  expect game.send("ann", "skim even")
+    .starts_with("You skim the {gone} off even.\neven: lively, 2,999 cells\n")
+  expect game.cells("even") == [(kept, 1_500), (:bellows, 1_499)]
+  expect game.jar("ann", "mother") == mother
+}
+
+test "a jar with one cell of every strain is skimmed in the order that strains lists them" {
+  var game = game_on_day_20()
+  game.stock("ann", "all", Strain.all.map(strain => (strain, 1)))
+  rows = game.send("ann", "strains").lines()[2..11].map(row => "{row.trim().cut(' ').0}")
+  for name in rows {
+    expect game.send("ann", "skim all").starts_with("You skim the {name.trim_suffix("*")} off all.")
+  }
+
+  game.expect_refusal("skim all", "all is all saltlark, so there'd be nothing left.")
+}
+
+test "a bad request to skim is told why" {
+  var game = game_with_whey()
+  game.expect_refusal("skim nope", "You have no jar called nope.")
+  for line in ["skim", "skim whey dewbell"] {
+    game.expect_refusal(line, "It goes like this: skim JAR")
+  }
+
+  game.stock("ann", "plain", [(:vixen, 100)])
+  game.now += 24h
+  for jar in ["whey", "plain"] {
+    game.expect_refusal("skim {jar}", "{jar} is dormant. First: revive {jar}")
+  }
+
+  game.play("ann", ["revive", "dry whey"])
+  game.expect_refusal("skim whey", "whey is dried. First: revive whey")
+}
+
+const last_dewbell = "mother has the last of your dewbell. Divide it first."
+
+test "the last of a family's heirloom can't be skimmed off until the jar is divided" {
+  var game = game_on_day_20()
+  game.expect_refusal("skim mother", last_dewbell)
+  game.play("ann", ["divide mother spare", "dry spare", "skim mother"])
+  expect game.cells("mother") == [(:bellows, 750), (:tawnycap, 750)]
+}
+
+test "an heirloom that's waiting on the quay doesn't let the last on the shelf be skimmed" {
+  var game = game_on_day_20()
+  game.play("ann", ["divide mother spare", "leave spare"])
+  game.expect_refusal("skim mother", last_dewbell)
+}
+
+test "any other strain can be skimmed off the last jar with the heirloom, even another heirloom" {
+  var game = game_on_day_20()
+  game.stock("ann", "pot", [(:saltlark, 900), (:vixen, 500), (:dewbell, 1)])
+  game.play("ann", ["toss mother", "skim pot", "skim pot"])
+  expect game.cells("pot") == [(:dewbell, 1)]
+  game.expect_refusal("skim pot", "pot is all dewbell, so there'd be nothing left.")
 }

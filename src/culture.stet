@@ -67,6 +67,18 @@ pub fn Culture.blended(self, other: Culture) -> Culture? {
   Culture { cells: per_strain(strain => Cells(@count(strain) + other.count(strain))) }
 }
 
+// ## Skimming
+
+// Of strains with equally many cells, this is the first in Strain's order.
+pub fn Culture.commonest(self) -> Strain {
+  Strain.all.max_by(strain => @count(strain)) else panic("there are strains")
+}
+
+// Returns none if there'd be nothing left.
+pub fn Culture.without(self, gone: Strain) -> Culture? {
+  Culture.of(strain => if strain == gone { 0 } else { @count(strain) })
+}
+
 // ## Hardship
 
 // Returns what's left when only some of each strain survives. Hardship never wipes one out.

@@ -16,6 +16,7 @@ const commands: [(Str, Str); _] = [
   ("divide JAR NEW [PERCENT]", "spoon half of it, or that much, into a new jar"),
   ("blend JAR into OTHER", "pour all of one jar into another"),
   ("spoon N% of JAR into OTHER", "blend in only part of a jar"),
+  ("skim JAR", "throw out every cell of its commonest strain"),
   ("dry JAR", "dry it to flakes, which keep; frail strains suffer"),
   ("revive [JAR]", "wake one jar, or all the dormant ones"),
   ("rename JAR NEW", "change a jar's label"),

@@ -231,9 +231,14 @@ pub fn Household.part_with(edit self, name: Name) -> Jar {
 fn Household.jars_without(self, name: Name) -> List<Jar> {
   var rest = copy @jars
   _ = rest.remove(@position(name))
-  heirloom = @recipe.homeland.heirloom
-  if not rest.any(it => it.culture.has(heirloom)) { fail Refusal.last_heirloom(name, heirloom) }
+  @check_heirloom_is_in(rest, name)
   rest
+}
+
+// `jars` is what the shelf would hold after a change to the jar called `changed`.
+fn Household.check_heirloom_is_in(self, jars: [Jar], changed: Name) {
+  heirloom = @recipe.homeland.heirloom
+  if not jars.any(it => it.culture.has(heirloom)) { fail Refusal.last_heirloom(changed, heirloom) }
 }
 
 // ## Tending
@@ -255,6 +260,17 @@ pub fn Household.feed(edit self, name: Name) {
   at = @position(name)
   @jars[at].feed(@port)
   @day += 1
+}
+
+// Skims off a jar's commonest strain, unless that's the last of the family's heirloom. It takes a
+// day, and returns the strain.
+pub fn Household.skim(edit self, name: Name) -> Strain {
+  var jars = copy @jars
+  strain = jars[@position(name)].skim()
+  @check_heirloom_is_in(jars, name)
+  @jars = jars
+  @day += 1
+  strain
 }
 
 // Dries a jar to flakes, which takes a day.

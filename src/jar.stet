@@ -1,6 +1,6 @@
 // One jar of starter.
 import server/store
-import ./almanac { Port }
+import ./almanac { Port, Strain }
 import ./culture { Culture, Portion }
 import ./descent { Ancestor, Descent }
 import ./names { Name }
@@ -53,6 +53,14 @@ pub fn Jar.blend(edit self, other: Jar) {
   blend = @culture.blended(other.culture) else fail Refusal.would_overflow(@name)
   @descent = @descent.blended(@culture, other.descent, other.culture)
   @culture = blend
+}
+
+// Throws out every cell of the commonest strain, and returns that strain.
+pub fn Jar.skim(edit self) -> Strain {
+  @check_is_lively()
+  strain = @culture.commonest()
+  @culture = @culture.without(strain) else fail Refusal.single_strain(@name, strain)
+  strain
 }
 
 pub fn Jar.dry(edit self) {

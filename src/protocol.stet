@@ -46,6 +46,7 @@ pub type Command =
   | spoon(jar: Name, source: Name, portion: Portion)
   | rename(jar: Name, new_name: Name)
   | toss(jar: Name)
+  | skim(jar: Name)
   | dry(jar: Name)
   | revive(jar: Name)
   | revive_dormant
@@ -94,6 +95,7 @@ pub fn parse(line: Str) -> Request {
     ["spoon", portion, "of", source, "into", jar] | ["spoon", portion, source, "into", jar] =>
       :command(:spoon(parse_name(jar), parse_name(source), parse_portion(portion)))
     ["rename", jar, new_name] => :command(:rename(parse_name(jar), parse_name(new_name)))
+    ["skim", jar] => :command(:skim(parse_name(jar)))
     ["dry", jar] => :command(:dry(parse_name(jar)))
     ["revive", jar] => :command(:revive(parse_name(jar)))
     ["revive"] => :command(:revive_dormant)

@@ -19,6 +19,7 @@ pub type Refusal =
   | same_jar
   | not_lively(jar: Name, condition: Condition)
   | would_overflow(jar: Name)
+  | single_strain(jar: Name, strain: Strain)
   | last_heirloom(jar: Name, heirloom: Strain)
   | no_such_port
   | already_there(Port)
@@ -54,6 +55,7 @@ pub fn Refusal.explain(self) -> Text {
     :not_lively(jar, condition) => "{jar} is {condition.name}. First: revive {jar}"
     :same_jar => "A jar can't be poured into itself."
     :would_overflow(jar) => "That would make {jar} overflow."
+    :single_strain(jar, strain) => "{jar} is all {strain.name}, so there'd be nothing left."
     :last_heirloom(jar, heirloom) => "{jar} has the last of your {heirloom.name}. Divide it first."
     :bad_note => "A note is up to 100 printable characters."
     :note_is_an_address =>
