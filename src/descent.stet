@@ -50,6 +50,12 @@ pub fn Descent.blended(self, culture: Culture, other: Descent, other_culture: Cu
   )
 }
 
+// Drops the ancestors of which nothing is left in `culture`. The others may keep a share of a
+// strain that's gone, which counts for nothing, since every share is weighed by its strain's cells.
+pub fn Descent.living_in(self, culture: Culture) -> Descent {
+  Descent { sources: Frozen.of(@sources.filter(source => source.lives_on_in(culture))) }
+}
+
 // Averages two descents, by how much of each strain each one supplies. An ancestor of which nothing
 // is left is dropped.
 fn mix(

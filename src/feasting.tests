@@ -28,17 +28,17 @@ test "a family hears of the feasts at its homecoming, and in home from then on" 
   expect not game.send("ann", "bake mother").contains("feasts")
 }
 
-// Ann's heirloom is dewbell. She has baked her loaf from home, and is in Bellhaven on day 50.
-fn game_on_day_50() -> Game {
+// Ann's heirloom is dewbell. She has baked her loaf from home, and is in Bellhaven.
+fn game_on_day(day: Int) -> Game {
   var game = new_game(["bo", "cy", "di", "ed"])
   game.found("ann", Recipe { ..playing.usual_recipe, homeland: :lowen })
   _ = game.come_home("ann")
-  while game.household("ann").day < 50 { game.play("ann", ["bake mother"]) }
+  while game.household("ann").day < day { game.play("ann", ["bake mother"]) }
   game
 }
 
 fn game_with_fair(dewbell: Int, saltlark: Int, bellows: Int) -> Game {
-  var game = game_on_day_50()
+  var game = game_on_day(50)
   game.stock("ann", "fair", [(:dewbell, dewbell), (:saltlark, saltlark), (:bellows, bellows)])
   game
 }
@@ -190,6 +190,28 @@ test "a family isn't thanked for its own cells, whether it took them back or was
   game.add_saltlark(["ann", "bo"], 3_500)
   game.play("ann", ["leave fair", "take 3 fair", "serve fair"])
   expect game.world.honors.of("ann").thanks == 0 and game.world.honors.of("bo").thanks == 1
+}
+
+test "a giver whose gift was skimmed off the winning jar isn't thanked" {
+  var game = game_on_day(20)
+  mother = game.jar("ann", "mother")
+  game.stock("ann", "fair", [(:dewbell, 3_500)])
+  game.stock("ann", "dough", [(:bellows, 3_000)], from: :flour(:wheat))
+  game.add_saltlark(["di"], 3_500)
+  game.stock("bo", "sour", [(:vixen, 5_000)])
+  game.play("bo", ["give sour to ann"])
+  game.play("ann", ["take 2 sour", "blend sour into fair", "blend dough into fair", "skim fair"])
+  expect game.send("ann", "serve fair").ends_with(
+    "It's 100% like the feast loaf. Bellhaven keeps your jar, and gives you its ribbon, on day 22."
+  )
+
+  letter = "* The Ann family won Bellhaven's ribbon, and your gift was in it."
+  for (family, thanks) in [(Name("di"), 1), (Name("bo"), 0)] {
+    expect game.world.honors.of(family).thanks == thanks
+    expect game.send(family, "letters").count(letter) == thanks
+  }
+
+  expect game.jar("ann", "mother") == mother
 }
 
 // ## A plain model of the honors

@@ -255,6 +255,28 @@ test "a giver isn't thanked for a jar that has none of their gift's cells" {
   }
 }
 
+// Ann's pot is a gift of 9,000 vixen from Bo, and what would bake her loaf from home.
+fn game_with_bos_gift_skimmed() -> Game {
+  var game = new_game(["ann", "bo"])
+  game.stock("bo", "sour", [(:vixen, 9_000)])
+  game.play("bo", ["give sour to ann"])
+  game.stock("ann", "pot", [(:embermoss, 4_000), (:milkmaid, 3_300), (:ashwhisker, 2_700)])
+  game.play("ann", ["take 1 sour", "blend sour into pot", "skim pot"])
+  game
+}
+
+test "a giver whose gift was skimmed off gets no letter about the loaf from home" {
+  var game = game_with_bos_gift_skimmed()
+  expect game.send("ann", "bake pot").contains("Nobody at the table speaks.")
+  expect not game.send("bo", "letters").contains("your gift was in it")
+}
+
+test "an ancestor that was skimmed off takes none of a giver's room for ancestors" {
+  var game = game_with_bos_gift_skimmed()
+  game.play("ann", ["leave pot"])
+  expect game.world.quays.ledger.tally("ann").ancestors_given == 1
+}
+
 // Bo's mother has 250 ancestors: his own starter, and 249 gifts.
 fn game_with_long_history() -> Game {
   var game = new_game(["ann", "bo", "cy"])

@@ -60,6 +60,7 @@ pub fn Jar.skim(edit self) -> Strain {
   @check_is_lively()
   strain = @culture.commonest()
   @culture = @culture.without(strain) else fail Refusal.single_strain(@name, strain)
+  @descent = @descent.living_in(@culture)
   strain
 }
 

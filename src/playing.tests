@@ -4,6 +4,7 @@ import server/saved_state
 import ./almanac { Strain }
 import ./commands
 import ./culture { Cells, Culture }
+import ./descent { Ancestor }
 import ./home { Recipe }
 import ./household { Household, KeyHash }
 import ./jar { Jar }
@@ -62,12 +63,22 @@ pub fn Game.jar(self, family: Name, name: Name) -> Jar {
   @household(family).jar(name) catch e { panic("{e.explain()}") }
 }
 
-// Puts a jar with exactly these cells on a family's shelf, as if they had brought it from home.
-pub fn Game.stock(edit self, family: Name, name: Name, cells: [(Strain, Int)]) {
+// Puts a jar with exactly these cells on a family's shelf. Unless they're `from` another ancestor,
+// it's as if the family had brought them from home.
+pub fn Game.stock(
+  edit self,
+  family: Name,
+  name: Name,
+  cells: [(Strain, Int)],
+  from: Ancestor? = none,
+) {
   counts = Map.of_pairs(cells)
   mix = Culture.of(strain => Cells(counts.get(strain) else 0)) else panic("it's empty")
   var household = @household(family)
-  household.shelve(Jar(name, mix, :starter(family)), name) catch e { panic("{e.explain()}") }
+  household.shelve(Jar(name, mix, from else :starter(family)), name) catch e {
+    panic("{e.explain()}")
+  }
+
   @world.save(family, household)
 }
 

@@ -1,5 +1,6 @@
+import ./almanac { Strain }
 import ./gifts
-import ./playing { new_game }
+import ./playing { Game, new_game }
 
 test "a tree follows a gift back through each family that passed it on" {
   var game = new_game(["ann", "bo", "cy"])
@@ -120,4 +121,55 @@ test "a jar that's passed to and fro has a long tree, read in parts, until the q
   game.play("ann", ["give ball to bo"])
   expect game.send("bo", "take 2001") == "! Your family tree has room for only 1,000 gifts."
   game.play("ann", ["take 2001"])
+}
+
+// ## Skimming
+
+fn Game.give_to_ann(edit self, giver: Name, cells: [(Strain, Int)], jar: Name) {
+  number = @world.quays.next_number()
+  @stock(giver, "part", cells)
+  @play(giver, ["give part to ann"])
+  @play("ann", ["take {number} {jar}"])
+}
+
+fn Game.main_lines(edit self, jar: Name) -> List<Text> {
+  @send("ann", "tree {jar}").lines().filter(it => it[1..].starts_with("-- ")).map(it => "{it[4..]}")
+}
+
+test "a gift that's skimmed off leaves the tree, and isn't credited when its strain comes back" {
+  var game = new_game(["ann", "bo", "cy", "di", "ed"])
+  mother = game.jar("ann", "mother")
+  game.give_to_ann("bo", [(:saltlark, 6_000)], "pot")
+  game.give_to_ann("cy", [(:bellows, 3_000)], "cys")
+  game.give_to_ann("di", [(:milkmaid, 1_000)], "dis")
+  game.play("ann", ["blend cys into pot", "blend dis into pot", "skim pot"])
+  expect game.main_lines("pot") == [
+    "75% gift 2, from the Cy family in Bellhaven",
+    "25% gift 3, from the Di family in Bellhaven",
+  ]
+  expect not game.send("ann", "tree pot").contains("Bo")
+
+  game.give_to_ann("ed", [(:saltlark, 6_000)], "eds")
+  game.play("ann", ["blend eds into pot"])
+  expect game.main_lines("pot") == [
+    "60% gift 4, from the Ed family in Bellhaven",
+    "30% gift 2, from the Cy family in Bellhaven",
+    "10% gift 3, from the Di family in Bellhaven",
+  ]
+  expect not game.send("ann", "tree pot").contains("Bo")
+  expect game.jar("ann", "mother") == mother
+}
+
+test "a gift that's partly skimmed off is credited with the rest, even once flour brings it back" {
+  var game = new_game(["ann", "bo"])
+  game.give_to_ann("bo", [(:bellows, 6_000), (:saltlark, 2_000)], "pot")
+  as_given = game.send("ann", "tree 1")
+  game.play("ann", ["skim pot", "feed pot"])
+  expect game.send("ann", "tree pot") == """
+    What lives in pot came from:
+    |-- 92% gift 1, from the Bo family in Bellhaven
+    |   `-- 92% the Bo family's starter from home (saltlark)
+    `-- 8% wheat flour (bellows, milkmaid)
+    """
+  expect game.send("ann", "tree 1") == as_given
 }
