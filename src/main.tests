@@ -391,12 +391,18 @@ fn prepare_feast(edit game: Game) {
   }
 }
 
-fn save_feast_once() {
+type Start = before_a_feast | with_whey
+
+fn save_once(start_at: Start) {
   with saved_state.Store = saved_state_disk.open_in(database, "data") {
     if not database.state().households.has("ann") {
       database.change(rules.no_caller(), (world, tx) => {
         var game = Game { world: copy world, now: tx.now }
-        prepare_feast(edit game)
+        match start_at {
+          :before_a_feast => prepare_feast(edit game)
+          :with_whey => prepare_whey(edit game)
+        }
+
         world = game.world
       })
     }
@@ -404,7 +410,7 @@ fn save_feast_once() {
 }
 
 fn main_before_a_feast() -> u8 {
-  save_feast_once() catch _ { return 1 }
+  save_once(:before_a_feast) catch _ { return 1 }
   main()
 }
 
@@ -464,6 +470,46 @@ test "when two families each serve two jars at once, each wins once, and no than
 
     come_back("cy", "return cy key")
     expect send("cy", "honors").ends_with("You have 0 ribbons and 2 thanks.")
+  })
+}
+
+// ## Skimming
+
+fn prepare_whey(edit game: Game) {
+  game.found("ann", playing.usual_recipe, sha256.sha256("key"))
+  while game.household("ann").day < 20 { game.play("ann", ["bake mother"]) }
+  game.stock("ann", "whey", [(:dewbell, 7_997), (:milkmaid, 1_917), (:ashwhisker, 85)])
+}
+
+fn main_with_whey() -> u8 {
+  save_once(:with_whey) catch _ { return 1 }
+  main()
+}
+
+fn with_whey(scenario: fn()) {
+  scenarios.run(main_with_whey, settings: ["--listen", "127.0.0.1:8090"], scenario)
+}
+
+test "a skimmed jar and its day survive a power failure" {
+  with_whey(() => {
+    come_back("ann", "return ann key")
+    reply = send("ann", "skim whey")
+    power_loss()
+    start([])
+    come_back("later", "return ann key")
+    expect reply == "You skim the dewbell off whey.\n{send("later", "look whey")}"
+    shelf = send("later", "look")
+    expect shelf.starts_with("Day 21,") and cell_counts(shelf) == [6_000, 2_002]
+  })
+}
+
+test "two connections can't each skim the heirloom off one of the last two jars that have it" {
+  with_server(() => {
+    replies = race_for_ann(["skim mother", "skim spare"])
+    expect replies.count(reply => reply.starts_with("You skim ")) == 1
+    expect replies.count(reply => reply.contains(" has the last of your ")) == 1
+    shelf = send("ann", "look")
+    expect shelf.starts_with("Day 2,") and cell_counts(shelf).sorted() == [1_500, 3_000]
   })
 }
 

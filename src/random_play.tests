@@ -16,6 +16,7 @@ pub type Act =
   | blend
   | spoon
   | rename
+  | skim
   | dry
   | revive
   | sail
@@ -58,7 +59,7 @@ fn line_for(act: Act, game: Game, family: Name, edit rng: Rng) -> Text {
     :blend => "blend {jar} into {other}"
     :spoon => "spoon {rng.between(1, 99)}% of {jar} into {other}"
     :rename => "rename {jar} {other}"
-    :dry | :revive | :bake | :toss | :leave => "{act.name} {jar}"
+    :skim | :dry | :revive | :bake | :toss | :leave => "{act.name} {jar}"
     :sail => {
       // With six ports, few gifts would be collected unless some voyages made for one.
       ports = if waiting.is_empty() or rng.chance(0.3) {

@@ -40,7 +40,7 @@ fn Game.check_step(self, before: Game, turn: Turn) {
     (total, total_before) = (@total(strain), before.total(strain))
     match turn.act {
       :feed => expect total == 0 or total_before > 0 or flour.carries(strain)
-      :dry | :sail | :toss => expect total <= total_before
+      :skim | :dry | :sail | :toss => expect total <= total_before
       else => expect total == total_before
     }
   }
@@ -49,8 +49,29 @@ fn Game.check_step(self, before: Game, turn: Turn) {
     expect jar.culture.strains().all(strain => @accounts_for(owner, jar.descent, strain))
   }
 
+  if turn.act is :skim {
+    @check_skim(before, turn.family, Name(turn.line.trim_prefix("skim ")))
+  }
+
   names = @household(turn.family).jars.map(jar => jar.name)
   expect Set.of(names).size == names.size
+}
+
+// The jar has lost the top row of its census, and kept the rest with their ancestors.
+fn Game.check_skim(self, before: Game, family: Name, name: Name) {
+  for (owner, jar) in before.all_jars() {
+    expect @all_jars().has((owner, jar)) or (owner == family and jar.name == name)
+  }
+
+  (was, jar) = (before.jar(family, name), @jar(family, name))
+  expect jar.culture.strains() == was.culture.strains()[1..]
+  for strain in jar.culture.strains() {
+    expect jar.culture.count(strain) == was.culture.count(strain)
+    expect jar.descent.sources.filter(it => it.share(strain) > 0)
+      == was.descent.sources.filter(it => it.share(strain) > 0)
+  }
+
+  expect jar.descent.sources.all(source => source.lives_on_in(jar.culture))
 }
 
 // A tree has a main branch for each ancestor that lives on, and no gift in it comes from nowhere.

@@ -27,7 +27,7 @@ def fill_a_shelf_with_gifts():
         bo.do(f"divide mother {jar} 10")
 
     for line in ["feed a 14", "spoon 50% of a into b", "sail marabel", "dry c", "revive c",
-                 "bake b", "leave d", "quay", "who", "letters", "look", "tree mother"]:
+                 "bake b", "skim e", "leave d", "quay", "who", "letters", "look", "tree mother"]:
         started = time.monotonic()
         reply = bo.do(line)
         print(f"{line}: {1000 * (time.monotonic() - started):.0f} ms")

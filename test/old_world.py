@@ -75,6 +75,19 @@ def win_with_the_largest_tree(_server, ann, _bo, _cy, di, ed):
     assert di.do("honors").endswith(" 1 thanks.\n") and ed.do("honors").endswith(" 0 thanks.\n")
 
 
+# The dewbell goes first, as it's listed before the saltlark that it ties with. Then the four gifts
+# go, which leaves nothing of them in the tree.
+def skim_an_old_jar(server, ann, *_others):
+    assert ann.do("revive", "skim fair").startswith("You skim the dewbell off fair.\n")
+    assert ann.do("tree fair").count("\n|-- ") == 4
+    assert ann.do("skim fair").startswith("You skim the saltlark off fair.\n")
+    lines = ["look", "look fair", "tree fair"]
+    replies = [ann.do(line) for line in lines]
+    assert replies[0].startswith("Day 52,") and "gift" not in replies[2], replies
+    server.kill_and_restart()
+    assert [ann.again().do(line) for line in lines] == replies
+
+
 # In the same world, Flo has collected 1,000 gifts, and given exactly 50,000 ancestors. The last 250
 # of those are in parcel 1207.
 def meet_the_old_limits(_server, *_players):
@@ -89,4 +102,5 @@ def meet_the_old_limits(_server, *_players):
 reopen("in_memory", pass_on_an_old_gift)
 reopen("before_feasts", win_with_an_old_jar)
 reopen("before_feasts", win_with_the_largest_tree)
+reopen("before_feasts", skim_an_old_jar)
 reopen("before_feasts", meet_the_old_limits)
