@@ -41,6 +41,14 @@ pub fn run(
     }
   }
 
+  // Skimming takes all of one jar's commonest strain, and a day. The jar stays lively with every
+  // cell of the other strains, and no other jar changes at all.
+  claim if succeeds and command is :skim(name) {
+    (old world).households.row(family) is some(before)
+      and world.households.row(family) is some(after)
+      and after.has_skimmed(before, name)
+  }
+
   // Reviving a jar is never refused, however long it has been.
   claim if command is :revive(name) and (old world).households.row(family) is some(before) {
     succeeds == before.jars.any(jar => jar.name == name)

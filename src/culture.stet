@@ -69,8 +69,17 @@ pub fn Culture.blended(self, other: Culture) -> Culture? {
 
 // ## Skimming
 
-// Of strains with equally many cells, this is the first in Strain's order.
+// Whether a strain has the most cells, and is the first in Strain's order of any that tie with it.
+pub spec fn Culture.is_led_by(self, leader: Strain) -> Bool {
+  every other: Strain {
+    @count(other) < @count(leader)
+      or (@count(other) == @count(leader) and Int(leader) <= Int(other))
+  }
+}
+
 pub fn Culture.commonest(self) -> Strain {
+  claim @has(result) and every strain: Strain { @is_led_by(strain) == (strain == result) }
+
   Strain.all.max_by(strain => @count(strain)) else panic("there are strains")
 }
 

@@ -265,12 +265,29 @@ pub fn Household.feed(edit self, name: Name) {
 // Skims off a jar's commonest strain, unless that's the last of the family's heirloom. It takes a
 // day, and returns the strain.
 pub fn Household.skim(edit self, name: Name) -> Strain {
+  claim @has_no_new_strain(old self) and @no_jar_gained_a_strain(old self)
+  claim if succeeds { @has_skimmed(old self, name) }
+
   var jars = copy @jars
   strain = jars[@position(name)].skim()
   @check_heirloom_is_in(jars, name)
   @jars = jars
   @day += 1
   strain
+}
+
+// Whether this is `before` a day later, but for one lively jar's having lost its commonest strain.
+pub spec fn Household.has_skimmed(self, before: Household, name: Name) -> Bool {
+  @differs_only_at(before, name)
+    and @day == before.day + 1
+    and before.labeled(name) is some(was)
+    and @labeled(name) is some(jar)
+    and was.condition is :lively
+    and jar.condition is :lively
+    and every strain: Strain {
+      jar.culture.count(strain)
+        == if was.culture.is_led_by(strain) { 0 } else { was.culture.count(strain) }
+    }
 }
 
 // Dries a jar to flakes, which takes a day.
