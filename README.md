@@ -40,6 +40,7 @@ Type `new okafor`, with a family name of your own, and keep the `return` line th
 
 - **The loaf from home** came from your heirloom strain, which you still have, and two wild ones, which you have to work out and find. A loaf that's 90% like it counts. `homecomings` ranks families by the days that they took.
 - **Feeding** grows a jar back to about 10,000 cells. The strains that like the port gain ground, the flour adds its own, and wild strains that don't suit it die out.
+- **Skimming.** `skim JAR` throws out every cell of a lively jar's commonest strain, and takes a day. Of strains that tie, the one that `strains` lists first goes. What's skimmed off no longer counts in the jar's tree, or for thanks. You can't skim a jar that has a single strain, or skim off the last of your heirloom.
 - **Voyages** thin a lively jar, by how far the ship's hold is from each strain's favorite warmth. **Drying** thins it once, mostly sparing heirlooms, and then it travels safely.
 - **Gifts** wait on a quay, for one family or for anyone. `who` shows what the others long for, and a neighbor's jar can save you weeks at sea. `tree` shows whose gifts live on in a jar:
 
@@ -69,6 +70,7 @@ Each reply ends with an empty line, and a refusal begins with `!`. A letter abou
 These are proved of what each command saves, from the point where its line has been parsed:
 
 - **Dividing, blending and spooning** move the asked share of each strain from one named jar to the other, rounded down. No cell is made or lost, and no third jar gains or loses any. Renaming a jar keeps all of its cells.
+- **Skimming** takes a day, and every cell of one lively jar's commonest strain, or of the first in the almanac if several tie. The jar stays lively and keeps every cell of the others, and no other jar changes. What that does to its tree is only tested.
 - **Ancestry.** A strain comes into a jar only from the jar that it was divided from or that was poured into it, with the local flour when that jar is fed, or in a gift that's collected as that jar. Drying and voyages neither add a strain nor wipe one out.
 - **Other jars.** Apart from a voyage, a command changes the cells of only the jars that it names. Baking and reviving change none.
 - **Reviving.** The rules never refuse `revive`, or `revive JAR` for a jar on your shelf. Plain `revive` leaves every jar lively but the dried ones, and `revive JAR` leaves that jar lively. Every command that succeeds, these included, begins the 24 hours again.
@@ -101,6 +103,7 @@ The proofs cover calls that return, so they don't rule out a panic, which would 
 - That a line is parsed as the right command, which includes whom a gift is for, and all that the replies and letters say.
 - That commands other than `revive` succeed when they should, and the amounts by which feeding, drying and voyages change a jar.
 - The shares in family trees. Random play, with a different recipe for each family and in every port, checks that every strain in every jar has an ancestor that really had it, and that a tree has a branch for each ancestor that lives on.
+- That what's skimmed off earns no branch, thanks or letter, even if its strain comes back, and takes none of a giver's room for ancestors.
 - That no reply to a signed-in player depends on a key, and that none to a third family depends on the note of an uncollected gift. Each is tested by playing one game in two worlds that differ only in that secret. Timing isn't compared.
 - That a lone player can recover each of the 120 family recipes, even from the last cell of the heirloom.
 - That confirmed changes survive crashes and disk faults, and that leaving a gift, collecting one or winning a ribbon happens entirely or not at all.
