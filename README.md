@@ -70,25 +70,27 @@ Each reply ends with an empty line, and a refusal begins with `!`. A letter abou
 These are proved of what each command saves, from the point where its line has been parsed:
 
 - **Dividing, blending and spooning** move the asked share of each strain from one named jar to the other, rounded down. No cell is made or lost, and no third jar gains or loses any. Renaming a jar keeps all of its cells.
-- **Skimming** takes a day, and every cell of one lively jar's commonest strain, or of the first in the almanac if several tie. The jar stays lively and keeps every cell of the others, and no other jar changes. What that does to its tree is only tested.
-- **Ancestry.** A strain comes into a jar only from the jar that it was divided from or that was poured into it, with the local flour when that jar is fed, or in a gift that's collected as that jar. Drying and voyages neither add a strain nor wipe one out.
+- **Skimming** takes a day, and throws out every cell of one lively jar's commonest strain. Of strains that tie, the one that's listed first goes. The jar stays lively and keeps every cell of the others, and no other jar changes.
+- **Ancestry.** A strain comes into a jar in only three ways: from a jar that it's divided from or that's poured into it, with the local flour when it's fed, or in the gift that it arrived as. Drying and voyages neither add a strain nor wipe one out. Which wild strains each flour brings is only tested.
 - **Other jars.** Apart from a voyage, a command changes the cells of only the jars that it names. Baking and reviving change none.
 - **Reviving.** The rules never refuse `revive`, or `revive JAR` for a jar on your shelf. Plain `revive` leaves every jar lively but the dried ones, and `revive JAR` leaves that jar lively. Every command that succeeds, these included, begins the 24 hours again.
 - **The heirloom.** A household always has a jar with its own heirloom strain in it, and no two of its jars have the same name.
-- **Gifts.** Giving and collecting keep the total of every strain on the shelf and the quays. A parcel has exactly the cells of the jar that was given, and arrives with them, in the port where it was left. Collecting removes it from the quay. Unless its giver is taking it back, that also makes a true record of the gift. One that's addressed to a family goes only to them, or back to its giver. No other command touches a parcel or a record.
-- **Ribbons.** `serve` succeeds only for a family that has baked its loaf from home and lacks this port's ribbon. It then gives them that ribbon exactly when the jar is at least a fifth each of the port's heirlooms, and its loaf is 90% like the feast loaf. Nothing else gives, changes or takes away anyone's ribbon. The feasts' recipes, and how a loaf and its likeness are worked out, are only tested.
-- **Thanks.** A win adds exactly one thanks for each family whose gifts are at least 9.5% of the main branches of the jar's tree. Nothing else changes anyone's thanks. The sizes of the branches, and the letters, are only tested.
+- **Gifts.** Giving and collecting keep the total of every strain on the shelf and the quays. A parcel, which is a gift that's waiting on a quay, has exactly the cells of the jar that was given, and arrives with them, in the port where it was left. Collecting removes it from the quay. Unless its giver is taking it back, that also records the jar, giver, receiver, port and note. A parcel that's addressed to a family goes only to them, or back to its giver. No other command touches a parcel or a record.
+- **Ribbons.** `serve` succeeds only for a family that's on record as having baked its loaf from home, and lacks this port's ribbon. It then gives them that ribbon exactly when the jar is at least a fifth each of the port's heirlooms, and its loaf is 90% like the feast loaf. No other command gives, changes or takes away anyone's ribbon. Deciding that a family has baked its loaf from home is only tested. So are the feasts' recipes, and how a loaf and its likeness are worked out.
+- **Thanks.** A win adds exactly one thanks for each family that the main branches of the jar's tree credit with at least 9.5% of it, which rounds to 10%. No other command changes anyone's thanks.
 - **Other households.** A command never changes another household's jars, and founding a household never replaces one.
+
+None of this proves that a tree is right. Whose gifts it credits, and with how much, is only tested, after a skim as at any other time. So is a new family's starting with no ribbons or thanks.
 
 These are proved of one part of the server, and the code around that part is only tested:
 
 - Bringing a household up to date after 24 hours' absence leaves no jar lively, and loses no cell. That every reply and command does so first is tested.
 - A connection runs commands and queries only for a family that it founded, or for which it passed the check of a key. The check itself is tested: that it compares the whole hash, that near misses are refused, and that a new key is the one whose hash is saved.
-- The letter about a parcel that's addressed to a family goes only to them. Anyone but they and its giver who tries to take it is refused as if it weren't there.
+- When a parcel is left for a family, only they get the letter about it. A third family that tries to take it is refused as if it weren't there.
 
 The store's rules are proved for every change that's saved, and are also checked at run time: a household is never removed and keeps its key and recipe, a parcel doesn't change on the quay, a gift's record is never changed or removed, a family never loses a ribbon or thanks, and a new parcel never takes its giver's count of ancestors past 50,000.
 
-That count is in a ledger, along with each family's count of gifts and each parcel's address. It's proved that a new world's ledger agrees with a recount of the parcels and gifts themselves, and that every saved change keeps it so. Building the ledger for a world that an earlier build saved is only tested. With a true ledger, these are proved:
+That count can be higher than the gifts' trees show, so a giver can be refused too soon (see REVIEWS.md). It's kept in a ledger, along with each family's count of gifts and each parcel's address. It's proved that a new world's ledger agrees with a recount of the parcels and gifts themselves, and that every saved change keeps it so. Building the ledger for a world that an earlier build saved is only tested. As long as the ledger agrees, these are proved:
 
 - No saved parcel takes its giver past 50,000 ancestors.
 - The quay hands a parcel to anyone it's meant for who is in its port, has room and a free name for it, and has collected fewer than 1,000 gifts. That `take` then succeeds is tested.
@@ -102,7 +104,7 @@ The proofs cover calls that return, so they don't rule out a panic, which would 
 
 - That a line is parsed as the right command, which includes whom a gift is for, and all that the replies and letters say.
 - That commands other than `revive` succeed when they should, and the amounts by which feeding, drying and voyages change a jar.
-- The shares in family trees. Random play, with a different recipe for each family and in every port, checks that every strain in every jar has an ancestor that really had it, and that a tree has a branch for each ancestor that lives on.
+- The branches and shares in family trees. Random play, with a different recipe for each family and in every port, checks that every strain in every jar has an ancestor that really had it, and that a tree has a branch for each ancestor that lives on.
 - That what's skimmed off earns no branch, thanks or letter, even if its strain comes back, and takes none of a giver's room for ancestors.
 - That no reply to a signed-in player depends on a key, and that none to a third family depends on the note of an uncollected gift. Each is tested by playing one game in two worlds that differ only in that secret. Timing isn't compared.
 - That a lone player can recover each of the 120 family recipes, even from the last cell of the heirloom.
