@@ -63,3 +63,41 @@ In a scratch copy, `stet prove` still passed with all four of these slips. READM
 | Every collected jar is credited to gift 1 | A win thanks each family whose gifts are 9.5% of the jar's tree |
 | Every flour brings vixen, whatever `ports` lists | A strain comes by feeding only with the local flour |
 | Founding a household gives it one thanks | Nothing but a win changes anyone's thanks |
+
+## 2027-01-07, a second review, of commit 5ef6447
+
+This looked where the first review didn't, and found one more bug. No confirmed change was lost. What's called proved wasn't checked again.
+
+### Bug: other households can get a bystander's connection reset
+
+**Input.** Start a fresh server with `STET_MEMORY=256M`, and found Ann, Bo and Cy, each from its own address. Ann is the bystander. She sends `feed mother` ten times a second, and reads each reply.
+
+1. Bo opens 6,400 more connections with his `return` line, 64 from each of 100 loopback addresses. All are let in. He reads nothing after the greeting.
+2. Cy does `divide mother x`, and then repeats `give x to bo NOTE` and `take N x`. The note is 100 emoji, and N is the gift's number.
+3. Six seconds later, Bo sends 6,000 lines of `feed mother` down each connection.
+
+The 100 households that README.md sizes a server for can do it too, with fewer connections:
+
+1. Fill them as slow/fullest.py does, and restart the server in 256 MB.
+2. Each sends `tree mother` 30 times from an address of its own, and doesn't read the replies.
+3. Five seconds later, they take turns opening more connections, which only sign in, until one fails. That took 23 to 47 each.
+
+**Right answer.** Every one of Ann's commands is answered. Rule 9 in NOTES.md says "Whatever 100 other households do, even at their limits, I can go on playing." She was already signed in, and did none of the things for which NOTES.md closes a connection.
+
+**What it did.** It reset Ann's connection, with no reply and no goodbye, in four of five runs of each input. The log said "task stopped: Memory". In the worst run of each she was cut off six times, and some of her tries to `return` were reset too. She always got back in within seconds. After a kill and a restart she had exactly the days that had been confirmed.
+
+### For the owner to decide
+
+These aren't counted as bugs, but each could hurt a player. All were seen on the built server.
+
+1. **Strangers can close the world to newcomers for good.** From 1,000 loopback addresses, founding all 100,000 households took 25 seconds. After that, `new` answers "! The ports have no room for another household.", and no household is ever removed. At the allowed rate, one address would need six weeks.
+2. **One person can play several families, and fill `honors` alone.** One script at one address won 138 ribbons, and all the thanks that went with them.
+3. **A gift that's taken back leaves a letter that's no longer true.** The receiver's `letters` still says where it was left, and no other letter follows. Unless they check `quay` first, they can spend days sailing there for nothing, and those days count in `homecomings`.
+
+### What was tried
+
+- The whole game, twice, with 24 families, against a separate model of loaves and honors. That came to 43 homecomings, 238 ribbons across all six ports, and 20 jars that were served and lost. Every likeness and verdict agreed, and so did `honors` after a kill and a restart. Each wish was shown to the family that could grant it, and ended with the gift.
+- A world of 100,000 households, each with a wish. It took 65 MB and restarted in a quarter of a second. `who`, `wishes`, `quay` and a tree with gifts from 1,000 different families each took under 2 ms.
+- Both old saved worlds, killed 90 times at random during or just after their first starts. They then gave their old replies, and the one from before the feasts kept its limits on gifts and ancestors exactly.
+- 6,000 connections that were idle, or all sending commands, or all being sent letters. None of those alone cut off a bystander, or got her a refusal.
+- A client that sends its lines and then closes its half of the connection, and taking back a gift onto a full shelf, which is refused.
