@@ -351,6 +351,36 @@ test "a jar that several connections blend and give at once goes to just one pla
   })
 }
 
+fn expect_no_place(connection: Str, way_back: Str) {
+  connect(connection)
+  refused = write_bytes(connection, "{way_back}\nlook\n", 1s)
+  expect refused.bytes() == "! Your family already has 8 connections. Close one, and try again.\n\n"
+  expect refused.is_closed()
+}
+
+test "a household has eight connections at once, and a ninth is refused" {
+  with_server(() => {
+    (anns_key, bos_key) = (found("ann"), found("bo"))
+    for at in 1..8 { come_back("bo-{at}", bos_key) }
+    expect_no_place("ninth", bos_key)
+    connect("guess")
+    expect send("guess", "return bo guess") == "! That key doesn't fit that family's door."
+    expect send("bo", "look").starts_with("Day 1,")
+    for at in 1..8 { expect send("bo-{at}", "look").starts_with("Day 1,") }
+    come_back("ann-too", anns_key)
+
+    expect send("bo", "quit") == "Fair winds."
+    close("bo-1")
+    for at in 8..10 { come_back("bo-{at}", bos_key) }
+    expect_no_place("third", bos_key)
+
+    scenarios.kill()
+    start([])
+    for at in 0..8 { come_back("later-{at}", bos_key) }
+    expect_no_place("ninth-later", bos_key)
+  })
+}
+
 test "each of a household's connections gets its letters" {
   with_server(() => {
     come_back("ann-too", found("ann"))

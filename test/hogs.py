@@ -1,6 +1,10 @@
 # Households that take all that they can of the server, within its limits.
+import socket
 import time
 from concurrent.futures import ThreadPoolExecutor, wait
+from contextlib import suppress
+
+from players import PORT
 
 NOTE = "🍞" * 100
 JARS = [f"jar-{i}".ljust(16, "x") for i in range(7)]
@@ -43,6 +47,24 @@ def fill(pair):
 def stop_reading(player):
     player.socket.sendall(b"tree mother\n" * 30)
     time.sleep(10)
+
+
+# Sends what the network will take at once, unless the server has hung up.
+def push(connection, text):
+    with suppress(ConnectionError, BlockingIOError):
+        connection.send(text.encode())
+
+
+# Opens a connection that sends `text`, and never reads.
+def barge_in(address, text):
+    connection = socket.socket()
+    connection.setsockopt(socket.SOL_SOCKET, socket.SO_SNDBUF, 1 << 20)
+    connection.bind((address, 0))
+    with suppress(ConnectionError):
+        connection.connect(("127.0.0.1", PORT))
+    connection.setblocking(False)
+    push(connection, text)
+    return connection
 
 
 # Runs the job on all the items at once. Meanwhile, nothing that the bystander does may be refused.

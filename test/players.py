@@ -1,10 +1,15 @@
 # What the scripts share: the built server, and a player's client. The test runner sets PROGRAM and
 # PORT.
 import os
+import resource
 import socket
 import subprocess
 
 PORT = int(os.environ["PORT"])
+
+# A crowd needs thousands of sockets.
+_, most_files = resource.getrlimit(resource.RLIMIT_NOFILE)
+resource.setrlimit(resource.RLIMIT_NOFILE, (most_files, most_files))
 
 
 class Server:
