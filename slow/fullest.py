@@ -10,6 +10,7 @@ from pathlib import Path
 sys.path.append(str(Path(__file__).parent.parent / "test"))
 from hogs import JARS, fill, play_beside, stop_reading
 from players import Player, Server, gift_number
+from sieges import FLOODS, expect_nobody_cut_off
 
 
 # Each of these commands replaces a long list of ancestors, or reads several.
@@ -41,11 +42,17 @@ with Server(memory="256M") as server:
 
     server.kill_and_restart()
     report(server, "restarted")
-    ann, crowd = ann.again(), [player.again() for player in crowd * 8]
-    play_beside(ann, lambda player: player.do("revive", "tree mother", "quay"), crowd)
-    play_beside(ann, stop_reading, crowd)
+    ann, connections = ann.again(), [player.again() for player in crowd * 8]
+    play_beside(ann, lambda player: player.do("revive", "tree mother", "quay"), connections)
+    play_beside(ann, stop_reading, connections)
     report(server, "with 800 connections")
 
     cy = Player("cy")
     ann.do("divide mother spare")
     cy.do(f"take {ann.give('spare', 'cy')}")
+
+    bo = Player("bo")
+    fill([bo, Player("di")])
+    for name, flood in FLOODS.items():
+        expect_nobody_cut_off(server, ann, bo, crowd, flood)
+        report(server, f"besieged with {name}")

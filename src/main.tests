@@ -381,6 +381,37 @@ test "a household has eight connections at once, and a ninth is refused" {
   })
 }
 
+type Ending = quit | hang_up | hang_up_while_saving | half_line | long_line | silence | not_reading
+
+fn end_connection(connection: Str, ending: Ending) {
+  match ending {
+    :quit => _ = send(connection, "quit")
+    :hang_up => close(connection)
+    :hang_up_while_saving => {
+      set_disk_fault(:slow(700ms))
+      _ = write_bytes(connection, "feed mother\n", 100ms)
+      close(connection)
+      set_disk_fault(:ok)
+    }
+    :half_line => _ = write_bytes(connection, "loo", 1s)
+    :long_line => _ = send(connection, "x".repeat(2_000))
+    :silence => {}
+    :not_reading => _ = write_bytes(connection, "help\n".repeat(1_000), 0s)
+  }
+}
+
+test "however a connection ends, it frees its own place and no other" {
+  with_server(() => {
+    way_back = found("ann")
+    end_connection("ann", each(Ending.all))
+    wait(30m, jumps: 30)
+    for at in 0..7 { come_back("ann-{at}", way_back) }
+    wait(31m, jumps: 30)
+    come_back("last", way_back)
+    expect_no_place("ninth", way_back)
+  })
+}
+
 test "each of a household's connections gets its letters" {
   with_server(() => {
     come_back("ann-too", found("ann"))
