@@ -12,6 +12,7 @@ pub type Refusal =
   | family_exists(Name)
   | world_full
   | founding_too_fast
+  | too_many_connections(most: Int)
   | no_such_jar(Name)
   | jar_exists(Name)
   | shelf_full(size: Int)
@@ -48,6 +49,8 @@ pub fn Refusal.explain(self) -> Text {
     :family_exists(name) => "There's already a household of {the_family(name)}."
     :world_full => "The ports have no room for another household."
     :founding_too_fast => "Many households have come from your address lately. Try again later."
+    :too_many_connections(most) =>
+      "Your family already has {most} connections. Close one, and try again."
     :no_such_jar(name) => "You have no jar called {name}."
     :jar_exists(name) => "You already have a jar called {name}."
     :shelf_full(size) => "Your shelf holds only {size} jars."

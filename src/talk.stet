@@ -24,6 +24,7 @@ import ./world { World, database }
 
 const max_line_size = 1_024
 const foundings = rate.Rate { name: "foundings", n: 100, per: 1h, burst: 100 }
+const connections = slots.Limit { name: "connections", max_per_key: 8 }
 
 // How many lines are worked on at once. Each may hold a megabyte, and the rest wait with none. The
 // commands share their waits for the disk, so there are more of those.
@@ -60,7 +61,17 @@ pub fn handle_connection(edit connection: listener.Connection) {
 
   claim before welcome_back(family) { World.is_key_of(_, family, _) returned true }
 
-  family = sign_in(edit connection) else return
+  (family, greeting) = sign_in(edit connection) else return
+
+  // The place is freed however the connection ends.
+  had_place = slots.try_run(connections, family, () => play(edit connection, family, greeting))
+  if had_place is none {
+    reply(edit connection, report_refusal(:too_many_connections(connections.max_per_key)))
+  }
+}
+
+fn play(edit connection: listener.Connection, family: Name, greeting: Str) {
+  reply(edit connection, greeting)
   connection.idle_timeout = 1h
   var letters_seen = letters_before_last_visit(family)
   loop {
@@ -149,8 +160,8 @@ fn in_turn<R, E>(queue: Str, at_once: Int, work: fn() -> R fails E | error.Error
     else fail error.new(503, code: "canceled")
 }
 
-// Returns the visitor's family, or none if the connection should end.
-fn sign_in(edit connection: listener.Connection) -> Name? {
+// Returns the visitor's family and the greeting to send, or none if the connection should end.
+fn sign_in(edit connection: listener.Connection) -> (Name, Text)? {
   reply(edit connection, welcome)
   loop {
     connection.mark_idle()
@@ -159,12 +170,9 @@ fn sign_in(edit connection: listener.Connection) -> Name? {
       (report_refusal(refusal), Door.shut)
     }
 
+    if door is :open(family) { return (family, text) }
     reply(edit connection, text)
-    match door {
-      :open(family) => return family
-      :shut => {}
-      :turned_away => return none
-    }
+    if door is :turned_away { return none }
   }
 }
 
