@@ -50,5 +50,6 @@ None.
 - If the disk can't be read, `quay` and `tree` say so, and can be tried again.
 - A lost key can't be replaced, and its family's name stays taken. So does a name whose key never arrived.
 - A household may have 8 connections at once, counting the one that founded it. A further `return` with the right key is refused and closed. A connection frees its place however it ends, once the server has seen that. A household's lines are answered one at a time, so a connection that has stopped reading a long reply holds up its others, until it reads or is closed for a minute of not reading.
+- When the harbor is full, a visitor who has been silent for five seconds is sent away to make room for a newcomer. A player who has signed in never is.
 - The world holds 100,000 households. One address may try to found 100 at once, and 100 more each hour.
 - A mistyped command leaves the connection open. A wrong key or a line of over 1,024 bytes closes it, and so does silence for an hour, or for five minutes before signing in. A line that has begun to arrive has five minutes to finish.

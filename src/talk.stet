@@ -36,6 +36,11 @@ pub const options: listener.Options = listener.Options {
   request_read_timeout: 5m,
   shutdown_timeout: 4s,
   files_per_connection: 0,
+
+  // A flood grows a connection's buffer to 64 KB, and it holds a line and a reply beside that. In
+  // 256 MB this leaves 1,024 places, for players, visitors and connections that are closing.
+  memory_per_connection: 128 << 10,
+  evict_when_full: :any_idle,  // This is for visitors. A player's connection turns it off.
 }
 
 const farewell = "Fair winds."
@@ -71,8 +76,9 @@ pub fn handle_connection(edit connection: listener.Connection) {
 }
 
 fn play(edit connection: listener.Connection, family: Name, greeting: Str) {
-  reply(edit connection, greeting)
+  connection.evict_when_full = :never
   connection.idle_timeout = 1h
+  reply(edit connection, greeting)
   var letters_seen = letters_before_last_visit(family)
   loop {
     line = next_line(edit connection, family, edit letters_seen)
