@@ -47,7 +47,7 @@ None.
 - The lists in `who`, `homecomings`, `honors`, `wishes` and `letters` stop at 20. A returning player is sent the letters since their last change, even if they've seen them.
 - If the disk fails so that a new household may or may not be saved, the refusal has its key.
 - When the disk is full, a `revive` that has no jar to wake is refused like any other change.
-- If the disk can't be read, `quay` and `tree` say so, and can be tried again.
+- If the disk can't be read, `quay` and `tree` say so, and can be tried again. A large tree may say so partway through, on its last line.
 - A lost key can't be replaced, and its family's name stays taken. So does a name whose key never arrived.
 - A household may have 8 connections at once, counting the one that founded it. A further `return` with the right key is refused and closed. A connection frees its place however it ends, once the server has seen that. A household's lines are answered one at a time, so a connection that has stopped reading a long reply holds up its others, until it reads or is closed for a minute of not reading.
 - When the harbor is full, a visitor who has been silent for five seconds is sent away to make room for a newcomer. A player who has signed in never is.

@@ -39,10 +39,20 @@ pub fn Game.send(edit self, family: Name, line: Str) -> Text {
 
 fn Game.answer(self, edit draft: World, family: Name, line: Str) -> Text {
   match protocol.parse(line) {
-    :query(query) => queries.run(draft, family, query, @now)
+    :query(query) => whole_text(draft, queries.run(draft, family, query, @now))
     :command(command) => commands.run(edit draft, family, command, @now, @weather)
     :quit => ""
   }
+}
+
+fn whole_text(world: World, take part: queries.Reply) -> Text {
+  var text = copy part.text
+  while part.rest is some(rest) {
+    part = rest.draw_part(world)
+    text.add(part.text)
+  }
+
+  text
 }
 
 // Sends lines that mustn't be refused.

@@ -11,17 +11,19 @@ import ./tasting
 import ./tree
 import ./world { World }
 
-// Returns the reply.
-pub fn run(world: World, family: Name, query: Query, now: Moment) -> Text {
+// If there's a `rest`, then `text` is only the next part of the reply.
+pub data Reply { text: Text, rest: tree.Undrawn? = none }
+
+pub fn run(world: World, family: Name, query: Query, now: Moment) -> Reply {
   household = world.household(family, now)
-  match query {
+  text = match query {
     :help => guide.help()
     :ports => guide.ports(household.port)
     :strains => guide.strains()
     :home => tasting.memory(household)
     :quay(before) => gifts.listing(world, family, household, before)
-    :tree_of_jar(name) => tree.of_jar(world, household.jar(name))
-    :tree_of_gift(number) => tree.of_gift(world, number)
+    :tree_of_jar(name) => return tree.of_jar(world, household.jar(name))
+    :tree_of_gift(number) => return tree.of_gift(world, number)
     :letters => {
       letters = world.mailbox(family).latest
       if letters.is_empty() {
@@ -38,4 +40,6 @@ pub fn run(world: World, family: Name, query: Query, now: Moment) -> Text {
     :look => kitchen.look(household)
     :look_at(name) => kitchen.census(household.jar(name))
   }
+
+  Reply { text }
 }

@@ -16,7 +16,7 @@ import ./kitchen
 import ./mailbox
 import ./names { Name, the_family }
 import ./protocol { Query }
-import ./queries
+import ./queries { Reply }
 import ./refusal { Refusal }
 import ./tasting
 import ./voyage { Weather }
@@ -96,14 +96,29 @@ fn play(edit connection: listener.Connection, family: Name, greeting: Str) {
 fn serve_line(edit connection: listener.Connection, family: Name, line: Str) -> Bool {
   answer = answer_player(family, line) catch e {
     match e {
-      Refusal(refusal) => report_refusal(refusal)
-      error.Error(failure) => report_unsaved(failure)
+      Refusal(refusal) => Reply { text: report_refusal(refusal) }
+      error.Error(failure) => Reply { text: report_unsaved(failure) }
     }
   }
 
   is_staying = answer is not none
-  reply(edit connection, answer else farewell)
+  reply_in_parts(edit connection, answer else Reply { text: farewell })
   is_staying
+}
+
+// Each part is drawn only once the last has been sent.
+fn reply_in_parts(edit connection: listener.Connection, take part: Reply) {
+  while part.rest is some(rest) {
+    connection.send(part.text)
+    connection.flush()
+    part = in_turn("queries", max_queries, () => {
+      store.read_state(database.state(), world => rest.draw_part(world))
+    }) catch failure {
+      Reply { text: "\n{report_unread(failure)}" }
+    }
+  }
+
+  reply(edit connection, part.text)
 }
 
 fn letters_before_last_visit(family: Name) -> Int {
@@ -132,30 +147,35 @@ fn next_line(edit connection: listener.Connection, family: Name, edit letters_se
 }
 
 // Returns none if the player is leaving.
-fn answer_player(family: Name, line: Str) -> Text? {
+fn answer_player(family: Name, line: Str) -> Reply? {
   claim never uses Household.opens_with
 
   match protocol.parse(line) {
     :query(query) => answer_query(family, query)
     :command(command) => {
       weather = Weather.all[Random.below(Weather.all.size)]
-      in_turn("commands", max_commands, () => database.change(rules.no_caller(), (world, tx) => {
-        // The store keeps a small reserve of disk and memory, and it goes to waking jars.
-        if commands.wakes_a_jar(world, family, command, tx.now) { tx.allow_when_full() }
-        commands.run(edit world, family, command, tx.now, weather)
-      }))
+      text = in_turn(
+        "commands",
+        max_commands,
+        () => database.change(rules.no_caller(), (world, tx) => {
+          // The store keeps a small reserve of disk and memory, and it goes to waking jars.
+          if commands.wakes_a_jar(world, family, command, tx.now) { tx.allow_when_full() }
+          commands.run(edit world, family, command, tx.now, weather)
+        }),
+      )
+
+      Reply { text }
     }
     :quit => none
   }
 }
 
-fn answer_query(family: Name, query: Query) -> Text {
+fn answer_query(family: Name, query: Query) -> Reply {
   in_turn("queries", max_queries, () => {
     now = Clock.now()
     store.read_state(database.state(), world => queries.run(world, family, query, now))
   }) catch error.Error(failure) {
-    Log.line("can't read the world: {failure}")
-    "! That couldn't be read. Try again soon."
+    Reply { text: report_unread(failure) }
   }
 }
 
@@ -231,6 +251,11 @@ fn welcome_back(family: Name) -> Text {
 
 fn report_refusal(refusal: Refusal) -> Text { "! {refusal.explain()}" }
 
+fn report_unread(failure: error.Error) -> Text {
+  Log.line("can't read the world: {failure}")
+  "! That couldn't be read. Try again soon."
+}
+
 // `advice` is for a change that may have been saved after all.
 fn report_unsaved(failure: error.Error, advice: Str = "Look before you try it again.") -> Text {
   Log.line("can't save a change: {failure}")
@@ -242,7 +267,6 @@ fn report_unsaved(failure: error.Error, advice: Str = "Look before you try it ag
 // and wait for the disk.
 fn reply(edit connection: listener.Connection, take text: Text) {
   text.add("\n\n")
-  text.shrink_to_fit()  // A tree can be half a megabyte, and is held until the client has read it.
   connection.send(text)
   connection.flush()
 }

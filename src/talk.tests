@@ -17,13 +17,13 @@ fn arrive(family: Name) {
 
 fn send(family: Name, line: Str) -> Text {
   answer = answer_player(family, line) catch e {
-    match e {
+    return match e {
       Refusal(refusal) => report_refusal(refusal)
       error.Error(failure) => report_unsaved(failure)
     }
   }
 
-  answer else farewell
+  answer?.text else farewell
 }
 
 test "a dormant starter can be revived when the disk has no room left" {

@@ -6,6 +6,7 @@ import ./gifts { quoted }
 import ./jar { Jar }
 import ./layout { percent, rounded_percent }
 import ./names { Name, capitalized, the_family }
+import ./queries { Reply }
 import ./quay { GiftNumber, Quays }
 import ./refusal { Refusal }
 import ./world { World }
@@ -24,12 +25,16 @@ fn Branch.size(self) -> Int { @parts.sum() }
 
 type Drawing { text: Text, room: Int, root_size: Int }
 
-pub fn of_jar(world: World, jar: Jar) -> Text {
+// The main branches that have yet to be drawn. A tree can be half a megabyte, which is too much to
+// hold for each player who is slow to read, so it's drawn max_branches at a time.
+pub type Undrawn { branches: List<Branch>, room: Int, root_size: Int }
+
+pub fn of_jar(world: World, jar: Jar) -> Reply {
   draw(world, "What lives in {jar.name} came from:", jar)
 }
 
 // Draws a gift as it was when it changed hands.
-pub fn of_gift(world: World, number: GiftNumber) -> Text {
+pub fn of_gift(world: World, number: GiftNumber) -> Reply {
   gift = world.quays.gifts.get(number) else fail Refusal.no_such_gift(number)
   title = "Gift {number}, from {the_family(gift.giver)} to {the_family(gift.receiver)}, came from:"
   draw(world, if gift.note.is_empty() { title } else { "{title}\n|{quoted(gift.note)}" }, gift.jar)
@@ -102,16 +107,20 @@ spec fn Branch.is_from(self, quays: Quays, giver: Name) -> Bool {
   @ancestor is :gift(number) and quays.tags.row(number)?.giver == some(giver)
 }
 
-fn draw(world: World, title: Str, jar: Jar) -> Text {
+fn draw(world: World, title: Str, jar: Jar) -> Reply {
   branches = main_branches(jar)
-  var drawing = Drawing {
-    text: title,
-    room: max_branches - branches.size,
-    root_size: branches.sum(branch => branch.size()),
-  }
+  root_size = branches.sum(branch => branch.size())
+  Undrawn { room: max_branches - branches.size, root_size, branches }.draw_part(world, title)
+}
 
-  drawing.add(world, branches, "", 1)
-  drawing.text
+// A gift's record never changes, so each part may be drawn from a later world than the last.
+pub fn Undrawn.draw_part(self, world: World, title: Str = "") -> Reply {
+  part = @branches.first_items(max_branches)
+  has_more = part.size < @branches.size
+  var drawing = Drawing { text: title, room: @room, root_size: @root_size }
+  drawing.add(world, part, "", 1, has_more)
+  rest = if has_more { Undrawn { ..self, branches: @branches[part.size..] } } else { none }
+  Reply { text: drawing.text, rest }
 }
 
 fn main_branches(jar: Jar) -> List<Branch> {
@@ -132,9 +141,16 @@ fn branches_of(descent: Descent, parts: [Int; 10]) -> List<Branch> {
 }
 
 // allow(may-not-terminate): each level adds one to `depth`, and add_gift stops at max_depth.
-fn Drawing.add(edit self, world: World, branches: [Branch], indent: Str, depth: Int) {
+fn Drawing.add(
+  edit self,
+  world: World,
+  branches: [Branch],
+  indent: Str,
+  depth: Int,
+  has_more: Bool = false,
+) {
   for at, branch in branches {
-    is_last = at == branches.size - 1
+    is_last = at == branches.size - 1 and not has_more
     @text.add(
       "\n{indent}{if is_last { "`--" } else { "|--" }} {percent(branch.size(), @root_size)} "
     )

@@ -123,6 +123,29 @@ test "a jar that's passed to and fro has a long tree, read in parts, until the q
   game.play("ann", ["take 2001"])
 }
 
+test "a tree is drawn sixty main branches at a time, and its parts join up" {
+  var game = new_game(["ann", "bo"])
+  gifts = each(59, 60, 119, 120)
+  for number in 1..=gifts {
+    game.play("ann", ["divide mother pinch 1", "give pinch to bo {"🍞".repeat(100)}"])
+    game.play("bo", ["take {number} pinch", "blend pinch into mother"])
+  }
+
+  var part = of_jar(game.world, game.jar("bo", "mother"))
+  var sizes: List<Int> = [part.text.count("% ")]
+  while part.rest is some(rest) {
+    part = rest.draw_part(game.world)
+    sizes.push(part.text.count("% "))
+  }
+
+  expect sizes == List.filled(gifts + 1, 0).chunks(60).map(chunk => chunk.size)
+
+  // Only the very last branch closes the trunk.
+  drawn = game.send("bo", "tree mother")
+  expect drawn.count("\n|-- ") == gifts and drawn.count("\n`-- ") == 1
+  expect drawn.count("\n|   | \"🍞") == gifts - 1 and drawn.lines().size == 3 * gifts + 2
+}
+
 // ## Skimming
 
 fn Game.give_to_ann(edit self, giver: Name, cells: [(Strain, Int)], jar: Name) {
