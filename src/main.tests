@@ -633,6 +633,37 @@ test "a player has five minutes to finish a line that they've begun" {
   })
 }
 
+test "a line's five minutes begin with its first byte, whatever comes or is sent meanwhile" {
+  with_server(() => {
+    _ = (found("bo"), found("ann"))
+    wait(58m)
+    _ = (send("bo", "divide mother spare"), write_bytes("ann", "l", 100ms))
+    wait(3m)
+    _ = (write_bytes("ann", "oo", 100ms), send("bo", "give spare to ann"))
+    expect receive("ann").starts_with("* The Bo family left gift 1")
+    expect_goodbye_after("ann", 2m)
+  })
+}
+
+test "lines are answered alike wherever the network splits them" {
+  with_server(() => {
+    _ = found("ann")
+    expected = "{send("ann", "look")}\n\n{send("ann", "home")}\n\n{send("ann", "")}\n\n"
+    lines = "{"look".pad_end(1_024)}\r\nhome\n\n"
+    split = each(1, 1_024, 1_025, 1_026, 1_028, 1_031)
+    replies = [lines[..split], lines[split..]].map(part => write_bytes("ann", part, 1s).bytes())
+    expect concat([replies[0], replies[1]]) == expected
+  })
+}
+
+test "a player is told when the server shuts down" {
+  with_server(() => {
+    _ = found("ann")
+    scenarios.send_sigterm()
+    expect receive("ann") == "! The harbor is closing for now. Your jars will keep."
+  })
+}
+
 test "a line may have 1,024 bytes, and a longer one closes the connection" {
   with_server(() => {
     if each(false, true) { _ = found("ann") } else { connect("ann") }

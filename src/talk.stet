@@ -23,6 +23,7 @@ import ./voyage { Weather }
 import ./world { World, database }
 
 const max_line_size = 1_024
+const time_to_finish_line = 5m
 const foundings = rate.Rate { name: "foundings", n: 100, per: 1h, burst: 100 }
 const connections = slots.Limit { name: "connections", max_per_key: 8 }
 
@@ -33,7 +34,7 @@ const max_commands = 32
 
 pub const options: listener.Options = listener.Options {
   idle_timeout: 5m,
-  request_read_timeout: 5m,
+  request_read_timeout: time_to_finish_line,
   shutdown_timeout: 4s,
   files_per_connection: 0,
 
@@ -126,8 +127,10 @@ fn letters_before_last_visit(family: Name) -> Int {
   world.mailbox(family).received_before(world.household(family, Clock.now()).last_active)
 }
 
-// Waits for the player's next line, and meanwhile sends them each letter that comes.
+// Waits for the player's next line, and meanwhile sends them each letter that comes. An unfinished
+// line is kept here, as the listener hangs up on those in its buffers when a crowd has filled them.
 fn next_line(edit connection: listener.Connection, family: Name, edit letters_seen: Int) -> Text {
+  var arrived = List<u8>(), deadline = Clock.monotonic() + connection.idle_timeout
   loop {
     letters = database.state().mailbox(family)
     if letters.received > letters_seen {
@@ -141,9 +144,30 @@ fn next_line(edit connection: listener.Connection, family: Name, edit letters_se
     }
 
     connection.mark_idle()
-    line = connection.read_line_or(max_line_size, post.key, () => post.is_due()) else continue
-    return line.utf8_lossy()
+    match connection.wait_for_input_or(
+      post.key,
+      deadline - Clock.monotonic(),
+      () => post.is_due(),
+    ) {
+      :condition_met => {}
+      :timed_out => fail listener.EndReason.idle
+      :input => {
+        if arrived.is_empty() { deadline = Clock.monotonic() + time_to_finish_line }
+        if continue_line(edit connection, edit arrived) is some(line) { return line }
+      }
+    }
   }
+}
+
+// Moves the input that's waiting to `arrived`, as far as the end of a line. Returns that line, if
+// it's now complete.
+fn continue_line(edit connection: listener.Connection, edit arrived: List<u8>) -> Text? {
+  if connection.buffered_size() == 0 { connection.fill_buffer() }
+  arrived.append(connection.read_some(connection.buffered().find_or_end('\n') + 1))
+  (before_end, after_end) = arrived.cut('\n')
+  line = before_end.strip_suffix("\r") else before_end
+  if line.size > max_line_size { fail listener.EndReason.too_long }
+  if after_end is none { none } else { line.utf8_lossy() }
 }
 
 // Returns none if the player is leaving.
