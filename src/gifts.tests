@@ -299,16 +299,62 @@ test "one family's gifts can't fill the server's memory with copies of a long hi
 
   // With the one that's waiting, that makes 200 gifts and 50,000 ancestors.
   game.play("bo", ["divide mother a", "divide mother b", "leave a"])
-  for line in ["leave b", "give b to cy"] {
-    expect game.send("bo", line)
-      == "! The trees of your gifts have room for only 50,000 ancestors in all."
-  }
+  for line in ["leave b", "give b to cy"] { expect game.send("bo", line) == no_room }
 
   // Taking a gift back frees its room. The last one can still be collected, and passed on.
   game.play("bo", ["take 449", "leave b"])
   game.play("cy", ["take 450 b", "give b to bo"])
   game.play("bo", ["take 451 b"])
   expect game.send("bo", "leave b").starts_with("! The trees of your gifts")
+}
+
+const no_room = "! The trees of your gifts have room for only 50,000 ancestors in all."
+
+test "ancestors that stayed behind when a jar was divided take none of its giver's room" {
+  set_time_limit(120s)
+  var game = new_game(["bo"])
+  game.found("ann", Recipe { ..playing.usual_recipe, homeland: :keth })
+  for number in 1..=99 {
+    game.stock("ann", "pinch", [(:saltlark, 1)])
+    game.play("ann", ["give pinch to bo"])
+    game.play("bo", ["take {number} p", "blend p into mother"])
+  }
+
+  for number in 100..=600 {
+    game.play("bo", ["divide mother a 1", "divide a spare 4", "blend a into mother"])
+    expect game.send("bo", "tree spare").lines().size == 2
+    expect game.send("bo", "give spare to ann")
+      == "You leave spare on the quay for the Ann family, as gift {number}."
+    game.play("ann", ["take {number} x", "toss x"])
+  }
+}
+
+test "an ancestor that died in a feeding takes none of its giver's room" {
+  set_time_limit(120s)
+  var game = game_with_long_history()
+
+  // That's 199 gifts of 250 branches, and 248 of one.
+  for number in 250..697 {
+    if number < 449 {
+      game.play("bo", ["divide mother pinch 1"])
+    } else {
+      game.stock("bo", "pinch", [(:bellows, 1)])
+    }
+
+    game.play("bo", ["give pinch to cy"])
+    game.play("cy", ["take {number} pinch", "toss pinch"])
+  }
+
+  game.stock("ann", "sour", [(:vixen, 1)])
+  game.play("ann", ["give sour to bo"])
+  game.stock("bo", "pot", [(:bellows, 9_999)])
+  game.stock("bo", "single", [(:bellows, 1)])
+  game.play("bo", ["take 697 sour", "blend sour into pot", "feed pot"])
+  expect game.send("bo", "tree pot").lines().size == 3
+
+  game.play("bo", ["give pot to ann"])
+  expect game.send("bo", "give single to ann") == no_room
+  game.play("bo", ["take 698", "give single to ann"])
 }
 
 test "two friends who feed and swap half a jar have room for as many gifts as they may collect" {
