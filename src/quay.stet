@@ -7,6 +7,7 @@ import ./jar { Jar }
 import ./ledger { Label, Ledger }
 import ./names { Name, Note }
 import ./refusal { Refusal }
+import ./tree
 
 pub const max_waiting = 8   // The most parcels that one household may have waiting.
 const max_received = 1_000  // This bounds the number of ancestors that a jar has to list.
@@ -145,6 +146,12 @@ pub fn Quays.leave(
       and (old household).labeled(jar_name) == some(parcel.jar)
       and household.labeled(jar_name) is none
       and household.differs_only_at(old household, jar_name)
+  }
+
+  // It costs its giver exactly the main branches of the jar's tree.
+  claim if succeeds and (old household).labeled(jar_name) is some(jar) {
+    @ledger.tally(giver).ancestors_given
+      == (old @ledger).tally(giver).ancestors_given + tree.main_branch_count(jar)
   }
 
   // With this parcel, the giver's ancestors are still within the limit.

@@ -123,6 +123,8 @@ pub fn Undrawn.draw_part(self, world: World, title: Str = "") -> Reply {
   Reply { text: drawing.text, rest }
 }
 
+pub spec fn main_branch_count(jar: Jar) -> Int { main_branches(jar).size }
+
 fn main_branches(jar: Jar) -> List<Branch> {
   parts = per_strain(strain => whole * jar.culture.count(strain) / jar.culture.total())
   branches_of(jar.descent, parts)

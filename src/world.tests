@@ -88,6 +88,8 @@ fn Game.check_tree(edit self, family: Name, jar: Jar) {
   }
 }
 
+fn count_main_branches(tree: Str) -> Int { tree.count("\n|-- ") + tree.count("\n`-- ") }
+
 fn indent_of(line: Str) -> Int { line.cut_text("-- ").0.size }
 
 const turns_in_a_game = 1_000
@@ -104,6 +106,25 @@ test "whatever three families do, cells are conserved and every strain has an an
     if game.send(turn.family, turn.line).starts_with("!") { continue }
     game.check_step(before, turn)
     for jar in game.household(turn.family).jars { game.check_tree(turn.family, jar) }
+  }
+}
+
+test "a family's gifts take as much of its room as their trees have main branches" (seed: u64) {
+  set_time_limit(120s)
+  var rng = random.new(seed)
+  var game = random_play.new_game(edit rng), given = Map<Int, (Name, Int)>()
+  for _ in 0..turns_in_a_game {
+    Turn { family, act, line } = random_play.next_turn(edit game, edit rng)
+    subject = line.words().get(1) else ""
+    tree = if act is :give | :leave { game.send(family, "tree {subject}") } else { "" }
+    number = game.world.quays.next_number()
+    reply = game.send(family, line)
+    if reply.starts_with("You leave") { given[number] = (family, count_main_branches(tree)) }
+    if reply.starts_with("You take back") { _ = given.swap_remove(subject.to_int() else 0) }
+    for giver in families {
+      expect game.world.quays.ledger.tally(giver).ancestors_given
+        == given.values().filter(it => it.0 == giver).sum(it => it.1)
+    }
   }
 }
 
