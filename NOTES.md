@@ -17,6 +17,7 @@ None.
 11. I win each port's ribbon at most once, only by serving there a loaf that earns it, and I never lose it.
 12. I'm thanked exactly once for each win that my gifts earned thanks in, and never otherwise.
 13. A jar that I skim loses one strain, and keeps every cell of the others. No other jar changes.
+14. A gift takes exactly as much of my room for ancestors as its tree has main branches. One that an earlier build took in keeps the charge that it had.
 
 ## Other rules that a player would notice
 - Each household has its own calendar, which only its commands advance. Real time decides only when a player is absent, which is after 24 hours without a command that changes the household or its wish. Being thanked doesn't end an absence.
@@ -33,7 +34,7 @@ None.
 - A gift has to be collected in the port where it was left. It doesn't change or go dormant on the quay, and its giver can take it back until then.
 - A family can't turn a gift away.
 - A household may have 8 gifts waiting, and may collect 1,000 in all.
-- The jars that a household gives may have 50,000 ancestors in all, counting the main branches of each one's tree. A gift that's taken back doesn't count. Past that, `give` and `leave` are refused.
+- The jars that a household gives may have 50,000 ancestors in all, counted as rule 14 says. Taking a gift back returns what it cost. Past that, `give` and `leave` are refused.
 - Once a gift is collected, anyone can read its note and its tree, with `tree NUMBER`.
 - A tree shows starters, gifts and flours, and not each division and blend. An ancestor has a share of each strain, and leaves the tree when those strains have died out or been skimmed off, or its shares are under a billionth. If a strain comes back, only what brought it back is credited. A jar's own ancestors are all drawn, but past 6 generations or 60 branches, a gift has only its number to go on from.
 - A family's first loaf from home sends a letter to each family that gave it a gift that's in the jar.

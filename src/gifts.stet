@@ -38,7 +38,7 @@ pub fn give(
       and parcel.receiver == receiver
       and parcel.note == note
       and parcel.port == old household.port
-      and (old household).labeled(jar) == some(parcel.jar)
+      and (old household).labeled(jar).map(it => it.pruned()) == some(parcel.jar)
       and household.labeled(jar) is none
   }
 

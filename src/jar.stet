@@ -6,6 +6,7 @@ import ./descent { Ancestor, Descent }
 import ./names { Name }
 import ./quay { GiftNumber }
 import ./refusal { Refusal }
+import ./tree
 import ./voyage { Voyage }
 
 // Only a lively jar can be fed, blended, dried or baked with. The others keep indefinitely.
@@ -28,6 +29,14 @@ pub fn Jar.new(name: Name, culture: Culture, ancestor: Ancestor) -> Jar {
 // Returns the jar as another family receives it. Its earlier descent stays with the gift's record.
 pub fn Jar.as_gift(self, number: GiftNumber) -> Jar {
   Jar { ..self, descent: descent.wholly_from(:gift(number)) }
+}
+
+// Returns the jar without the ancestors of which nothing is left, which its tree doesn't show.
+pub fn Jar.pruned(self) -> Jar {
+  claim result.name == @name and result.culture == @culture and result.condition == @condition
+  claim result.descent.sources.size == tree.main_branch_count(self)
+
+  Jar { ..self, descent: @descent.living_in(@culture) }
 }
 
 pub fn Jar.check_is_lively(self) {

@@ -143,7 +143,7 @@ pub fn Quays.leave(
   // It's the jar that was named, as it was, and no other jar is touched.
   claim if succeeds {
     @parcels.row(result) is some(parcel)
-      and (old household).labeled(jar_name) == some(parcel.jar)
+      and (old household).labeled(jar_name).map(jar => jar.pruned()) == some(parcel.jar)
       and household.labeled(jar_name) is none
       and household.differs_only_at(old household, jar_name)
   }
@@ -151,7 +151,8 @@ pub fn Quays.leave(
   // It costs its giver exactly the main branches of the jar's tree.
   claim if succeeds and (old household).labeled(jar_name) is some(jar) {
     @ledger.tally(giver).ancestors_given
-      == (old @ledger).tally(giver).ancestors_given + tree.main_branch_count(jar)
+        == (old @ledger).tally(giver).ancestors_given + tree.main_branch_count(jar)
+      and @parcels.row(result)?.jar.descent.sources.size == some(tree.main_branch_count(jar))
   }
 
   // With this parcel, the giver's ancestors are still within the limit.
@@ -163,8 +164,9 @@ pub fn Quays.leave(
     fail Refusal.too_many_parcels(max_waiting)
   }
 
+  // A gift is charged for each ancestor that it keeps on disk, so it keeps only those that live on.
   jar = household.part_with(jar_name)
-  number = @add_parcel(Parcel { jar, giver, receiver, port: household.port, note })
+  number = @add_parcel(Parcel { jar: jar.pruned(), giver, receiver, port: household.port, note })
 
   // The total includes the new parcel. A refusal discards the whole change.
   if @ledger.tally(giver).ancestors_given > max_ancestors_given {
@@ -244,6 +246,13 @@ pub fn Quays.collect(
   }
 
   claim if succeeds and (old self).has_true_ledger() { @has_true_ledger() }
+
+  // Taking a parcel back returns what it cost, and its being collected costs nothing more.
+  claim if succeeds {
+    @ledger.tally(result.giver).ancestors_given
+      == (old @ledger).tally(result.giver).ancestors_given
+        - if result.giver == family { result.jar.descent.sources.size } else { 0 }
+  }
 
   parcel = @parcels.get(number) else fail Refusal.no_such_parcel(number)
   if not parcel.may_go_to(family) { fail Refusal.no_such_parcel(number) }

@@ -1,7 +1,7 @@
 // Draws a jar's family tree. Each line says how much of the jar descends from one ancestor.
 import ./almanac { Strain }
 import ./culture { per_strain }
-import ./descent { Ancestor, Descent, whole }
+import ./descent { Ancestor, Descent, Source, whole }
 import ./gifts { quoted }
 import ./jar { Jar }
 import ./layout { percent, rounded_percent }
@@ -126,20 +126,40 @@ pub fn Undrawn.draw_part(self, world: World, title: Str = "") -> Reply {
 pub spec fn main_branch_count(jar: Jar) -> Int { main_branches(jar).size }
 
 fn main_branches(jar: Jar) -> List<Branch> {
+  claim result.size == jar.descent.sources.count(source => source.lives_on_in(jar.culture))
+
   parts = per_strain(strain => whole * jar.culture.count(strain) / jar.culture.total())
+  prove every strain: Strain {
+    parts[Int(strain)] >= 0 and (parts[Int(strain)] > 0) == jar.culture.has(strain)
+  }
+
   branches_of(jar.descent, parts)
 }
 
-// Returns the ancestors of which something is left, the largest first. Parts are rounded up, so
-// that none that lives on is lost.
+// Returns the ancestors of which something is left, the largest first.
 fn branches_of(descent: Descent, parts: [Int; 10]) -> List<Branch> {
+  claim if parts.all(part => part >= 0) {
+    result.size == descent.sources.count(source => has_part(source, parts))
+  }
+
   descent.sources
-    .map(source => Branch {
-      ancestor: source.ancestor,
-      parts: per_strain(strain => (parts[Int(strain)] * source.share(strain)).ceil_div(whole)),
-    })
+    .map(source => branch_from(source, parts))
     .filter(branch => branch.size() > 0)
     .sorted_by(branch => -branch.size())
+}
+
+spec fn has_part(source: Source, parts: [Int; 10]) -> Bool {
+  Strain.all.any(strain => parts[Int(strain)] > 0 and source.share(strain) > 0)
+}
+
+// Parts are rounded up, so that no ancestor that lives on is lost.
+fn branch_from(source: Source, parts: [Int; 10]) -> Branch {
+  claim if parts.all(part => part >= 0) { (result.parts.sum() > 0) == has_part(source, parts) }
+
+  Branch {
+    ancestor: source.ancestor,
+    parts: per_strain(strain => (parts[Int(strain)] * source.share(strain)).ceil_div(whole)),
+  }
 }
 
 // allow(may-not-terminate): each level adds one to `depth`, and add_gift stops at max_depth.
