@@ -292,6 +292,48 @@ test "letters come at once to a player who is there, and wait for one who isn't"
   })
 }
 
+fn took_back(giver: Str, number: Int) -> Text {
+  "* The {giver} family took back gift {number}. To see what's waiting: quay"
+}
+
+test "gifts that are taken back leave one letter for each giver, and bury no other" {
+  with_server(() => {
+    (anns_key, bos_key, cys_key) = (found("ann"), found("bo"), found("cy"))
+    for line in ["divide mother spare", "give spare to bo Meet me at noon"] {
+      _ = send("ann", line)
+    }
+
+    _ = send("cy", "divide mother x")
+    for number in 2..=21 {
+      _ = (send("cy", "give x to bo"), send("cy", "take {number} x"))
+    }
+
+    _ = receive("bo")
+    letters = """
+      * The Ann family left gift 1 for you in Bellhaven. "Meet me at noon"
+      * The Cy family took back gift 21. To see what's waiting: quay
+      """
+    expect send("bo", "letters") == "Your latest letters:\n{letters}"
+
+    scenarios.kill()
+    start([])
+    come_back("ann-2", anns_key)
+    come_back("cy-2", cys_key)
+    connect("bo-2")
+    expect send("bo-2", bos_key).ends_with(" more\n\n{letters}")
+    expect send("bo-2", "letters") == "Your latest letters:\n{letters}"
+
+    _ = send("ann-2", "take 1")
+    expect receive("bo-2") == "* The Ann family took back gift 1. To see what's waiting: quay"
+    expect send("cy-2", "leave x").ends_with("as gift 22.")
+    expect send("cy-2", "take 22 x").starts_with("You take back")
+    expect ["ann-2", "bo-2", "cy-2"].all(connection => receive(connection).is_empty())
+    expect send("bo-2", "letters")
+      == "Your latest letters:\n{took_back("Cy", 21)}\n{took_back("Ann", 1)}"
+    expect ["ann-2", "cy-2"].all(connection => send(connection, "letters") == "No letters yet.")
+  })
+}
+
 // ## Several connections to one household
 
 // Founds Ann's household with two jars of 3,000 cells, and sends it each line from a connection of

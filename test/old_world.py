@@ -99,8 +99,27 @@ def meet_the_old_limits(_server, *_players):
     assert flo.send("leave back") == no_room
 
 
+# Bo has collected gift 1 from Ann. Her gift 2 and his gift 3 are waiting for Cy, and gift 4, which
+# she took back, is still announced. Gift 3 and Bo's spare list gift 1, though they have none of it.
+def take_back_old_gifts(server, ann, bo, cy):
+    *others, announcement, bos, stale = cy.do("letters").splitlines()
+    assert announcement.startswith("* The Ann family left gift 2 for you")
+    ann.do("take 2 back")
+    letter = "* The Ann family took back gift 2. To see what's waiting: quay"
+    assert [cy.lines.readline(), cy.lines.readline()] == [f"{letter}\n", "\n"]
+    server.kill_and_restart()
+    bo, cy = bo.again(), cy.again()
+    assert cy.do("letters").splitlines() == others + [bos, stale, letter]
+
+    tree = bo.do("tree spare")
+    bo.do("take 3 back")
+    cy.do(f"take {bo.give('spare', 'cy')}")
+    assert cy.do("tree 5").splitlines()[1:] == tree.splitlines()[1:]
+
+
 reopen("in_memory", pass_on_an_old_gift)
 reopen("before_feasts", win_with_an_old_jar)
 reopen("before_feasts", win_with_the_largest_tree)
 reopen("before_feasts", skim_an_old_jar)
 reopen("before_feasts", meet_the_old_limits)
+reopen("before_take_backs", take_back_old_gifts)
