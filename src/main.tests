@@ -1,5 +1,6 @@
 // These tests run the real main on a simulated network, disk and clock.
 import codec
+import random
 import sha256
 import tasks
 import server/scenarios {
@@ -332,6 +333,65 @@ test "gifts that are taken back leave one letter for each giver, and bury no oth
       == "Your latest letters:\n{took_back("Cy", 21)}\n{took_back("Ann", 1)}"
     expect ["ann-2", "cy-2"].all(connection => send(connection, "letters") == "No letters yet.")
   })
+}
+
+// What Bo should be told, from the rules' own words. `is_new` means since his last change.
+type Post { text: Text, announces: Int? = none, taken_back_by: Text? = none, is_new: Bool = true }
+
+type Waiting { number: Int, giver: Text, is_for_bo: Bool }
+
+test "whatever is given, collected and taken back, Bo's letters are true and each comes once" (
+  seed: u64,
+) {
+  set_time_limit(120s)
+  with_server(() => {
+    way_back = found("bo")
+    for giver in ["Ann", "Cy", "Di"] { _ = (found(giver), send(giver, "feed mother")) }
+
+    var rng = random.new(seed), posts = List<Post>(), waiting = List<Waiting>()
+    for number in 1..=40 {
+      giver = ["Ann", "Cy", "Di"][rng.below(3)]
+      is_for_bo = rng.chance(0.9)
+      _ = send(giver, "divide mother x 1")
+      expect send(giver, if is_for_bo { "give x to bo" } else { "leave x" })
+        .contains("as gift {number}.")
+      waiting.push(Waiting { number, giver, is_for_bo })
+      if is_for_bo {
+        text = "* The {giver} family left gift {number} for you in Bellhaven."
+        expect_post(edit posts, Post { text, announces: number })
+      }
+
+      while waiting.size == 8 or (not waiting.is_empty() and rng.chance(0.45)) {
+        gift = waiting.remove(rng.below(waiting.size))
+        taker = if rng.chance(0.5) { "bo" } else { gift.giver }
+        expect send(taker, "take {gift.number} x").starts_with("You ")
+        _ = send(taker, "toss x")
+        if taker == "bo" {
+          for edit post in posts { post.is_new = false }
+          _ = receive(gift.giver)
+        } else if gift.is_for_bo {
+          posts.retain(it => it.announces != some(gift.number) and it.taken_back_by != some(taker))
+          expect_post(edit posts, Post {
+            text: took_back(taker, gift.number),
+            taken_back_by: taker,
+          })
+        }
+      }
+
+      // Another connection is sent just the letters since his last change.
+      connect("again")
+      expect send("again", way_back).lines().filter(line => line.starts_with("* ")).join("\n")
+        == posts.filter(it => it.is_new).map(it => it.text).join("\n")
+      close("again")
+      expect send("bo", "letters").lines()[1..].join("\n") == posts.map(it => it.text).join("\n")
+    }
+  })
+}
+
+fn expect_post(edit posts: List<Post>, take post: Post) {
+  expect receive("bo") == post.text
+  posts.push(post)
+  if posts.size > 20 { _ = posts.remove(0) }
 }
 
 // ## Several connections to one household
