@@ -18,6 +18,7 @@ None.
 12. I'm thanked exactly once for each win that my gifts earned thanks in, and never otherwise.
 13. A jar that I skim loses one strain, and keeps every cell of the others. No other jar changes.
 14. A gift takes exactly as much of my room for ancestors as its tree has main branches. One that an earlier build took in keeps the charge that it had.
+15. My letters never announce a gift that's been taken back, unless that happened under an earlier build.
 
 ## Other rules that a player would notice
 - Each household has its own calendar, which only its commands advance. Real time decides only when a player is absent, which is after 24 hours without a command that changes the household or its wish. Being thanked doesn't end an absence.
@@ -33,6 +34,7 @@ None.
 - A shelf holds 8 jars, each with a different name, and a jar holds 100,000 cells. One command feeds for at most 14 days.
 - A gift has to be collected in the port where it was left. It doesn't change or go dormant on the quay, and its giver can take it back until then.
 - A family can't turn a gift away.
+- When an addressed gift is taken back, the letter that announced it goes, and so does any earlier letter that the same family took one back. The receiver is sent a new one. The other letters keep their order, but one that had already dropped out of the latest 20 doesn't return.
 - A household may have 8 gifts waiting, and may collect 1,000 in all.
 - The jars that a household gives may have 50,000 ancestors in all, counted as rule 14 says. Taking a gift back returns what it cost. Past that, `give` and `leave` are refused.
 - Once a gift is collected, anyone can read its note and its tree, with `tree NUMBER`.

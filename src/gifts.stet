@@ -52,7 +52,7 @@ pub fn give(
 
   number = world.quays.leave(edit household, family, jar, receiver, note)
   if receiver is some(name) {
-    news = "{capitalized(the_family(family))} left gift {number} for you in {capitalized(household.port.name)}."
+    news = "{announcement(family, number)} in {capitalized(household.port.name)}."
     world.write_to(name, "{news}{quoted(note)}", now)
   }
 
@@ -97,6 +97,7 @@ pub fn collect(
   name = chosen_name else Name.of("gift-{number}") else fail Refusal.no_such_parcel(number)
   parcel = world.quays.collect(edit household, family, number, name)
   story = if parcel.giver == family {
+    if parcel.receiver is some(receiver) { retract(edit world, family, number, receiver, now) }
     "You take back your own gift."
   } else {
     world.wishes.grant(family, parcel.jar.culture)
@@ -109,6 +110,20 @@ pub fn collect(
   }
 
   "{story}\n{kitchen.census(household.jar(name))}"
+}
+
+// How the letter about a new gift begins. Saved letters are found by these words, so keep them.
+fn announcement(giver: Name, number: GiftNumber) -> Text {
+  "{capitalized(the_family(giver))} left gift {number} for you"
+}
+
+// Tells a family that a gift was taken back. A giver has only one such letter in a mailbox, so that
+// it can't bury the others.
+fn retract(edit world: World, giver: Name, number: GiftNumber, receiver: Name, now: Moment) {
+  opening = "{capitalized(the_family(giver))} took back gift"
+  world.withdraw_letters(receiver, announcement(giver, number))
+  world.withdraw_letters(receiver, opening)
+  world.write_to(receiver, "{opening} {number}. To see what's waiting: quay", now)
 }
 
 // Whether `jar` is the name that a collected gift gets.

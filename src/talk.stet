@@ -80,7 +80,7 @@ fn play(edit connection: listener.Connection, family: Name, greeting: Str) {
   connection.evict_when_full = :never
   connection.idle_timeout = 1h
   reply(edit connection, greeting)
-  var letters_seen = letters_before_last_visit(family)
+  var letters_seen = send_missed_letters(edit connection, family)
   loop {
     line = next_line(edit connection, family, edit letters_seen)
 
@@ -122,9 +122,16 @@ fn reply_in_parts(edit connection: listener.Connection, take part: Reply) {
   reply(edit connection, part.text)
 }
 
-fn letters_before_last_visit(family: Name) -> Int {
-  world = database.state()
-  world.mailbox(family).received_before(world.household(family, Clock.now()).last_active)
+// Sends the letters that came since the family's last change, and returns how many it has ever had.
+fn send_missed_letters(edit connection: listener.Connection, family: Name) -> Int {
+  letters = database.state().mailbox(family)
+  last_active = database.state().household(family, Clock.now()).last_active
+  send_letters(edit connection, letters.since(last_active))
+  letters.received
+}
+
+fn send_letters(edit connection: listener.Connection, letters: [mailbox.Letter]) {
+  if not letters.is_empty() { reply(edit connection, mailbox.show(letters)) }
 }
 
 // Waits for the player's next line, and meanwhile sends them each letter that comes. An unfinished
@@ -133,10 +140,7 @@ fn next_line(edit connection: listener.Connection, family: Name, edit letters_se
   var arrived = List<u8>(), deadline = Clock.monotonic() + connection.idle_timeout
   loop {
     letters = database.state().mailbox(family)
-    if letters.received > letters_seen {
-      reply(edit connection, mailbox.show(letters.after(letters_seen)))
-    }
-
+    send_letters(edit connection, letters.after(letters_seen))
     letters_seen = letters.received
 
     post = database.watch(world => world.mailbox(family).received > letters.received) catch _ {

@@ -5,7 +5,7 @@ import ./almanac { Strain }
 import ./honors { Honors }
 import ./household { Household }
 import ./jar { Jar }
-import ./mailbox { Letter, Mailbox }
+import ./mailbox { Mailbox }
 import ./names { Name }
 import ./quay { Quays, max_ancestors_given }
 import ./refusal { Refusal }
@@ -136,6 +136,12 @@ pub fn World.mailbox(self, family: Name) -> Mailbox { @mailboxes.get(family) els
 
 pub fn World.write_to(edit self, family: Name, text: Str, now: Moment) {
   var mailbox = @mailbox(family)
-  mailbox.add(Letter { text, sent: now })
+  mailbox.add(text, now)
+  @mailboxes.put(family, mailbox)
+}
+
+pub fn World.withdraw_letters(edit self, family: Name, opening: Str) {
+  var mailbox = @mailbox(family)
+  mailbox.withdraw(opening)
   @mailboxes.put(family, mailbox)
 }
