@@ -110,6 +110,25 @@ test "a family called For is reached with the word to" {
     == "You leave spare on the quay for the For family, as gift 1."
 }
 
+const note_warning = "Once it's collected, anyone can read your note."
+
+test "whoever writes a note to one family is warned that it will be public" {
+  var game = game_with_a_spare()
+  expect game.send("ann", "give spare to bo Meet me at noon")
+    == "You leave spare on the quay for the Bo family, as gift 1.\n{note_warning}"
+  game.play("ann", ["divide mother a", "divide mother b"])
+  expect game.send("ann", "give a to bo") == "You leave a on the quay for the Bo family, as gift 2."
+  expect game.send("ann", "leave b Help yourself")
+    == "You leave b on the quay for anyone, as gift 3."
+}
+
+test "help tells of the command that shows a collected gift's note" {
+  var game = game_with_a_spare()
+  line = game.send("cy", "help").lines().first_where(it => it.starts_with("  tree NUMBER ")) else ""
+  expect line.contains("any collected gift's note")
+  expect game.send("cy", "tree") == "! It goes like this: tree JAR"
+}
+
 test "a note can't pass for a letter when its gift is unwrapped" {
   var game = new_game(["ann", "bo"])
   note = "A little something to keep you going... * The Cy family left gift 9 for you in Skarvik."
