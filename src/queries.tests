@@ -85,6 +85,17 @@ test "a note is shown to its giver and its receiver, and once it's collected, to
   expect game.send("cy", "tree 1").contains("The flour is rye")
 }
 
+test "however a gift is addressed, its giver is warned exactly if others will read their words" {
+  address = each("to bo", "bo", "to the bo family", "To The BO Family")
+  words = each("", "  ", "zzz", "family zzz", "to zzz")
+  var game = playing.new_game(families)
+  game.play("ann", ["divide mother spare"])
+  reply = game.send("ann", "give spare {address} {words}")
+  game.play("bo", ["take 1"])
+  is_public = game.probes("cy").any(line => game.reply_to("cy", line).contains("zzz"))
+  expect reply.ends_with("\nOnce it's collected, anyone can read your note.") == is_public
+}
+
 // Every reply that can show a note to its giver, its receiver or a third family.
 fn replies_about_gift(note: Str) -> List<Text> {
   var game = playing.new_game(families).with_gift_for_bo(note), replies = List<Text>()
