@@ -37,7 +37,7 @@ None.
 - When an addressed gift is taken back, the letter that announced it goes, and so does any earlier letter that the same family took one back. The receiver is sent a new one. The other letters keep their order, but one that had already dropped out of the latest 20 doesn't return.
 - A household may have 8 gifts waiting, and may collect 1,000 in all.
 - The jars that a household gives may have 50,000 ancestors in all, counted as rule 14 says. Taking a gift back returns what it cost. Past that, `give` and `leave` are refused.
-- Once a gift is collected, anyone can read its note and its tree, with `tree NUMBER`.
+- Once a gift is collected, anyone can read its note and its tree, with `tree NUMBER`. The reply to a `give` with a note says so. `leave` doesn't, as its note is for anyone already.
 - A tree shows starters, gifts and flours, and not each division and blend. An ancestor has a share of each strain, and leaves the tree when those strains have died out or been skimmed off, or its shares are under a billionth. If a strain comes back, only what brought it back is credited. A jar's own ancestors are all drawn, but past 6 generations or 60 branches, a gift has only its number to go on from.
 - A family's first loaf from home sends a letter to each family that gave it a gift that's in the jar.
 - `serve` is refused for the first of these that applies: the family hasn't baked its loaf from home, it has this port's ribbon, the jar is missing or isn't lively, either of the feast's heirlooms is under a fifth of its cells, or it has the last of the family's heirloom.

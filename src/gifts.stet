@@ -56,7 +56,9 @@ pub fn give(
     world.write_to(name, "{news}{quoted(note)}", now)
   }
 
-  "You leave {jar} on the quay for {addressee(receiver)}, as gift {number}."
+  reply = "You leave {jar} on the quay for {addressee(receiver)}, as gift {number}."
+  if receiver is none or note.is_empty() { return reply }
+  "{reply}\nOnce it's collected, anyone can read your note."
 }
 
 pub fn collect(

@@ -7,7 +7,7 @@ test "a gift waits in the giver's port for the family that it's addressed to" {
   game.play("ann", ["divide mother spare", "dry spare", "sail dunmere"])
   given = game.jar("ann", "spare")
   expect game.send("ann", "give spare to Bo Keep it  COOL, café")
-    == "You leave spare on the quay for the Bo family, as gift 1."
+    == "You leave spare on the quay for the Bo family, as gift 1.\n{note_warning}"
   expect game.send("bo", "quay") == """
     Waiting for you:
       1. In Dunmere, from the Ann family for the Bo family
@@ -86,7 +86,7 @@ test "a jar isn't left for anyone if its note sounds like an address" {
 test "a family can be named as the game names it" {
   var game = game_with_a_spare()
   expect game.send("ann", "give spare to the Bo Family For your rye")
-    == "You leave spare on the quay for the Bo family, as gift 1."
+    == "You leave spare on the quay for the Bo family, as gift 1.\n{note_warning}"
   expect game.send("bo", "quay").contains("\n     \"For your rye\"\n")
   expect game.send("the", "quay") == empty_quay
 }

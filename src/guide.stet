@@ -31,6 +31,7 @@ const commands: [(Str, Str); _] = [
   ("quay before NUMBER", "see the older ones, which have lower numbers"),
   ("take NUMBER [NAME]", "collect a gift, or take back your own"),
   ("tree JAR", "see whose gifts live on in a jar"),
+  ("tree NUMBER", "show any collected gift's note, and its tree"),
   ("letters", "reread your latest news"),
   ("homecomings", "see who has found their loaf again"),
   ("feasts", "see what each port bakes for its feast"),

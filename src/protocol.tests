@@ -14,7 +14,8 @@ test "a command that stops partway is told how it goes" {
     expect parse(words.join(" ")) succeeds
     for size in 1..words.size {
       start = words[..size].join(" ")
-      if not forms.has(start) { expect parse(start) fails :usage(form) }
+      usage = if start == "tree" { "tree JAR" } else { form }  // It has two forms.
+      if not forms.has(start) { expect parse(start) fails :usage(usage) }
     }
   }
 }

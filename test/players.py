@@ -74,4 +74,4 @@ class Player:
 
 def gift_number(reply):
     assert reply.startswith("You leave"), reply
-    return int(reply.split()[-1].rstrip("."))
+    return int(reply.splitlines()[0].split()[-1].rstrip("."))
