@@ -79,9 +79,29 @@ test "any jar can be tossed but the last with the heirloom" {
   var game = new_game(["ann"])
   game.play("ann", ["feed mother 14", "divide mother wild 1", "divide mother spare", "toss spare"])
   expect not game.jar("ann", "wild").culture.has(:embermoss)
-  expect game.send("ann", "toss mother")
-    == "! mother has the last of your embermoss. Divide it first."
+  expect game.send("ann", "toss mother") == last_cell
   game.play("ann", ["toss wild"])
+}
+
+const last_cell = "! mother has the last cell of your embermoss. To grow more: divide mother NEW 99, then feed mother"
+
+test "a family that's down to one cell of its heirloom is told how to grow more" {
+  var game = new_game(["ann", "bo"])
+  game.stock("ann", "pot", [(:embermoss, 3_000), (:milkmaid, 1_500), (:bellows, 1_500)])
+  game.play("ann", ["toss mother", "rename pot mother"])
+  divide_first = "! mother has the last of your embermoss. Divide it first."
+  expect game.send("ann", "toss mother") == divide_first
+
+  game.play("ann", ["feed mother 14"])
+  expect game.jar("ann", "mother").culture.count(:embermoss) == 1
+  for line in ["toss mother", "leave mother", "give mother to bo"] {
+    expect game.send("ann", line) == last_cell
+  }
+
+  game.play("ann", ["divide mother x 99", "feed mother"])
+  expect game.jar("ann", "mother").culture.count(:embermoss) == 39
+  expect game.send("ann", "toss mother") == divide_first
+  game.play("ann", ["divide mother y", "toss mother"])
 }
 
 test "drying favors the heirloom, and flakes have to be soaked before they're used" {
