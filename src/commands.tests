@@ -104,6 +104,38 @@ test "a family that's down to one cell of its heirloom is told how to grow more"
   game.play("ann", ["divide mother y", "toss mother"])
 }
 
+// Does what a refusal over the heirloom in pot says to do, and tosses what it spoons out to grow
+// more.
+fn Game.follow(edit self, refusal: Str) {
+  if refusal.ends_with("Divide it first.") { return @play("ann", ["divide pot spare"]) }
+  steps = refusal.cut_text("To grow more: ").1 else panic("there's no advice in {refusal}")
+  for step in steps.split_text(", then ") { @play("ann", [step.replace("NEW", "waste")]) }
+  @play("ann", ["toss waste"])
+}
+
+test "a player who does as a refusal says can part with any last jar, in any port" {
+  set_time_limit(120s)
+  homeland = each(home.Homeland.all)
+  var game = new_game(["ann", "bo"], Recipe { ..playing.usual_recipe, homeland })
+  _ = game.send("ann", "sail {each(Port.all).name}")
+  (cells, others) = (each(1, 2, 3), each(2, 10_000, 99_997))
+  game.stock("ann", "pot", [
+    (homeland.heirloom, cells),
+    (each(Strain.monsoon, :ashwhisker), others),
+  ])
+  game.play("ann", ["toss mother"])
+  line = each("toss pot", "leave pot", "give pot to bo")
+
+  // A single cell has to be grown before it can be divided, and twice over in the fullest jars.
+  for _ in 0..(if cells > 1 { 1 } else if others <= 10_000 { 2 } else { 3 }) {
+    reply = game.send("ann", line)
+    if not reply.starts_with("!") { return }
+    game.follow(reply)
+  }
+
+  game.play("ann", [line])
+}
+
 test "drying favors the heirloom, and flakes have to be soaked before they're used" {
   var game = new_game(["ann"])
   game.play("ann", ["divide mother wet", "dry mother"])
@@ -327,4 +359,14 @@ test "any other strain can be skimmed off the last jar with the heirloom, even a
   game.play("ann", ["toss mother", "skim pot", "skim pot"])
   expect game.cells("pot") == [(:dewbell, 1)]
   game.expect_refusal("skim pot", "pot is all dewbell, so there'd be nothing left.")
+}
+
+test "the last cell of an heirloom can't be skimmed off, even where it ties for the commonest" {
+  var game = game_on_day_20()
+  game.stock("ann", "pot", [(:dewbell, 1), (:saltlark, 1)])
+  game.play("ann", ["toss mother"])
+  game.expect_refusal(
+    "skim pot",
+    "pot has the last cell of your dewbell. To grow more: divide pot NEW 99, then feed pot",
+  )
 }

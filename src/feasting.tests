@@ -120,6 +120,13 @@ test "the last of a family's heirloom can't be served, even in a jar that wouldn
   expect game.send("ann", "serve fair") == "! fair has the last of your dewbell. Divide it first."
 }
 
+test "the last cell of a family's heirloom can't be served" {
+  var game = game_with_fair(1, 2, 2)
+  game.play("ann", ["toss mother"])
+  expect game.send("ann", "serve fair")
+    == "! fair has the last cell of your dewbell. To grow more: divide fair NEW 99, then feed fair"
+}
+
 test "serve gives the first of its refusals that applies" {
   var game = game_with_fair(2_000, 1_999, 6_001)
   for line in ["serve mother", "serve aunt"] {
