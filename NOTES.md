@@ -28,7 +28,7 @@ None.
 - Only a lively jar can be fed, skimmed, blended, dried, baked with or served. A dried or dormant one can be divided, given away or tossed, and voyages don't affect it.
 - When a jar is divided, a cell that can't be shared stays behind. A division that would leave the new jar empty is refused.
 - Feeding brings any jar to about 10,000 cells, so a larger one shrinks.
-- Feeding never takes an heirloom below one cell, and the last jar with the family's heirloom can't be tossed, given away or served.
+- Feeding never takes an heirloom below one cell, and the last jar with the family's heirloom can't be tossed, given away or served. The refusal says to divide it first, or if it has just one cell of the heirloom, how to grow more. In a very full jar and a harsh port, that can take two rounds.
 - `skim` is refused for the first of these that applies: the jar is missing or isn't lively, it has a single strain, or the strain that would go is the family's heirloom and no other jar on its shelf has any. The last is rule 4's doing, and is worded as it is for `toss`.
 - Baking uses up no cells. A jar with fewer than 2,000 gives less rise.
 - A shelf holds 8 jars, each with a different name, and a jar holds 100,000 cells. One command feeds for at most 14 days.

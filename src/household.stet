@@ -238,7 +238,11 @@ fn Household.jars_without(self, name: Name) -> List<Jar> {
 // `jars` is what the shelf would hold after a change to the jar called `changed`.
 fn Household.check_heirloom_is_in(self, jars: [Jar], changed: Name) {
   heirloom = @recipe.homeland.heirloom
-  if not jars.any(it => it.culture.has(heirloom)) { fail Refusal.last_heirloom(changed, heirloom) }
+  if jars.any(it => it.culture.has(heirloom)) { return }
+
+  // A single cell stays behind in any division.
+  if @jar(changed).culture.count(heirloom) == 1 { fail Refusal.last_cell(changed, heirloom) }
+  fail Refusal.last_heirloom(changed, heirloom)
 }
 
 // ## Tending

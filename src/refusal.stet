@@ -22,6 +22,7 @@ pub type Refusal =
   | would_overflow(jar: Name)
   | single_strain(jar: Name, strain: Strain)
   | last_heirloom(jar: Name, heirloom: Strain)
+  | last_cell(jar: Name, heirloom: Strain)
   | no_such_port
   | already_there(Port)
   | bad_note
@@ -60,6 +61,10 @@ pub fn Refusal.explain(self) -> Text {
     :would_overflow(jar) => "That would make {jar} overflow."
     :single_strain(jar, strain) => "{jar} is all {strain.name}, so there'd be nothing left."
     :last_heirloom(jar, heirloom) => "{jar} has the last of your {heirloom.name}. Divide it first."
+    :last_cell(jar, heirloom) => {
+      advice = "To grow more: divide {jar} NEW 99, then feed {jar}"
+      "{jar} has the last cell of your {heirloom.name}. {advice}"
+    }
     :bad_note => "A note is up to 100 printable characters."
     :note_is_an_address =>
       `A note for anyone can't begin with "for" or "to". Try: give JAR to FAMILY`
