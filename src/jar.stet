@@ -34,6 +34,7 @@ pub fn Jar.as_gift(self, number: GiftNumber) -> Jar {
 // Returns the jar without the ancestors of which nothing is left, which its tree doesn't show.
 pub fn Jar.pruned(self) -> Jar {
   claim result.name == @name and result.culture == @culture and result.condition == @condition
+  claim result.descent.sources == @descent.sources.filter(it => it.lives_on_in(@culture))
   claim result.descent.sources.size == tree.main_branch_count(self)
 
   Jar { ..self, descent: @descent.living_in(@culture) }
