@@ -1,7 +1,7 @@
 # Notes
 
 ## Open questions
-None.
+- Is a smaller harbor acceptable for players too? To keep rule 9, it holds 1,024 connections in 256 MB, and players share those with visitors. Busy visitors can take all that are free, and a player who isn't connected then has to wait. More memory gives more places.
 
 ## Rules that must always hold
 1. Dividing or blending my jars never makes or loses a single cell of any strain.
@@ -12,12 +12,12 @@ None.
 6. Nobody else can touch my jars.
 7. What the server has told me is done stays done, even if it crashes.
 8. Nothing that the server tells other players gives away my key, or the note of a gift that's waiting for me.
-9. Whatever 100 other households do, even at their limits, I can go on playing. More than 100 isn't promised.
+9. Whatever 100 other households do, even at their limits, I can go on playing, and I'm never cut off, however many connections they open. Nor can visitors cut me off. More than 100 isn't promised.
 10. I can find every gift that's waiting for me, however many came after it, and none that's addressed between two other families.
 11. I win each port's ribbon at most once, only by serving there a loaf that earns it, and I never lose it.
 12. I'm thanked exactly once for each win that my gifts earned thanks in, and never otherwise.
 13. A jar that I skim loses one strain, and keeps every cell of the others. No other jar changes.
-14. A gift takes exactly as much of my room for ancestors as its tree has main branches. One that an earlier build took in keeps the charge that it had.
+14. A gift takes exactly as much of my room for ancestors as its tree has main branches. One that was left under an earlier build keeps the charge that it had.
 15. My letters never announce a gift that's been taken back, unless that happened under an earlier build.
 
 ## Other rules that a player would notice
@@ -34,7 +34,7 @@ None.
 - A shelf holds 8 jars, each with a different name, and a jar holds 100,000 cells. One command feeds for at most 14 days.
 - A gift has to be collected in the port where it was left. It doesn't change or go dormant on the quay, and its giver can take it back until then.
 - A family can't turn a gift away.
-- When an addressed gift is taken back, the letter that announced it goes, and so does any earlier letter that the same family took one back. The receiver is sent a new one. The other letters keep their order, but one that had already dropped out of the latest 20 doesn't return.
+- When an addressed gift is taken back, the letter that announced it goes, and the other letters keep their order. One that had already dropped out of the latest 20 doesn't return.
 - A household may have 8 gifts waiting, and may collect 1,000 in all.
 - The jars that a household gives may have 50,000 ancestors in all, counted as rule 14 says. Taking a gift back returns what it cost. Past that, `give` and `leave` are refused.
 - Once a gift is collected, anyone can read its note and its tree, with `tree NUMBER`. The reply to a `give` with a note says so. `leave` doesn't, as its note is for anyone already.

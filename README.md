@@ -15,12 +15,16 @@ The world is saved in the data folder. Players connect with any line-by-line cli
 
 | | At most | What it is |
 |-|-|-|
-| Memory | 1.2 MB | 0.6 MB for its shelf and letters, and 0.6 MB for a tree that it isn't reading. Each connection adds about 20 KB |
+| Memory | 1.5 MB | 0.6 MB for its shelf and letters, 0.15 MB for a tree that it isn't reading, and about 90 KB for each of 8 connections that it floods |
 | Disk | 18 MB | 4.5 MB of rows, and the older copies that the store hasn't yet merged or rewritten |
 
-The store itself needs about 80 MB for its caches and the work in hand, and holds up to 350 MB of the disk in reserve. It refuses most changes until it has that room. So 100 such households fit in 256 MB of memory and 2.2 GB of disk. In slow/fullest.py they took about 180 MB and 525 MB at the peaks that it measures.
+The store itself needs about 80 MB for its caches and the work in hand, and holds up to 350 MB of the disk in reserve. It refuses most changes until it has that room. So 100 such households fit in 256 MB of memory and 2.2 GB of disk. In slow/fullest.py they've taken up to about 180 MB and 525 MB at the peaks that it measures.
 
-The first start on data from before the feasts reads every gift once, to count it. With 100 such households that takes about 7 seconds, and 40 MB of memory beyond the world's own. Data from before gifts were kept on disk is moved there too. Earlier builds can't open either afterward, so take a backup.
+A household may have 8 connections at once. The harbor holds 4 connections for each MB of the memory limit, so 1,024 in 256 MB, or fewer if the process runs short of files. Players and visitors who haven't signed in share those places, so 100 households with 8 connections each leave 224. When they're all taken, a visitor who has been silent for five seconds makes way for a newcomer, and otherwise the newcomer is told that the harbor is full. So a crowd of busy visitors can keep a player from connecting, but can't cut off one who has signed in.
+
+The first start on data from before the feasts reads every gift once, to count it. With 100 such households that takes about 7 seconds, and 40 MB of memory beyond the world's own. Data from before gifts were kept on disk is moved there too. Earlier builds can't open either afterward, nor any world in which this build has sent a letter, so take a backup.
+
+Two things in an older world stay as they are. A gift that was already left keeps its charge for ancestors, which may be more than its tree shows, and taking it back returns all of that. And a letter stays if the gift that it announces had already been taken back.
 
 ## Playing
 
@@ -52,6 +56,8 @@ Type `new okafor`, with a family name of your own, and keep the `return` line th
               | "For the road"
               `-- 14% the Ann family's starter from home (embermoss, bellows, tawnycap)
 
+- **Notes.** Once a gift is collected, anyone can read its note with `tree NUMBER`, as the reply to `give` warns.
+- **Taking back.** A giver can `take` a gift that's still waiting. If it was for a family, the letter that announced it leaves their `letters`, and they're sent one that says it was taken back. They keep only the newest of those from each giver.
 - **`quay`** lists the newest 20 gifts of each kind. `quay before NUMBER` lists those with lower numbers, and a list that's cut says which number to type.
 - **Addressing a gift.** These rules hold in either case of letters, and the game guesses no further:
   - `give JAR to FAMILY [NOTE]` and `give JAR to the NAME family [NOTE]` both give the jar to that family. In the second, the note is what follows "family".
@@ -86,11 +92,12 @@ These are proved of one part of the server, and the code around that part is onl
 
 - Bringing a household up to date after 24 hours' absence leaves no jar lively, and loses no cell. That every reply and command does so first is tested.
 - A connection runs commands and queries only for a family that it founded, or for which it passed the check of a key. The check itself is tested: that it compares the whole hash, that near misses are refused, and that a new key is the one whose hash is saved.
+- Leaving a parcel adds to its giver's count of ancestors exactly the number of main branches that are worked out for the jar's tree, and the parcel lists that many. Taking one back subtracts as many as it lists, and its being collected changes nothing. That `tree` then prints a line for each of those branches is tested.
 - When a parcel is left for a family, only they get the letter about it. A third family that tries to take it is refused as if it weren't there.
 
 The store's rules are proved for every change that's saved, and are also checked at run time: a household is never removed and keeps its key and recipe, a parcel doesn't change on the quay, a gift's record is never changed or removed, a family never loses a ribbon or thanks, and a new parcel never takes its giver's count of ancestors past 50,000.
 
-That count can be higher than the gifts' trees show, so a giver can be refused too soon (see REVIEWS.md). It's kept in a ledger, along with each family's count of gifts and each parcel's address. It's proved that a new world's ledger agrees with a recount of the parcels and gifts themselves, and that every saved change keeps it so. Building the ledger for a world that an earlier build saved is only tested. As long as the ledger agrees, these are proved:
+That count is kept in a ledger, along with each family's count of gifts and each parcel's address. It's proved that a new world's ledger agrees with a recount of the parcels and gifts themselves, and that every saved change keeps it so. Building the ledger for a world that an earlier build saved is only tested. As long as the ledger agrees, these are proved:
 
 - No saved parcel takes its giver past 50,000 ancestors.
 - The quay hands a parcel to anyone it's meant for who is in its port, has room and a free name for it, and has collected fewer than 1,000 gifts. That `take` then succeeds is tested.
@@ -113,7 +120,10 @@ The proofs cover calls that return, so they don't rule out a panic, which would 
 - That a note stays inside one line of a reply, so it can't pass for a letter or a refusal.
 - That a command wakes only the connections that it has a letter for, and that a tree isn't slowed much by ancestors that it has no room to draw.
 - That a family can find every gift that's waiting for it, and that `quay before` isn't slowed by the newer ones.
-- That others can play, in 256 MB, while 100 households fill every quota, work at once or stop reading. The scripts in slow/ do that at full size, and those in test/ do smaller versions.
+- That `letters` never announces a gift that's been taken back, and that each other letter is sent once and in order. Random giving is compared with a plain model.
+- That a giver is warned whenever their note will become public, and that the advice for a jar with the last of an heirloom works.
+- That a household has at most 8 connections, and that each frees its place however it ends.
+- That others can play, in 256 MB, while 100 households fill every quota, work at once, stop reading, or flood the server from any number of connections, signed in or not. A player who is halfway through a line, or slow to read a large tree, isn't cut off either. The scripts in slow/ do that at full size, and those in test/ do smaller versions.
 - That a world that an earlier build saved opens, reads as it did, and keeps its homecomings and its counts of gifts.
 - That the ledger still agrees with a recount after power failures, in random play.
 - The order of `honors`, and all the rules for wishes. Each list is compared with a plain model, and asks for under twice the memory when there are 20,000 rows that it doesn't show.
