@@ -1,5 +1,5 @@
 import ./home { Recipe }
-import ./playing { Game, new_game }
+import ./playing { Game, game_on_day, game_with_whey, new_game }
 
 test "a household lands in Bellhaven with one jar" {
   var game = new_game(["ann"])
@@ -255,20 +255,6 @@ test "spooning is dividing and then blending, with no need for a spare jar" {
 
 // ## Skimming
 
-// Ann is in Bellhaven on day 20. Her mother has 3,000 dewbell, 1,500 bellows and 1,500 tawnycap.
-fn game_on_day_20() -> Game {
-  var game = new_game(["ann"], Recipe { homeland: :lowen, major: :milkmaid, minor: :monsoon })
-  while game.household("ann").day < 20 { game.play("ann", ["bake mother"]) }
-  expect game.cells("mother") == [(:dewbell, 3_000), (:bellows, 1_500), (:tawnycap, 1_500)]
-  game
-}
-
-fn game_with_whey() -> Game {
-  var game = game_on_day_20()
-  game.stock("ann", "whey", [(:dewbell, 7_997), (:milkmaid, 1_917), (:ashwhisker, 85)])
-  game
-}
-
 fn Game.cells(self, jar: Name) -> List<(Strain, Int)> {
   culture = @jar("ann", jar).culture
   culture.strains().map(strain => (strain, Int(culture.count(strain))))
@@ -301,7 +287,7 @@ test "each skim takes a day and the commonest strain, until only one is left" {
 
 test "of strains with equally many cells, the one that's listed first is skimmed" {
   (vixen, gone, kept) = each((1_500, "milkmaid", Strain.vixen), (1_501, "vixen", Strain.milkmaid))
-  var game = game_on_day_20()
+  var game = game_on_day(20)
   mother = game.jar("ann", "mother")
   game.stock("ann", "even", [(:vixen, vixen), (:milkmaid, 1_500), (:bellows, 1_499)])
   expect game.send("ann", "skim even")
@@ -311,7 +297,7 @@ test "of strains with equally many cells, the one that's listed first is skimmed
 }
 
 test "a jar with one cell of every strain is skimmed in the order that strains lists them" {
-  var game = game_on_day_20()
+  var game = game_on_day(20)
   game.stock("ann", "all", Strain.all.map(strain => (strain, 1)))
   rows = game.send("ann", "strains").lines()[2..11].map(row => "{row.trim().cut(' ').0}")
   for name in rows {
@@ -341,20 +327,21 @@ test "a bad request to skim is told why" {
 const last_dewbell = "mother has the last of your dewbell. Divide it first."
 
 test "the last of a family's heirloom can't be skimmed off until the jar is divided" {
-  var game = game_on_day_20()
+  var game = game_on_day(20)
+  expect game.cells("mother") == [(:dewbell, 3_000), (:bellows, 1_500), (:tawnycap, 1_500)]
   game.expect_refusal("skim mother", last_dewbell)
   game.play("ann", ["divide mother spare", "dry spare", "skim mother"])
   expect game.cells("mother") == [(:bellows, 750), (:tawnycap, 750)]
 }
 
 test "an heirloom that's waiting on the quay doesn't let the last on the shelf be skimmed" {
-  var game = game_on_day_20()
+  var game = game_on_day(20)
   game.play("ann", ["divide mother spare", "leave spare"])
   game.expect_refusal("skim mother", last_dewbell)
 }
 
 test "any other strain can be skimmed off the last jar with the heirloom, even another heirloom" {
-  var game = game_on_day_20()
+  var game = game_on_day(20)
   game.stock("ann", "pot", [(:saltlark, 900), (:vixen, 500), (:dewbell, 1)])
   game.play("ann", ["toss mother", "skim pot", "skim pot"])
   expect game.cells("pot") == [(:dewbell, 1)]
@@ -362,7 +349,7 @@ test "any other strain can be skimmed off the last jar with the heirloom, even a
 }
 
 test "the last cell of an heirloom can't be skimmed off, even where it ties for the commonest" {
-  var game = game_on_day_20()
+  var game = game_on_day(20)
   game.stock("ann", "pot", [(:dewbell, 1), (:saltlark, 1)])
   game.play("ann", ["toss mother"])
   game.expect_refusal(

@@ -1,8 +1,7 @@
 import random { Rng }
 import ./almanac { Strain }
-import ./home { Recipe }
 import ./mailbox
-import ./playing { Game, new_game }
+import ./playing { Game, game_on_day, new_game }
 
 test "feasts lists each port's heirlooms and loaf, but not its wild strain" {
   var game = new_game(["ann"])
@@ -28,31 +27,12 @@ test "a family hears of the feasts at its homecoming, and in home from then on" 
   expect not game.send("ann", "bake mother").contains("feasts")
 }
 
-// Ann's heirloom is dewbell. She has baked her loaf from home, and is in Bellhaven.
-fn game_on_day(day: Int) -> Game {
-  var game = new_game(["bo", "cy", "di", "ed"])
-  game.found("ann", Recipe { ..playing.usual_recipe, homeland: :lowen })
-  _ = game.come_home("ann")
-  while game.household("ann").day < day { game.play("ann", ["bake mother"]) }
-  game
-}
-
+// Ann's heirloom is dewbell. She has baked her loaf from home, and is in Bellhaven on day 50.
 fn game_with_fair(dewbell: Int, saltlark: Int, bellows: Int) -> Game {
-  var game = game_on_day(50)
+  var game = game_on_day(49)
+  _ = game.come_home("ann")
   game.stock("ann", "fair", [(:dewbell, dewbell), (:saltlark, saltlark), (:bellows, bellows)])
   game
-}
-
-// Passes a jar of nothing but saltlark from each giver to the next, and then into Ann's fair.
-fn Game.add_saltlark(edit self, givers: [Name], cells: Int) {
-  @stock(givers[0], "salt", [(:saltlark, cells)])
-  for at, giver in givers {
-    (receiver, number) = (givers.get(at + 1) else Name("ann"), @world.quays.next_number())
-    @play(giver, ["give salt to {receiver}"])
-    @play(receiver, ["take {number} salt"])
-  }
-
-  @play("ann", ["blend salt into fair"])
 }
 
 test "a feast loaf wins the port's ribbon once, and the port keeps the jar" {
@@ -92,7 +72,7 @@ test "a loaf that falls short takes a day, and changes nothing else" {
     (350, 300, "\nIt's 87% like the feast loaf."),
   )
   var game = game_with_fair(heirlooms, 0, bellows)
-  game.add_saltlark(["bo"], heirlooms)
+  game.bring([(:saltlark, heirlooms)], ["bo", "ann"], "fair")
   before = copy game
   reply = game.send("ann", "serve fair")
   expect reply.contains(notes)
@@ -150,9 +130,9 @@ test "serve gives the first of its refusals that applies" {
 
 fn game_with_four_givers() -> Game {
   var game = game_with_fair(3_500, 0, 3_000)
-  for _ in 0..2 { game.add_saltlark(["bo"], 480) }
-  game.add_saltlark(["cy"], 940)
-  game.add_saltlark(["ed", "di"], 1_600)
+  for _ in 0..2 { game.bring([(:saltlark, 480)], ["bo", "ann"], "fair") }
+  game.bring([(:saltlark, 940)], ["cy", "ann"], "fair")
+  game.bring([(:saltlark, 1_600)], ["ed", "di", "ann"], "fair")
   game
 }
 
@@ -186,7 +166,7 @@ test "a win thanks each family whose own gifts are a tenth of the jar, and doesn
 test "a giver is thanked just when the tree shows their one gift as 10%" {
   cells = each(948..=952)
   var game = game_with_fair(3_500, 3_500 - cells, 3_000)
-  game.add_saltlark(["bo"], cells)
+  game.bring([(:saltlark, cells)], ["bo", "ann"], "fair")
   expect game.send("ann", "tree fair").contains(" 10% gift 1") == (cells >= 950)
   game.play("ann", ["serve fair"])
   expect game.world.honors.of("bo").thanks == if cells >= 950 { 1 } else { 0 }
@@ -194,20 +174,20 @@ test "a giver is thanked just when the tree shows their one gift as 10%" {
 
 test "a family isn't thanked for its own cells, whether it took them back or was given them" {
   var game = game_with_fair(3_500, 0, 3_000)
-  game.add_saltlark(["ann", "bo"], 3_500)
+  game.bring([(:saltlark, 3_500)], ["ann", "bo", "ann"], "fair")
   game.play("ann", ["leave fair", "take 3 fair", "serve fair"])
   expect game.world.honors.of("ann").thanks == 0 and game.world.honors.of("bo").thanks == 1
 }
 
 test "a giver whose gift was skimmed off the winning jar isn't thanked" {
-  var game = game_on_day(20)
+  var game = game_on_day(19)
+  _ = game.come_home("ann")
   mother = game.jar("ann", "mother")
   game.stock("ann", "fair", [(:dewbell, 3_500)])
   game.stock("ann", "dough", [(:bellows, 3_000)], from: :flour(:wheat))
-  game.add_saltlark(["di"], 3_500)
-  game.stock("bo", "sour", [(:vixen, 5_000)])
-  game.play("bo", ["give sour to ann"])
-  game.play("ann", ["take 2 sour", "blend sour into fair", "blend dough into fair", "skim fair"])
+  game.bring([(:saltlark, 3_500)], ["di", "ann"], "fair")
+  game.bring([(:vixen, 5_000)], ["bo", "ann"], "fair")
+  game.play("ann", ["blend dough into fair", "skim fair"])
   expect game.send("ann", "serve fair").ends_with(
     "It's 100% like the feast loaf. Bellhaven keeps your jar, and gives you its ribbon, on day 22."
   )
@@ -249,19 +229,6 @@ fn draw_helpings(edit rng: Rng, menu: [Strain; 3]) -> List<Helping> {
   })
 }
 
-fn Game.mix_fair(edit self, baker: Name, helpings: [Helping]) {
-  for at, helping in helpings {
-    @stock(helping.giver, "part", [(helping.strain, helping.cells)])
-    if helping.giver != baker {
-      number = @world.quays.next_number()
-      @play(helping.giver, ["leave part"])
-      @play(baker, ["take {number} part"])
-    }
-
-    @play(baker, [if at == 0 { "rename part fair" } else { "blend part into fair" }])
-  }
-}
-
 fn earns_ribbon(helpings: [Helping], menu: [Strain; 3]) -> Bool {
   cells = menu.map(strain => helpings.filter(it => it.strain == strain).sum(it => it.cells))
   difference = Quality.all.sum(quality => {
@@ -298,7 +265,10 @@ test "whatever is served, the honors are those that a list of the wins gives" (s
     (family, port) = (bakers[rng.below(bakers.size)], Port.all[rng.below(6)])
     for traveler in bakers { _ = game.send(traveler, "sail {port.name}") }
     helpings = draw_helpings(edit rng, menus[Int(port)])
-    game.mix_fair(family, helpings)
+    for helping in helpings {
+      route: List<Name> = if helping.giver == family { [family] } else { [helping.giver, family] }
+      game.bring([(helping.strain, helping.cells)], route, "fair", is_addressed: false)
+    }
 
     before = copy game
     is_win = earns_ribbon(helpings, menus[Int(port)])

@@ -277,10 +277,9 @@ test "a giver isn't thanked for a jar that has none of their gift's cells" {
 // Ann's pot is a gift of 9,000 vixen from Bo, and what would bake her loaf from home.
 fn game_with_bos_gift_skimmed() -> Game {
   var game = new_game(["ann", "bo"])
-  game.stock("bo", "sour", [(:vixen, 9_000)])
-  game.play("bo", ["give sour to ann"])
   game.stock("ann", "pot", [(:embermoss, 4_000), (:milkmaid, 3_300), (:ashwhisker, 2_700)])
-  game.play("ann", ["take 1 sour", "blend sour into pot", "skim pot"])
+  game.bring([(:vixen, 9_000)], ["bo", "ann"], "pot")
+  game.play("ann", ["skim pot"])
   game
 }
 
@@ -299,11 +298,7 @@ test "an ancestor that was skimmed off takes none of a giver's room for ancestor
 // Bo's mother has 250 ancestors: his own starter, and 249 gifts.
 fn game_with_long_history() -> Game {
   var game = new_game(["ann", "bo", "cy"])
-  for number in 1..250 {
-    game.play("ann", ["divide mother pinch 1", "give pinch to bo"])
-    game.play("bo", ["take {number} pinch", "blend pinch into mother"])
-  }
-
+  for _ in 1..250 { game.pass_a_pinch("ann", "bo") }
   expect game.jar("bo", "mother").descent.sources.size == 250
   game
 }
@@ -333,11 +328,7 @@ test "ancestors that stayed behind when a jar was divided take none of its giver
   set_time_limit(120s)
   var game = new_game(["bo"])
   game.found("ann", Recipe { ..playing.usual_recipe, homeland: :keth })
-  for number in 1..=99 {
-    game.stock("ann", "pinch", [(:saltlark, 1)])
-    game.play("ann", ["give pinch to bo"])
-    game.play("bo", ["take {number} p", "blend p into mother"])
-  }
+  for _ in 0..99 { game.bring([(:saltlark, 1)], ["ann", "bo"], "mother") }
 
   for number in 100..=600 {
     game.play("bo", ["divide mother a 1", "divide a spare 4", "blend a into mother"])
@@ -364,11 +355,10 @@ test "an ancestor that died in a feeding takes none of its giver's room" {
     game.play("cy", ["take {number} pinch", "toss pinch"])
   }
 
-  game.stock("ann", "sour", [(:vixen, 1)])
-  game.play("ann", ["give sour to bo"])
   game.stock("bo", "pot", [(:bellows, 9_999)])
   game.stock("bo", "single", [(:bellows, 1)])
-  game.play("bo", ["take 697 sour", "blend sour into pot", "feed pot"])
+  game.bring([(:vixen, 1)], ["ann", "bo"], "pot")
+  game.play("bo", ["feed pot"])
   expect game.send("bo", "tree pot").lines().size == 3
 
   game.play("bo", ["give pot to ann"])

@@ -25,6 +25,21 @@ pub fn new_game(families: [Name], recipe: Recipe = usual_recipe) -> Game {
   game
 }
 
+// Five families are in Bellhaven, and Ann has reached this day. Her mother has 3,000 dewbell, 1,500
+// bellows and 1,500 tawnycap.
+pub fn game_on_day(day: Int) -> Game {
+  var game = new_game(["bo", "cy", "di", "ed"])
+  game.found("ann", Recipe { homeland: :lowen, major: :milkmaid, minor: :monsoon })
+  while game.household("ann").day < day { game.play("ann", ["bake mother"]) }
+  game
+}
+
+pub fn game_with_whey() -> Game {
+  var game = game_on_day(20)
+  game.stock("ann", "whey", [(:dewbell, 7_997), (:milkmaid, 1_917), (:ashwhisker, 85)])
+  game
+}
+
 pub fn Game.found(edit self, family: Name, recipe: Recipe, key_hash: KeyHash = [0; 32]) {
   @world.found(family, Household(family, key_hash, recipe, @now)) catch e { panic("{e.explain()}") }
 }
@@ -90,6 +105,57 @@ pub fn Game.stock(
   }
 
   @world.save(family, household)
+}
+
+// Has one family give a jar to another, which shelves it under the same name. Unless it
+// `is_addressed`, it's left for anyone.
+pub fn Game.pass(
+  edit self,
+  jar: Name,
+  giver: Name,
+  receiver: Name,
+  note: Str = "",
+  is_addressed: Bool = true,
+) {
+  number = @world.quays.next_number()
+  @play(giver, [
+    if is_addressed { "give {jar} to {receiver} {note}" } else { "leave {jar} {note}" },
+  ])
+  @play(receiver, ["take {number} {jar}"])
+}
+
+// Adds one gift to the receiver's mother, which is a hundredth of the giver's.
+pub fn Game.pass_a_pinch(edit self, giver: Name, receiver: Name, note: Str = "") {
+  @play(giver, ["divide mother pinch 1"])
+  @pass("pinch", giver, receiver, note)
+  @play(receiver, ["blend pinch into mother"])
+}
+
+// Stocks the first family on a route with these cells, and passes them along it. The last family
+// blends them into a jar, or starts that jar with them.
+pub fn Game.bring(
+  edit self,
+  cells: [(Strain, Int)],
+  route: [Name],
+  jar: Name,
+  is_addressed: Bool = true,
+) {
+  @stock(route[0], "part", cells)
+  for at in 1..route.size {
+    @pass("part", route[at - 1], route[at], is_addressed: is_addressed)
+  }
+
+  owner = route[route.size - 1]
+  has_jar = @household(owner).jars.any(it => it.name == jar)
+  @play(owner, [if has_jar { "blend part into {jar}" } else { "rename part {jar}" }])
+}
+
+// Returns what each main branch says in the text of a tree.
+pub fn main_branches_in(tree: Str) -> List<Text> {
+  tree.lines().filter_map(line => {
+    branch = try (line.strip_prefix("|-- ") else line.strip_prefix("`-- "))
+    "{branch}"
+  })
 }
 
 // Has a family bake a loaf that's near enough to the one from home, and returns the reply.

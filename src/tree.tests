@@ -1,6 +1,5 @@
-import ./almanac { Strain }
 import ./gifts
-import ./playing { Game, new_game }
+import ./playing { main_branches_in, new_game }
 
 test "a tree follows a gift back through each family that passed it on" {
   var game = new_game(["ann", "bo", "cy"])
@@ -86,11 +85,7 @@ test "a gift that's taken back isn't part of any tree" {
 test "a gift's own ancestors are drawn only if the tree then has at most sixty branches" {
   var game = new_game(["ann", "bo", "cy"])
   gifts = each(58, 59)
-  for number in 1..=gifts {
-    game.play("ann", ["divide mother pinch 1", "give pinch to bo"])
-    game.play("bo", ["take {number} pinch", "blend pinch into mother"])
-  }
-
+  for _ in 0..gifts { game.pass_a_pinch("ann", "bo") }
   game.play("bo", ["divide mother spare", "give spare to cy"])
   game.play("cy", ["take {gifts + 1} bos"])
 
@@ -126,10 +121,7 @@ test "a jar that's passed to and fro has a long tree, read in parts, until the q
 test "a tree is drawn sixty main branches at a time, and its parts join up" {
   var game = new_game(["ann", "bo"])
   gifts = each(59, 60, 119, 120)
-  for number in 1..=gifts {
-    game.play("ann", ["divide mother pinch 1", "give pinch to bo {"🍞".repeat(100)}"])
-    game.play("bo", ["take {number} pinch", "blend pinch into mother"])
-  }
+  for _ in 0..gifts { game.pass_a_pinch("ann", "bo", "🍞".repeat(100)) }
 
   var part = of_jar(game.world, game.jar("bo", "mother"))
   var sizes: List<Int> = [part.text.count("% ")]
@@ -148,33 +140,21 @@ test "a tree is drawn sixty main branches at a time, and its parts join up" {
 
 // ## Skimming
 
-fn Game.give_to_ann(edit self, giver: Name, cells: [(Strain, Int)], jar: Name) {
-  number = @world.quays.next_number()
-  @stock(giver, "part", cells)
-  @play(giver, ["give part to ann"])
-  @play("ann", ["take {number} {jar}"])
-}
-
-fn Game.main_lines(edit self, jar: Name) -> List<Text> {
-  @send("ann", "tree {jar}").lines().filter(it => it[1..].starts_with("-- ")).map(it => "{it[4..]}")
-}
-
 test "a gift that's skimmed off leaves the tree, and isn't credited when its strain comes back" {
   var game = new_game(["ann", "bo", "cy", "di", "ed"])
   mother = game.jar("ann", "mother")
-  game.give_to_ann("bo", [(:saltlark, 6_000)], "pot")
-  game.give_to_ann("cy", [(:bellows, 3_000)], "cys")
-  game.give_to_ann("di", [(:milkmaid, 1_000)], "dis")
-  game.play("ann", ["blend cys into pot", "blend dis into pot", "skim pot"])
-  expect game.main_lines("pot") == [
+  game.bring([(:saltlark, 6_000)], ["bo", "ann"], "pot")
+  game.bring([(:bellows, 3_000)], ["cy", "ann"], "pot")
+  game.bring([(:milkmaid, 1_000)], ["di", "ann"], "pot")
+  game.play("ann", ["skim pot"])
+  expect main_branches_in(game.send("ann", "tree pot")) == [
     "75% gift 2, from the Cy family in Bellhaven",
     "25% gift 3, from the Di family in Bellhaven",
   ]
   expect not game.send("ann", "tree pot").contains("Bo")
 
-  game.give_to_ann("ed", [(:saltlark, 6_000)], "eds")
-  game.play("ann", ["blend eds into pot"])
-  expect game.main_lines("pot") == [
+  game.bring([(:saltlark, 6_000)], ["ed", "ann"], "pot")
+  expect main_branches_in(game.send("ann", "tree pot")) == [
     "60% gift 4, from the Ed family in Bellhaven",
     "30% gift 2, from the Cy family in Bellhaven",
     "10% gift 3, from the Di family in Bellhaven",
@@ -185,7 +165,7 @@ test "a gift that's skimmed off leaves the tree, and isn't credited when its str
 
 test "a gift that's partly skimmed off is credited with the rest, even once flour brings it back" {
   var game = new_game(["ann", "bo"])
-  game.give_to_ann("bo", [(:bellows, 6_000), (:saltlark, 2_000)], "pot")
+  game.bring([(:bellows, 6_000), (:saltlark, 2_000)], ["bo", "ann"], "pot")
   as_given = game.send("ann", "tree 1")
   game.play("ann", ["skim pot", "feed pot"])
   expect game.send("ann", "tree pot") == """

@@ -5,7 +5,7 @@ import ./almanac { Flour, Strain }
 import ./descent { Descent, whole }
 import ./guide
 import ./home
-import ./playing { Game, new_game }
+import ./playing { Game, main_branches_in, new_game }
 import ./random_play { Act, Turn, families }
 
 // Each jar on a shelf or a quay, with the family whose kitchen it was last in.
@@ -76,9 +76,10 @@ fn Game.check_skim(self, before: Game, family: Name, name: Name) {
 
 // A tree has a main branch for each ancestor that lives on, and no gift in it comes from nowhere.
 fn Game.check_tree(edit self, family: Name, jar: Jar) {
-  lines = @send(family, "tree {jar.name}").lines().map(line => "{line}")
+  tree = @send(family, "tree {jar.name}")
+  lines = tree.lines()
   expect lines[0] == "What lives in {jar.name} came from:"
-  expect lines.count(line => line[1..].starts_with("-- "))
+  expect main_branches_in(tree).size
     == jar.descent.sources.count(source => source.lives_on_in(jar.culture))
 
   for at, line in lines {
@@ -87,8 +88,6 @@ fn Game.check_tree(edit self, family: Name, jar: Jar) {
     }
   }
 }
-
-fn count_main_branches(tree: Str) -> Int { tree.count("\n|-- ") + tree.count("\n`-- ") }
 
 fn indent_of(line: Str) -> Int { line.cut_text("-- ").0.size }
 
@@ -119,7 +118,7 @@ test "a family's gifts take as much of its room as their trees have main branche
     tree = if act is :give | :leave { game.send(family, "tree {subject}") } else { "" }
     number = game.world.quays.next_number()
     reply = game.send(family, line)
-    if reply.starts_with("You leave") { given[number] = (family, count_main_branches(tree)) }
+    if reply.starts_with("You leave") { given[number] = (family, main_branches_in(tree).size) }
     if reply.starts_with("You take back") { _ = given.swap_remove(subject.to_int() else 0) }
     for giver in families {
       expect game.world.quays.ledger.tally(giver).ancestors_given
