@@ -1,4 +1,5 @@
 // Helpers for tests that play the game without a network or a disk.
+import sha256
 import sim
 import server/saved_state
 import ./almanac { Strain }
@@ -19,32 +20,53 @@ pub data Game { world: World = World.new(), now: Moment = Moment.epoch(), weathe
 // These families land with embermoss 3,000, bellows 1,500 and tawnycap 1,500.
 pub const usual_recipe = Recipe { homeland: :ulmark, major: :milkmaid, minor: :ashwhisker }
 
-pub fn new_game(families: [Name], recipe: Recipe = usual_recipe) -> Game {
-  var game = Game {}
+pub fn new_game(families: [Name], recipe: Recipe = usual_recipe, empty: Game = Game {}) -> Game {
+  var game = copy empty
   for family in families { game.found(family, recipe) }
   game
 }
 
+// ## Prepared games
+// Each begins from `empty`, so that a scene can prepare the world that its server has opened.
+
 // Five families are in Bellhaven, and Ann has reached this day. Her mother has 3,000 dewbell, 1,500
 // bellows and 1,500 tawnycap.
-pub fn game_on_day(day: Int) -> Game {
-  var game = new_game(["bo", "cy", "di", "ed"])
+pub fn game_on_day(day: Int, empty: Game = Game {}) -> Game {
+  var game = new_game(["bo", "cy", "di", "ed"], empty: empty)
   game.found("ann", Recipe { homeland: :lowen, major: :milkmaid, minor: :monsoon })
   while game.household("ann").day < day { game.play("ann", ["bake mother"]) }
   game
 }
 
-pub fn game_with_whey() -> Game {
-  var game = game_on_day(20)
+pub fn game_with_whey(empty: Game = Game {}) -> Game {
+  var game = game_on_day(20, empty)
   game.stock("ann", "whey", [(:dewbell, 7_997), (:milkmaid, 1_917), (:ashwhisker, 85)])
   game
 }
 
-pub fn Game.found(edit self, family: Name, recipe: Recipe, key_hash: KeyHash = [0; 32]) {
+// Ann and Bo have each come home, and have two jars that would win here. Cy gave the saltlark.
+pub fn game_before_a_feast(empty: Game) -> Game {
+  var game = new_game(["ann", "bo", "cy"], empty: empty)
+  for family in [Name("ann"), Name("bo")] {
+    _ = game.come_home(family)
+    game.stock(family, "fair", [(:dewbell, 3_500), (:bellows, 3_000)])
+    game.bring([(:saltlark, 3_500)], ["cy", family], "fair")
+    game.play(family, ["divide fair twin"])
+  }
+
+  game
+}
+
+// ## Playing
+
+// Unless a test chooses another, every family's key is the word "key".
+pub const usual_key_hash: KeyHash = sha256.sha256("key")
+
+pub fn Game.found(edit self, family: Name, recipe: Recipe, key_hash: KeyHash = usual_key_hash) {
   @world.found(family, Household(family, key_hash, recipe, @now)) catch e { panic("{e.explain()}") }
 }
 
-// Handles a line as talk.stet does, and returns the reply.
+// Handles a line as the server does, and returns the reply.
 pub fn Game.send(edit self, family: Name, line: Str) -> Text {
   var draft = copy @world
   reply = @answer(edit draft, family, line) catch refusal { return "! {refusal.explain()}" }

@@ -176,7 +176,7 @@ test "a key opens a door only if every bit of its hash is the one that's saved" 
 
 test "the store refuses to remove a household, or to give it another key or recipe" {
   game = new_game(["ann"])
-  (key_hash, recipe) = ([u8(0); 32], playing.usual_recipe)
+  (key_hash, recipe) = (playing.usual_key_hash, playing.usual_recipe)
   for (household, is_allowed) in [
     (Household("ann", key_hash, recipe, game.now + 1h), true),
     (Household("ann", [1; 32], recipe, game.now), false),
