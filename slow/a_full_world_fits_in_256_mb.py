@@ -3,14 +3,14 @@
 # busy as they can. A bystander plays throughout. It takes about five minutes, and prints the peaks
 # that README.md gives. After `stet build`, run this in an empty folder:
 #
-#   PROGRAM=PROJECT/tmp/main PORT=9000 PROJECT/slow/fullest.py
+#   PROGRAM=PROJECT/tmp/main PORT=9000 PROJECT/slow/a_full_world_fits_in_256_mb.py
 import sys
 from pathlib import Path
 
 sys.path.append(str(Path(__file__).parent.parent / "test"))
-from hogs import JARS, fill, play_beside, stop_reading
-from players import Player, Server, gift_number
-from sieges import FLOODS, expect_nobody_cut_off
+from helpers.floods import FLOODS, expect_nobody_cut_off
+from helpers.hogs import JARS, fill, play_beside, stop_reading
+from helpers.players import Player, Server, gift_number
 
 
 # Each of these commands replaces a long list of ancestors, or reads several.
@@ -55,4 +55,4 @@ with Server(memory="256M") as server:
     fill([bo, Player("di")])
     for name, flood in FLOODS.items():
         expect_nobody_cut_off(server, ann, bo, crowd, flood)
-        report(server, f"besieged with {name}")
+        report(server, f"flooded with {name}")

@@ -2,8 +2,8 @@
 # Visitors fill the harbor, and go quiet. They give way to a newcomer, and a quiet player doesn't.
 import time
 
-from hogs import barge_in
-from players import Player, Server
+from helpers.hogs import barge_in
+from helpers.players import Player, Server
 
 with Server(memory="256M"):
     ann = Player("ann")

@@ -2,7 +2,7 @@
 import time
 from functools import partial
 
-from hogs import barge_in, play_beside, push
+from helpers.hogs import barge_in, play_beside, push
 
 # The server's buffer for a connection grows while lines come as fast as it can answer them.
 LONG_LINES = ("x".ljust(1000) + "\n") * 200
@@ -16,7 +16,7 @@ FLOODS = {
 
 
 # Every household floods 8 connections. Then it floods 60 more, signed in or not.
-def besiege(crowd, flood):
+def flood_from_all(crowd, flood):
     doors = [(f"127.0.1.{1 + at}", f"{player.way_back}\n") for at, player in enumerate(crowd)]
     connections = [barge_in(*door) for door in doors * 8]
     for connection in connections[:len(doors)]:
@@ -33,7 +33,7 @@ def besiege(crowd, flood):
         connection.close()
 
 
-# Through a siege, one bystander plays, and has another connection that's halfway through a line.
+# Through a flood, one bystander plays, and has another connection that's halfway through a line.
 # The other has asked for more of the largest trees than the network can hold, and is slow to read.
 def expect_nobody_cut_off(server, player, reader, crowd, flood):
     server.kill_and_restart()
@@ -42,6 +42,6 @@ def expect_nobody_cut_off(server, player, reader, crowd, flood):
     typist.socket.sendall(b"loo")
     reader.socket.sendall(b"tree mother\n" * 10)
 
-    play_beside(player, partial(besiege, crowd), [flood])
+    play_beside(player, partial(flood_from_all, crowd), [flood])
     assert typist.do("k").startswith("Day ")
     assert all(reader.read() == tree for _ in range(10))

@@ -17,7 +17,7 @@ class Server:
         self.env = os.environ | ({"STET_MEMORY": memory} if memory else {})
 
     def start(self):
-        command = [os.environ["PROGRAM"], "--listen", f"127.0.0.1:{PORT}"]
+        command = [os.environ["PROGRAM"], "--listen", f"127.0.0.1:{PORT}", "--data", "data"]
         self.process = subprocess.Popen(command, stdout=subprocess.PIPE, env=self.env)
         assert self.process.stdout.readline().startswith(b"listening on")
 
@@ -75,3 +75,10 @@ class Player:
 def gift_number(reply):
     assert reply.startswith("You leave"), reply
     return int(reply.splitlines()[0].split()[-1].rstrip("."))
+
+
+# Adds one gift to the receiver's mother, which is a hundredth of the giver's jar.
+def pass_a_pinch(jar, giver, receiver, note=""):
+    giver.do(f"divide {jar} pinch 1")
+    number = giver.give("pinch", receiver.family, note)
+    receiver.do(f"take {number} pinch", "blend pinch into mother")

@@ -1,9 +1,9 @@
 #!/usr/bin/env python3
-# In 256 MB, Bo tries 6,400 connections, is sent letters, and floods them all. Ann plays throughout.
+# Rule 9: Ann plays on in 256 MB, while Bo tries 6,400 connections, is sent letters, and floods them.
 import time
 
-from hogs import NOTE, barge_in, play_beside, push
-from players import Player, Server
+from helpers.hogs import NOTE, barge_in, play_beside, push
+from helpers.players import Player, Server
 
 
 def flood(bo):

@@ -1,22 +1,16 @@
 #!/usr/bin/env python3
-# crowded.py [HOUSEHOLDS MEMORY]
+# gifts_do_not_fill_memory.py [HOUSEHOLDS MEMORY]
 #
 # Households give jars with long histories until each has used up its quota of ancestors, which
 # wouldn't fit in memory. Other families can still play and be founded, and no tree has changed.
 import sys
 from concurrent.futures import ThreadPoolExecutor
 
-from players import Player, Server, gift_number
+from helpers.players import Player, Server, gift_number, pass_a_pinch
 
 HOUSEHOLDS, MEMORY = sys.argv[1:] or ["24", "64M"]
 PAIRS = int(HOUSEHOLDS) // 2
 NO_ROOM = "! The trees of your gifts have room for only 50,000 ancestors in all.\n"
-
-
-def blend_a_pinch(giver, receiver):
-    giver.do("divide plain pinch 1")
-    number = giver.give("pinch", receiver.family)
-    receiver.do(f"take {number} pinch", "blend pinch into mother")
 
 
 def give_until_refused(giver, receiver):
@@ -34,7 +28,7 @@ def play(pair):
     both_ways = [pair, pair[::-1]]
     for giver, receiver in both_ways:
         for _ in range(249 - receiver.do("tree mother").count("% gift ")):
-            blend_a_pinch(giver, receiver)
+            pass_a_pinch("plain", giver, receiver)
     for giver, receiver in both_ways:
         give_until_refused(giver, receiver)
 
@@ -46,7 +40,7 @@ with Server(memory=MEMORY) as server:
         for player in pair:
             player.do("divide mother plain")
 
-    blend_a_pinch(*pairs[0])
+    pass_a_pinch("plain", *pairs[0])
     first_tree = ann.do("tree 1")
     with ThreadPoolExecutor(PAIRS) as pool:
         list(pool.map(play, pairs))

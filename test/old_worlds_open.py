@@ -1,14 +1,15 @@
 #!/usr/bin/env python3
-# Opens worlds that earlier builds saved, expects the replies that they gave then, and plays on.
+# Opens old worlds, expects the replies that they gave when they were saved, and plays on. Each is
+# named for what it lacks.
 import json
 import shutil
 import tarfile
 from pathlib import Path
 
-from hogs import pass_a_pinch
-from players import Player, Server
+from helpers.hogs import NOTE
+from helpers.players import Player, Server, pass_a_pinch
 
-SAVED = Path(__file__).parent / "old_world"
+SAVED = Path(__file__).parent / "old_worlds"
 
 
 def expect_old_replies(world):
@@ -67,7 +68,7 @@ def win_with_the_largest_tree(_server, ann, _bo, _cy, di, ed):
     for count in range(996):
         if count % 100 == 0:
             ed.do("feed mother")
-        pass_a_pinch("mother", ed, ann)
+        pass_a_pinch("mother", ed, ann, NOTE)
 
     ann.do("feed mother", "spoon 1% of mother into fair")
     assert ann.do("tree fair").count("% gift ") == 1000
@@ -117,9 +118,9 @@ def take_back_old_gifts(server, ann, bo, cy):
     assert cy.do("tree 5").splitlines()[1:] == tree.splitlines()[1:]
 
 
-reopen("in_memory", pass_on_an_old_gift)
-reopen("before_feasts", win_with_an_old_jar)
-reopen("before_feasts", win_with_the_largest_tree)
-reopen("before_feasts", skim_an_old_jar)
-reopen("before_feasts", meet_the_old_limits)
-reopen("before_take_backs", take_back_old_gifts)
+reopen("no_tags", pass_on_an_old_gift)
+reopen("no_ledger", win_with_an_old_jar)
+reopen("no_ledger", win_with_the_largest_tree)
+reopen("no_ledger", skim_an_old_jar)
+reopen("no_ledger", meet_the_old_limits)
+reopen("no_letter_numbers", take_back_old_gifts)

@@ -4,7 +4,8 @@ import time
 import timeit
 from concurrent.futures import ThreadPoolExecutor
 
-from players import Player, Server, gift_number
+from helpers.hogs import NOTE
+from helpers.players import Player, Server, gift_number, pass_a_pinch
 
 MAX_GIFTS = 1000
 CROWD = 90
@@ -19,8 +20,7 @@ def fill_a_shelf_with_gifts():
     ann, bo = Player("ann"), Player("bo")
     ann.do("feed mother")
     for number in range(1, MAX_GIFTS + 1):
-        ann.do("divide mother pinch 1", f"give pinch to bo {'🍞' * 100}")
-        bo.do(f"take {number} pinch", "blend pinch into mother")
+        pass_a_pinch("mother", ann, bo, NOTE)
         if number % 100 == 0:
             ann.do("feed mother")
     for jar in "abcdefg":
@@ -41,10 +41,9 @@ def compare_long_and_short_histories(ann, bo):
     cy, di = Player("cy"), Player("di")
     for player in [ann, cy, di]:
         player.do("sail marabel")
-    for player, family, givers in [(cy, "cy", [ann, bo]), (di, "di", [ann, ann])]:
+    for player, givers in [(cy, [ann, bo]), (di, [ann, ann])]:
         for giver in givers * 40:
-            giver.do("divide mother pinch 1")
-            player.do(f"take {giver.give('pinch', family)} pinch", "blend pinch into mother")
+            pass_a_pinch("mother", giver, player)
 
     def times(player):
         player.do("divide mother spare")
@@ -60,8 +59,7 @@ def compare_long_and_short_histories(ann, bo):
 
 def crowd_the_quay():
     players = [Player(f"family-{i}") for i in range(CROWD)]
-    left = players[0].do("divide mother prize", "leave prize")
-    number = left.split()[-1].rstrip(".")
+    number = gift_number(players[0].do("divide mother prize", "leave prize"))
     with ThreadPoolExecutor(CROWD) as pool:
         replies = list(pool.map(lambda player: player.send(f"take {number}"), players))
     assert sum(not reply.startswith("!") for reply in replies) == 1

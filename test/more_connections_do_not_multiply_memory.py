@@ -1,8 +1,8 @@
 #!/usr/bin/env python3
 # Two of the largest households open all the connections that they may. That mustn't multiply the
 # memory that they take, so even with 64 MB a bystander can play.
-from hogs import fill, play_beside, stop_reading
-from players import Player, Server
+from helpers.hogs import fill, play_beside, stop_reading
+from helpers.players import Player, Server
 
 with Server(memory="64M"):
     ann, pair = Player("ann"), [Player("bo"), Player("cy")]

@@ -4,17 +4,11 @@ import time
 from concurrent.futures import ThreadPoolExecutor, wait
 from contextlib import suppress
 
-from players import PORT
+from helpers.players import PORT, pass_a_pinch
 
 NOTE = "🍞" * 100
 JARS = [f"jar-{i}".ljust(16, "x") for i in range(7)]
 LARGE_GIFTS = 39  # With eight parcels and the small gifts, that's nearly 50,000 ancestors.
-
-
-def pass_a_pinch(jar, giver, receiver):
-    giver.do(f"divide {jar} pinch 1")
-    number = giver.give("pinch", receiver.family, NOTE)
-    receiver.do(f"take {number} pinch", "blend pinch into mother")
 
 
 # Each of two households collects 1,000 gifts with the longest notes, and ends with eight jars and
@@ -27,10 +21,10 @@ def fill(pair):
         for giver, receiver in both_ways:
             if count % 100 == 99:
                 giver.do("feed plain")
-            pass_a_pinch("plain", giver, receiver)
+            pass_a_pinch("plain", giver, receiver, NOTE)
     for _ in range(LARGE_GIFTS):
         for giver, receiver in both_ways:
-            pass_a_pinch("mother", giver, receiver)
+            pass_a_pinch("mother", giver, receiver, NOTE)
 
     for giver, receiver in both_ways:
         giver.do("toss plain")
