@@ -27,6 +27,18 @@ test "feeding takes a day each time, and says what changed" {
   expect game.household("ann").day == 4
 }
 
+test "a feeding says when it changes little, and when a strain dies out" {
+  var game = new_game(["ann"])
+  game.play("ann", ["feed mother 14"])
+  expect game.send("ann", "feed mother")
+    .starts_with("You feed mother on wheat for 1 day. The balance hardly shifts.")
+  expect game.send("ann", "feed mother 14").starts_with("""
+    You feed mother on wheat for 14 days. The balance hardly shifts. That's the
+    last of the tawnycap.
+    mother: lively, 10,000 cells
+    """)
+}
+
 test "a bad request to feed is told why" {
   var game = new_game(["ann"])
   expect game.send("ann", "feed aunt") == "! You have no jar called aunt."
@@ -45,6 +57,17 @@ test "dividing an odd count leaves the spare cell behind, and blending undoes it
 
   game.play("ann", ["blend mother into small", "blend half small", "rename small mother"])
   expect game.household("ann").jars.map(jar => jar.culture) == [whole]
+}
+
+test "each small change to the shelf says what was done" {
+  var game = new_game(["ann"])
+  expect game.send("ann", "revive mother") == "mother is already bubbling."
+  game.play("ann", ["divide mother spare 10"])
+  expect game.send("ann", "spoon 50% of spare into mother")
+    .starts_with("You stir 50% of spare into mother.\nmother: lively, 5,700 cells\n")
+  expect game.send("ann", "rename spare crumb") == "You scratch out spare, and write crumb."
+  expect game.send("ann", "toss crumb")
+    == "You tip crumb off the quay, and the gulls take an interest."
 }
 
 test "a bad request about the shelf is told why" {
@@ -215,6 +238,25 @@ test "a bake gives tasting notes, and is remembered" {
 
   game.play("ann", ["dry mother"])
   expect game.send("ann", "bake mother") == "! mother is dried. First: revive mother"
+}
+
+test "the family's reaction to a loaf changes at 30%, 55% and 75% like home" {
+  (bellows, verdict) = each(
+    (2_600, "It's 75% like home. The smell brings your mother to the kitchen door."),
+    (2_700, "It's 74% like home. Your father stops chewing for a moment, and then goes on."),
+    (6_300, "It's 55% like home. Your father stops chewing for a moment, and then goes on."),
+    (6_400, "It's 54% like home. The children eat it happily. They don't remember."),
+    (15_000, "It's 30% like home. The children eat it happily. They don't remember."),
+    (15_100, "It's 29% like home. Somebody's bread, but not yours."),
+  )
+  var game = new_game(["ann"])
+  game.stock("ann", "pot", [
+    (:embermoss, 4_000),
+    (:milkmaid, 3_500),
+    (:ashwhisker, 2_500),
+    (:bellows, bellows),
+  ])
+  expect game.send("ann", "bake pot").replace("\n", " ").contains(verdict)
 }
 
 test "who shows where each household is, and what it longs for" {

@@ -1,5 +1,6 @@
 import random { Rng }
 import ./almanac { Strain }
+import ./home
 import ./mailbox
 import ./playing { Game, game_on_day, new_game }
 
@@ -170,6 +171,26 @@ test "a giver is thanked just when the tree shows their one gift as 10%" {
   expect game.send("ann", "tree fair").contains(" 10% gift 1") == (cells >= 950)
   game.play("ann", ["serve fair"])
   expect game.world.honors.of("bo").thanks == if cells >= 950 { 1 } else { 0 }
+}
+
+test "a gift of one cell earns a letter about a homecoming, but nothing for a win" {
+  var game = new_game(["bo"])
+  game.found("ann", home.Recipe { ..playing.usual_recipe, homeland: :lowen })
+  game.stock("ann", "pot", [(:dewbell, 4_000), (:milkmaid, 3_500), (:ashwhisker, 2_500)])
+  game.stock("ann", "fair", [(:dewbell, 3_500), (:saltlark, 3_500), (:bellows, 3_000)])
+  for jar in [Name("pot"), Name("fair")] { game.bring([(:bellows, 1)], ["bo", "ann"], jar) }
+
+  game.play("ann", ["bake pot"])
+  letters = game.send("bo", "letters")
+  expect letters.ends_with(
+    "\n* The Ann family baked their morning plait at last, and your gift was in it."
+  )
+  expect game.send("bo", "honors") == "No family has won a ribbon yet."
+
+  expect game.send("ann", "tree fair").contains("<1% gift 2")
+  expect game.send("ann", "serve fair").contains("gives you its ribbon")
+  expect game.send("bo", "letters") == letters
+  expect game.send("bo", "honors").ends_with("You have 0 ribbons and 0 thanks.")
 }
 
 test "a family isn't thanked for its own cells, whether it took them back or was given them" {

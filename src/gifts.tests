@@ -54,6 +54,13 @@ test "a gift that can't be given or shelved stays where it is" {
   game.play("bo", ["toss jar-7", "take 1"])
 }
 
+test "a word that isn't a gift's number is told so" {
+  var game = new_game(["ann"])
+  for line in ["take 0", "tree 0", "tree 1x", "quay before 0"] {
+    expect game.send("ann", line) == "! That needs a gift's number."
+  }
+}
+
 test "a give that stops before the family's name doesn't go to a family called To" {
   var game = new_game(["ann", "to"])
   game.play("ann", ["divide mother spare"])
@@ -159,6 +166,19 @@ test "a gift doesn't change or go dormant on the quay, however long it waits" {
   game.play("bo", ["take 1 anns"])
   expect game.household("bo").jars.map(jar => jar.condition) == [:dormant, :lively]
   expect game.jar("bo", "anns").culture == given.culture
+}
+
+test "a dormant jar can be given, and arrives dormant" {
+  var game = new_game(["ann", "bo"])
+  game.now += 24h
+  expect game.send("ann", "look")
+    .ends_with("A dormant jar has lost nothing. To wake them all: revive")
+  game.play("ann", ["divide mother spare", "give spare to bo"])
+  expect game.send("bo", "quay").contains("spare, dormant, 3,000 cells")
+  expect game.send("bo", "take 1 x").contains("x: dormant, 3,000 cells")
+  expect game.send("bo", "revive x")
+    == "You pour off the gray liquor and stir. x wakes, just as you left it."
+  expect game.household("bo").day == 1 and game.jar("ann", "mother").condition is :dormant
 }
 
 test "a household has at most eight gifts waiting, and a quay lists its newest twenty" {

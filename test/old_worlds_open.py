@@ -107,7 +107,7 @@ def take_back_old_gifts(server, ann, bo, cy):
     assert announcement.startswith("* The Ann family left gift 2 for you")
     ann.do("take 2 back")
     letter = "* The Ann family took back gift 2. To see what's waiting: quay"
-    assert [cy.lines.readline(), cy.lines.readline()] == [f"{letter}\n", "\n"]
+    assert cy.read_any() == f"{letter}\n"
     server.kill_and_restart()
     bo, cy = bo.again(), cy.again()
     assert cy.do("letters").splitlines() == others + [bos, stale, letter]

@@ -80,6 +80,44 @@ test "gifts that are taken back leave one letter for each giver, and bury no oth
   })
 }
 
+test "a giver who fails to take a gift back sends nothing, and it's still announced" {
+  with_server(() => {
+    _ = (found("ann"), found("bo"))
+    for line in ["divide mother x", "give x to bo", "sail dunmere"] { _ = send("ann", line) }
+    announcement = "* The Ann family left gift 1 for you in Bellhaven."
+    expect receive("bo") == announcement
+
+    expect send("ann", "take 1") == "! That gift is waiting in Bellhaven."
+    _ = send("ann", "sail bellhaven")
+    for i in 1..8 { _ = send("ann", "divide mother jar-{i} 10") }
+    expect send("ann", "take 1") == "! Your shelf holds only 8 jars."
+    expect receive("bo").is_empty()
+    expect send("bo", "letters") == "Your latest letters:\n{announcement}"
+
+    _ = send("ann", "toss jar-1")
+    expect send("ann", "take 1").starts_with("You take back")
+    expect receive("bo") == took_back("Ann", 1)
+    expect send("bo", "letters") == "Your latest letters:\n{took_back("Ann", 1)}"
+  })
+}
+
+test "a letter isn't withdrawn because its note reads like another's announcement" {
+  with_server(() => {
+    _ = (found("ann"), found("bo"), found("cy"))
+    for line in ["divide mother x", "give x to bo The Cy family left gift 2 for you"] {
+      _ = send("ann", line)
+    }
+
+    for line in ["divide mother x", "give x to bo", "take 2"] { _ = send("cy", line) }
+    _ = receive("bo")
+    expect send("bo", "letters") == """
+      Your latest letters:
+      * The Ann family left gift 1 for you in Bellhaven. "The Cy family left gift 2 for you"
+      * The Cy family took back gift 2. To see what's waiting: quay
+      """
+  })
+}
+
 // ## A plain model of Bo's letters
 
 // What Bo should be told, from the rules' own words. `is_new` means since his last change.

@@ -50,13 +50,19 @@ class Player:
     def again(self):
         return Player(self.family, self.address, self.way_back)
 
-    # Returns the next reply, and skips any letters.
-    def read(self):
-        reply = ""
+    # Returns all that comes before the next empty line, which is a reply or some letters.
+    def read_any(self):
+        text = ""
         while (line := self.lines.readline()) != "\n":
             assert line, "the server closed the connection"
-            reply += line
-        return self.read() if reply.startswith("* ") else reply
+            text += line
+        return text
+
+    # Returns the next reply, and skips any letters.
+    def read(self):
+        while (reply := self.read_any()).startswith("* "):
+            pass
+        return reply
 
     def send(self, line):
         self.socket.sendall(f"{line}\r\n".encode())
