@@ -4,13 +4,13 @@ import ./feast
 import ./flavor { Quality }
 import ./honors { Standing }
 import ./household { Household }
+import ./jar { Jar }
 import ./layout { columns, row }
 import ./names { Name, capitalized, the_family }
 import ./refusal { Refusal }
 import ./tasting
-import ./tree
+import ./thanks
 import ./world { World }
-import ./jar { Jar }
 
 pub fn listing(standing: Standing) -> Text {
   qualities = Quality.all.map(quality => "{quality.name}")
@@ -80,7 +80,7 @@ pub spec fn has_judged(
       }
     }
     and every giver: Name {
-      is_thanked = is_win and tree.is_main_giver(before.quays, jar, giver)
+      is_thanked = is_win and thanks.is_main_giver(before.quays, jar, giver)
       world.honors.of(giver).thanks
         == before.honors.of(giver).thanks + if is_thanked { 1 } else { 0 }
     }
@@ -90,12 +90,12 @@ fn thank_givers(edit world: World, jar: Jar, news: Str, now: Moment) {
   claim world.honors.keeps_all_of(old world.honors)
   claim every giver: Name {
     (standing, earlier) = (world.honors.of(giver), (old world).honors.of(giver))
-    is_thanked = tree.is_main_giver(world.quays, jar, giver)
+    is_thanked = thanks.is_main_giver(world.quays, jar, giver)
     identical(standing.ribbons, earlier.ribbons)
       and standing.thanks == earlier.thanks + if is_thanked { 1 } else { 0 }
   }
 
-  givers = tree.main_givers(world.quays, jar)
+  givers = thanks.main_givers(world.quays, jar)
   for giver in givers {
     invariant every other: Name {
       (standing, earlier) = (world.honors.of(other), (old world).honors.of(other))

@@ -1,12 +1,12 @@
 // One jar of starter.
 import server/store
 import ./almanac { Port, Strain }
+import ./branch { Branch }
 import ./culture { Culture, Portion }
 import ./descent { Ancestor, Descent }
 import ./names { Name }
 import ./quay { GiftNumber }
 import ./refusal { Refusal }
-import ./tree
 import ./voyage { Voyage }
 
 // Only a lively jar can be fed, blended, dried or baked with. The others keep indefinitely.
@@ -31,11 +31,13 @@ pub fn Jar.as_gift(self, number: GiftNumber) -> Jar {
   Jar { ..self, descent: descent.wholly_from(:gift(number)) }
 }
 
+pub fn Jar.main_branches(self) -> List<Branch> { branch.main_branches(@descent, @culture) }
+
 // Returns the jar without the ancestors of which nothing is left, which its tree doesn't show.
 pub fn Jar.pruned(self) -> Jar {
   claim result.name == @name and result.culture == @culture and result.condition == @condition
   claim result.descent.sources == @descent.sources.filter(it => it.lives_on_in(@culture))
-  claim result.descent.sources.size == tree.main_branch_count(self)
+  claim result.descent.sources.size == @main_branches().size
 
   Jar { ..self, descent: @descent.living_in(@culture) }
 }

@@ -7,7 +7,6 @@ import ./jar { Jar }
 import ./ledger { Label, Ledger }
 import ./names { Name, Note }
 import ./refusal { Refusal }
-import ./tree
 
 pub const max_waiting = 8   // The most parcels that one household may have waiting.
 const max_received = 1_000  // This bounds the number of ancestors that a jar has to list.
@@ -151,8 +150,8 @@ pub fn Quays.leave(
   // It costs its giver exactly the main branches of the jar's tree.
   claim if succeeds and (old household).labeled(jar_name) is some(jar) {
     @ledger.tally(giver).ancestors_given
-        == (old @ledger).tally(giver).ancestors_given + tree.main_branch_count(jar)
-      and @parcels.row(result)?.jar.descent.sources.size == some(tree.main_branch_count(jar))
+        == (old @ledger).tally(giver).ancestors_given + jar.main_branches().size
+      and @parcels.row(result)?.jar.descent.sources.size == some(jar.main_branches().size)
   }
 
   // With this parcel, the giver's ancestors are still within the limit.
