@@ -53,7 +53,7 @@ pub fn give(
   number = world.quays.leave(edit household, family, jar, receiver, note)
   if receiver is some(name) {
     news = "{announcement(family, number)} in {capitalized(household.port.name)}."
-    world.write_to(name, "{news}{quoted(note)}", now)
+    world.write_to(name, "{news}{names.quoted(note)}", now)
   }
 
   reply = "You leave {jar} on the quay for {addressee(receiver)}, as gift {number}."
@@ -108,7 +108,7 @@ pub fn collect(
       "{capitalized(the_family(family))} collected your gift {number}.",
       now,
     )
-    "You unwrap a jar from {the_family(parcel.giver)}.{quoted(parcel.note)}"
+    "You unwrap a jar from {the_family(parcel.giver)}.{names.quoted(parcel.note)}"
   }
 
   "{story}\n{kitchen.census(household.jar(name))}"
@@ -198,14 +198,8 @@ fn entry(number: GiftNumber, parcel: Parcel) -> Text {
   text.add(
     "\n     {jar.name}, {jar.condition.name}, {kitchen.cells(jar.culture)}: {kitchen.summary(jar.culture)}"
   )
-  if not parcel.note.is_empty() { text.add("\n    {quoted(parcel.note)}") }
+  if not parcel.note.is_empty() { text.add("\n    {names.quoted(parcel.note)}") }
   text
 }
 
 fn addressee(receiver: Name?) -> Text { the_family(receiver else return "anyone") }
-
-// Returns the note in quotes after a space, or nothing if it's empty. Don't wrap it, or its giver
-// could begin a line that passes for a letter or a refusal.
-pub fn quoted(note: Note) -> Text {
-  if note.is_empty() { "" } else { " \"{note}\"" }
-}

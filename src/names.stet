@@ -24,6 +24,12 @@ pub fn capitalized(text: Str) -> Text {
 // Returns "the Okafor family" for "okafor".
 pub fn the_family(name: Name) -> Text { "the {capitalized(name)} family" }
 
+// Returns the note in quotes after a space, or nothing if it's empty. Don't wrap it, or its giver
+// could begin a line that passes for a letter or a refusal.
+pub fn quoted(note: Note) -> Text {
+  if note.is_empty() { "" } else { " \"{note}\"" }
+}
+
 expect Name.of("o-neil2") is not none
 expect ["", "2nd", "Ann", "a b", "é", "a\rb", "seventeen-letters"].all(it => Name.of(it) is none)
 expect the_family("okafor") == "the Okafor family"

@@ -85,8 +85,8 @@ fn Game.answer(self, edit draft: World, family: Name, line: Str) -> Text {
 fn whole_text(world: World, take part: queries.Reply) -> Text {
   var text = copy part.text
   while part.rest is some(rest) {
-    part = rest.draw_part(world)
-    text.add(part.text)
+    part = queries.draw_part(world, rest)
+    text.add("\n{part.text}")
   }
 
   text

@@ -11,8 +11,8 @@ import ./tasting
 import ./tree
 import ./world { World }
 
-// If there's a `rest`, then `text` is only the next part of the reply.
-pub data Reply { text: Text, rest: tree.Undrawn? = none }
+// If there's a `rest`, then `text` is only the next few lines of a large tree.
+pub data Reply { text: Text, rest: tree.Drawing? = none }
 
 pub fn run(world: World, family: Name, query: Query, now: Moment) -> Reply {
   household = world.household(family, now)
@@ -22,8 +22,8 @@ pub fn run(world: World, family: Name, query: Query, now: Moment) -> Reply {
     :strains => guide.strains()
     :home => tasting.memory(household)
     :quay(before) => gifts.listing(world, family, household, before)
-    :tree_of_jar(name) => return tree.of_jar(world, household.jar(name))
-    :tree_of_gift(number) => return tree.of_gift(world, number)
+    :tree_of_jar(name) => return draw_part(world, tree.of_jar(household.jar(name)))
+    :tree_of_gift(number) => return draw_part(world, tree.of_gift(world.quays, number))
     :letters => {
       letters = world.mailbox(family).latest
       if letters.is_empty() {
@@ -42,4 +42,9 @@ pub fn run(world: World, family: Name, query: Query, now: Moment) -> Reply {
   }
 
   Reply { text }
+}
+
+pub fn draw_part(world: World, drawing: tree.Drawing) -> Reply {
+  (text, rest) = drawing.next_part(world.quays)
+  Reply { text, rest }
 }

@@ -110,12 +110,13 @@ fn serve_line(edit connection: listener.Connection, family: Name, line: Str) -> 
 // Each part is drawn only once the last has been sent.
 fn reply_in_parts(edit connection: listener.Connection, take part: Reply) {
   while part.rest is some(rest) {
+    part.text.add("\n")
     connection.send(part.text)
     connection.flush()
     part = in_turn("queries", max_queries, () => {
-      store.read_state(database.state(), world => rest.draw_part(world))
+      store.read_state(database.state(), world => queries.draw_part(world, rest))
     }) catch failure {
-      Reply { text: "\n{report_unread(failure)}" }
+      Reply { text: report_unread(failure) }
     }
   }
 

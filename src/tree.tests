@@ -123,11 +123,11 @@ test "a tree is drawn sixty main branches at a time, and its parts join up" {
   gifts = each(59, 60, 119, 120)
   for _ in 0..gifts { game.pass_a_pinch("ann", "bo", "🍞".repeat(100)) }
 
-  var part = of_jar(game.world, game.jar("bo", "mother"))
-  var sizes: List<Int> = [part.text.count("% ")]
-  while part.rest is some(rest) {
-    part = rest.draw_part(game.world)
-    sizes.push(part.text.count("% "))
+  var left: Drawing? = of_jar(game.jar("bo", "mother")), sizes = List<Int>()
+  while left is some(drawing) {
+    (text, rest) = drawing.next_part(game.world.quays)
+    sizes.push(text.count("% "))
+    left = rest
   }
 
   expect sizes == List.filled(gifts + 1, 0).chunks(60).map(chunk => chunk.size)
