@@ -198,7 +198,10 @@ pub fn run(
     :bake(name) => {
       bake = household.bake(name)
       jar = household.jar(name)
-      if bake.is_homecoming { gifts.thank_givers(edit world, family, household, jar, now) }
+      if bake.is_homecoming {
+        gifts.announce_homecoming(edit world, family, household, jar, now)
+      }
+
       tasting.notes(household, jar, bake)
     }
     :serve(name) => feasting.serve(edit world, edit household, family, name, now)

@@ -6,7 +6,8 @@ import ./honors { Standing }
 import ./household { Household }
 import ./jar { Jar }
 import ./layout { columns, row }
-import ./names { Name, capitalized, the_family }
+import ./mailbox { News }
+import ./names { Name, capitalized }
 import ./refusal { Refusal }
 import ./tasting
 import ./thanks
@@ -50,8 +51,7 @@ pub fn serve(
   serving = household.serve(name)
   if serving.wins() {
     world.honors.award(family, port, household.day)
-    win = "{capitalized(the_family(family))} won {capitalized(port.name)}'s ribbon"
-    thank_givers(edit world, serving.jar, "{win}, and your gift was in it.", now)
+    thank_givers(edit world, serving.jar, :ribbon_won(family, port), now)
   }
 
   tasting.feast_notes(household, serving)
@@ -86,7 +86,7 @@ pub spec fn has_judged(
     }
 }
 
-fn thank_givers(edit world: World, jar: Jar, news: Str, now: Moment) {
+fn thank_givers(edit world: World, jar: Jar, news: News, now: Moment) {
   claim world.honors.keeps_all_of(old world.honors)
   claim every giver: Name {
     (standing, earlier) = (world.honors.of(giver), (old world).honors.of(giver))

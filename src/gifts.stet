@@ -4,7 +4,8 @@ import ./household { Household }
 import ./jar { Jar }
 import ./kitchen
 import ./ledger { LabelIndexes }
-import ./names { Name, Note, capitalized, the_family }
+import ./mailbox { News }
+import ./names { Name, Note, capitalized, quoted, the_family }
 import ./quay { GiftNumber, Parcel, Quays }
 import ./refusal { Refusal }
 import ./world { World }
@@ -52,8 +53,7 @@ pub fn give(
 
   number = world.quays.leave(edit household, family, jar, receiver, note)
   if receiver is some(name) {
-    news = "{announcement(family, number)} in {capitalized(household.port.name)}."
-    world.write_to(name, "{news}{names.quoted(note)}", now)
+    world.write_to(name, :gift_left(family, number, household.port, note), now)
   }
 
   reply = "You leave {jar} on the quay for {addressee(receiver)}, as gift {number}."
@@ -99,33 +99,18 @@ pub fn collect(
   name = chosen_name else Name.of("gift-{number}") else fail Refusal.no_such_parcel(number)
   parcel = world.quays.collect(edit household, family, number, name)
   story = if parcel.giver == family {
-    if parcel.receiver is some(receiver) { retract(edit world, family, number, receiver, now) }
+    if parcel.receiver is some(receiver) {
+      world.write_to(receiver, :gift_taken_back(family, number), now)
+    }
+
     "You take back your own gift."
   } else {
     world.wishes.grant(family, parcel.jar.culture)
-    world.write_to(
-      parcel.giver,
-      "{capitalized(the_family(family))} collected your gift {number}.",
-      now,
-    )
-    "You unwrap a jar from {the_family(parcel.giver)}.{names.quoted(parcel.note)}"
+    world.write_to(parcel.giver, :gift_collected(family, number), now)
+    "You unwrap a jar from {the_family(parcel.giver)}.{quoted(parcel.note)}"
   }
 
   "{story}\n{kitchen.census(household.jar(name))}"
-}
-
-// How the letter about a new gift begins. Saved letters are found by these words, so keep them.
-fn announcement(giver: Name, number: GiftNumber) -> Text {
-  "{capitalized(the_family(giver))} left gift {number} for you"
-}
-
-// Tells a family that a gift was taken back. A giver has only one such letter in a mailbox, so that
-// it can't bury the others.
-fn retract(edit world: World, giver: Name, number: GiftNumber, receiver: Name, now: Moment) {
-  opening = "{capitalized(the_family(giver))} took back gift"
-  world.withdraw_letters(receiver, announcement(giver, number))
-  world.withdraw_letters(receiver, opening)
-  world.write_to(receiver, "{opening} {number}. To see what's waiting: quay", now)
 }
 
 // Whether `jar` is the name that a collected gift gets.
@@ -133,8 +118,15 @@ pub spec fn is_shelved_as(jar: Name, number: GiftNumber, chosen_name: Name?) -> 
   if chosen_name is some(chosen) { jar == chosen } else { jar == "gift-{number}" }
 }
 
-// Tells each family whose gift is in the jar that baked a household's loaf from home.
-pub fn thank_givers(edit world: World, family: Name, household: Household, jar: Jar, now: Moment) {
+// Writes to each family whose gift is in the jar that baked a household's loaf from home, however
+// little of it is left. Only a win at a feast earns thanks.
+pub fn announce_homecoming(
+  edit world: World,
+  family: Name,
+  household: Household,
+  jar: Jar,
+  now: Moment,
+) {
   var givers = Set<Name>()
   for source in jar.descent.sources {
     if source.ancestor is :gift(number) and source.lives_on_in(jar.culture) {
@@ -142,8 +134,7 @@ pub fn thank_givers(edit world: World, family: Name, household: Household, jar: 
     }
   }
 
-  loaf = household.recipe.homeland.loaf
-  news = "{capitalized(the_family(family))} baked their {loaf} at last, and your gift was in it."
+  news = News.homecoming(family, household.recipe.homeland)
   for giver in givers { world.write_to(giver, news, now) }
 }
 
@@ -198,7 +189,7 @@ fn entry(number: GiftNumber, parcel: Parcel) -> Text {
   text.add(
     "\n     {jar.name}, {jar.condition.name}, {kitchen.cells(jar.culture)}: {kitchen.summary(jar.culture)}"
   )
-  if not parcel.note.is_empty() { text.add("\n    {names.quoted(parcel.note)}") }
+  if not parcel.note.is_empty() { text.add("\n    {quoted(parcel.note)}") }
   text
 }
 

@@ -280,17 +280,17 @@ test "a family can find every gift that it may collect, once, and no other" (see
   }
 }
 
-test "a giver isn't thanked for a jar that has none of their gift's cells" {
+test "a giver isn't told of a homecoming with a jar that has none of their gift's cells" {
   var game = new_game(["ann"])
   game.found("bo", Recipe { ..playing.usual_recipe, homeland: :orsa })
   game.play("bo", ["divide mother pinch 1", "give pinch to ann"])
 
   // Bo's strains are all new to Ann's jar, and too rare there to get into a small spoonful.
   game.play("ann", ["take 1", "blend gift-1 into mother", "divide mother spoonful 1"])
-  for (name, is_thanked) in [("spoonful", false), ("mother", true)] {
+  for (name, is_told) in [("spoonful", false), ("mother", true)] {
     (household, jar) = (game.household("ann"), game.jar("ann", Name(name)))
-    thank_givers(edit game.world, "ann", household, jar, game.now)
-    expect game.send("bo", "letters").contains("your gift was in it") == is_thanked
+    announce_homecoming(edit game.world, "ann", household, jar, game.now)
+    expect game.send("bo", "letters").contains("your gift was in it") == is_told
   }
 }
 

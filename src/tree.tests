@@ -52,7 +52,7 @@ test "a gift leaves the tree when its strains die out" {
     """
 }
 
-test "a fading gift is in the tree for as long as its giver would be thanked for it" {
+test "a fading gift is in the tree for as long as its giver would hear of a homecoming" {
   var game = new_game(["ann", "bo"])
   game.play("ann", ["feed mother 14", "divide mother wild 1", "give wild to bo"])
 
@@ -61,7 +61,7 @@ test "a fading gift is in the tree for as long as its giver would be thanked for
   for _ in 0..30 {
     game.play("bo", ["feed mother"])
     var baked = copy game
-    gifts.thank_givers(
+    gifts.announce_homecoming(
       edit baked.world,
       "bo",
       game.household("bo"),

@@ -5,7 +5,7 @@ import ./almanac { Strain }
 import ./honors { Honors }
 import ./household { Household }
 import ./jar { Jar }
-import ./mailbox { Mailbox }
+import ./mailbox { Mailbox, News }
 import ./names { Name }
 import ./quay { Quays, max_ancestors_given }
 import ./refusal { Refusal }
@@ -134,14 +134,8 @@ pub fn World.save(edit self, family: Name, take household: Household) {
 
 pub fn World.mailbox(self, family: Name) -> Mailbox { @mailboxes.get(family) else Mailbox {} }
 
-pub fn World.write_to(edit self, family: Name, text: Str, now: Moment) {
+pub fn World.write_to(edit self, family: Name, news: News, now: Moment) {
   var mailbox = @mailbox(family)
-  mailbox.add(text, now)
-  @mailboxes.put(family, mailbox)
-}
-
-pub fn World.withdraw_letters(edit self, family: Name, opening: Str) {
-  var mailbox = @mailbox(family)
-  mailbox.withdraw(opening)
+  mailbox.receive(news, now)
   @mailboxes.put(family, mailbox)
 }
