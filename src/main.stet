@@ -6,22 +6,16 @@ import net
 import system
 import tasks
 import server/listener
-import server/rules
 import server/saved_state
 import server/saved_state_disk
-import server/store
 import ./commands
+import ./old_worlds/upgrade
 import ./talk
 import ./world { database }
 
-// Once its old gifts are tagged and in the ledger, the world changes only by a player's command, or
-// by a household's being founded.
-claim never uses saved_state.Database.change except [
-  talk.answer_player,
-  talk.found,
-  tag_old_gifts,
-  complete_ledger,
-]
+// Once it's been upgraded, the world changes only by a player's command, or by a household's being
+// founded.
+claim never uses saved_state.Database.change except [talk.answer_player, talk.found, upgrade.run]
 
 claim never uses world.World.save except [commands.run]
 
@@ -36,28 +30,8 @@ fn main() {
   folder: Path = options.data?.path() else "data"
   with saved_state.Store = saved_state_disk.open_in(database, folder, saved_state.Options {}) {
     database.upkeep().run(() => {
-      tag_old_gifts()
-      complete_ledger()
+      upgrade.run()
       listen(options.listen)
-    })
-  }
-}
-
-// An ordinary start writes nothing here, so it works on a full disk.
-fn tag_old_gifts() {
-  loop {
-    numbers = store.read_state(database.state(), world => world.quays.untagged_gifts(500))
-    if numbers.is_empty() { return }
-    database.change(rules.no_caller(), (world, _) => world.quays.add_tags(numbers))
-  }
-}
-
-// Only an old world's first start writes here. The ledger is small, so it may use the reserve.
-fn complete_ledger() {
-  while not database.state().quays.is_ledger_complete() {
-    database.change(rules.no_caller(), (world, tx) => {
-      tx.allow_when_full()
-      world.quays.extend_ledger(500)
     })
   }
 }

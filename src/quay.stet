@@ -1,5 +1,7 @@
 // The jars that households have left on the quays as gifts. They keep there, unchanged.
 // Once one is collected, its record is kept for the family trees.
+part old_worlds/quay_upgrade
+
 import server/store
 import ./almanac { Port, Strain }
 import ./household { Household }
@@ -40,7 +42,7 @@ pub type Quays {
   pub readonly ledger: Ledger = Ledger.new(),
 
   // The next gift's number is a table's only row, since a change to a plain field would wake every
-  // connection. Until there is one, it's `first_number`, where earlier builds kept their count.
+  // connection. Until there is one, it's `first_number`, which is 1 in a new world.
   counter: store.Table<Int, GiftNumber> = store.Table(),
   first_number: GiftNumber = 1,
 }
@@ -50,6 +52,9 @@ pub Quays is store.Tables { first_number as "next_number" }
 pub fn Quays.new() -> Quays { Quays {} }
 
 pub fn Quays.next_number(self) -> GiftNumber { @counter.get(0) else @first_number }
+
+// Whether every parcel and gift is in the ledger, as it always is once the server is listening.
+pub fn Quays.is_ledger_complete(self) -> Bool { @ledger.next_entry() == @next_number() }
 
 // How many ancestors are listed in all that a family has given, whether it's collected or waiting.
 pub spec fn Quays.ancestors_given_by(self, family: Name) -> Int {
@@ -288,37 +293,4 @@ pub fn Quays.gift(self, number: GiftNumber) -> Gift {
 
 pub fn Quays.tag(self, number: GiftNumber) -> Tag {
   @tags.get(number) else panic("every gift has a tag")
-}
-
-// Earlier builds saved no tags. This returns the first few of their gifts that still have none. It
-// relies on their being tagged in order, before another gift is collected.
-pub fn Quays.untagged_gifts(self, most: Int) -> List<GiftNumber> {
-  last_tagged = @tags.all().reversed().limit(1).keys().first()
-  @gifts.all().after(last_tagged).limit(most).keys()
-}
-
-pub fn Quays.add_tags(edit self, numbers: [GiftNumber]) {
-  claim identical(@parcels, old @parcels) and identical(@gifts, old @gifts)
-
-  claim every number: GiftNumber {
-    if (old @tags).row(number) is some(tag) { @tags.row(number) == some(tag) }
-  }
-
-  for number in numbers { @tags.insert(number, @gift(number).tag()) }
-}
-
-// Earlier builds kept no ledger. It has to be complete before another gift is left or collected.
-pub fn Quays.is_ledger_complete(self) -> Bool { @ledger.next_entry() == @next_number() }
-
-// Enters the first few parcels and gifts that the ledger lacks.
-pub fn Quays.extend_ledger(edit self, most: Size) {
-  if @is_ledger_complete() { return }
-  first = @ledger.next_entry()
-  waiting = @parcels.all().from(first).limit(most + 1).keys()
-  collected = @gifts.all().from(first).limit(most + 1).keys()
-  end = (waiting + collected).sorted().get(most) else @next_number()
-
-  for number in waiting.filter(it => it < end) { @ledger.add_parcel(number, @parcel(number)) }
-  for number in collected.filter(it => it < end) { @ledger.add_gift(@gift(number)) }
-  @ledger.advance_to(end)
 }
