@@ -5,6 +5,8 @@ import ./layout { columns, row }
 import ./names { capitalized }
 import ./voyage
 
+pub const farewell = "Fair winds."
+
 // Each command's form, and what it does.
 const commands: [(Str, Str); _] = [
   ("look [JAR]", "see your shelf, or what lives in one jar"),

@@ -9,13 +9,14 @@ import server/listener
 import server/saved_state
 import server/saved_state_disk
 import ./commands
+import ./door
 import ./old_worlds/upgrade
 import ./talk
 import ./world { database }
 
 // Once it's been upgraded, the world changes only by a player's command, or by a household's being
 // founded.
-claim never uses saved_state.Database.change except [talk.answer_player, talk.found, upgrade.run]
+claim never uses saved_state.Database.change except [talk.answer_player, door.found, upgrade.run]
 
 claim never uses world.World.save except [commands.run]
 

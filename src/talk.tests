@@ -1,6 +1,7 @@
 // These tests answer lines over a real store, on a fake disk that can run out of room.
 import random
 import system { FakeDisk, FakeEnv }
+import tasks
 import server/saved_state
 import server/saved_state_disk
 import ./playing
@@ -12,18 +13,18 @@ with Fs, Disk, FileInfo, FileControl = FakeDisk.new(), Env = FakeEnv {}
 const unsaved = "! That couldn't be saved, so it didn't happen."
 
 fn arrive(family: Name) {
-  _ = found(family, "key") catch _ { panic("{family} wasn't founded") }
+  _ = door.found(family, "key") catch _ { panic("{family} wasn't founded") }
 }
 
 fn send(family: Name, line: Str) -> Text {
   answer = answer_player(family, line) catch e {
     return match e {
-      Refusal(refusal) => report_refusal(refusal)
-      error.Error(failure) => report_unsaved(failure)
+      Refusal(refusal) => trouble.refused(refusal)
+      error.Error(failure) => trouble.unsaved(failure)
     }
   }
 
-  answer?.text else farewell
+  answer?.text else guide.farewell
 }
 
 test "a dormant starter can be revived when the disk has no room left" {
@@ -72,31 +73,6 @@ fn sleeping_jars(family: Name) -> List<Name> {
   jars.filter(jar => jar.condition is not :lively).map(jar => jar.name)
 }
 
-type Count = Int where 0 <= it <= 4
-
-// A lucky sync reports a failure, though its data did reach the disk.
-test "however the disk fails, a visitor whose household is saved has been told its key" (
-  failing_syncs: Count,
-  lucky_syncs: Count,
-  changes_before_power_loss: Count,
-  seed: u8,
-) {
-  var reply = ""
-  with saved_state.Store = saved_state_disk.open_in(database, "data") {
-    arrive("bo")
-    (Disk.failing_syncs, Disk.false_sync_failures) = (failing_syncs, lucky_syncs)
-    Disk.power_loss_after = changes_before_power_loss
-    reply = answer_visitor("new ann", 1).0 catch _ { "" }
-  }
-
-  (Disk.failing_syncs, Disk.false_sync_failures, Disk.power_loss_after) = (0, 0, -1)
-  Disk.restart(Int(seed))
-  with saved_state.Store = saved_state_disk.open_in(database, "data") {
-    world = database.state()
-    expect world.households.has("ann") == reply.words().any(word => world.is_key_of("ann", word))
-  }
-}
-
 test "a quay that can't be read isn't shown as empty, and the kitchen still works" {
   with saved_state.Store = saved_state_disk.open_in(database, "data") {
     arrive("ann")
@@ -134,10 +110,9 @@ test "whatever is played between power failures, the ledger agrees with a recoun
 
 // ## Waking the connections that wait for letters
 
-// A connection that's waiting for a line holds a watch like this, and runs whenever it's due.
+// A connection that's waiting for a line holds this watch, and runs whenever it's due.
 fn watch_mailbox(family: Name) -> saved_state.Watch {
-  received = database.state().mailbox(family).received
-  database.watch(world => world.mailbox(family).received > received)
+  Delivery { family, seen: database.state().mailbox(family).received }.watch()
 }
 
 test "leaving a gift wakes its receiver, and nobody else" {
