@@ -8,6 +8,7 @@ import tasks
 import server/listener
 import server/saved_state
 import server/saved_state_disk
+import ./answers
 import ./commands
 import ./door
 import ./old_worlds/upgrade
@@ -16,7 +17,7 @@ import ./world { database }
 
 // Once it's been upgraded, the world changes only by a player's command, or by a household's being
 // founded.
-claim never uses saved_state.Database.change except [talk.answer_player, door.found, upgrade.run]
+claim never uses saved_state.Database.change except [answers.change_world, door.found, upgrade.run]
 
 claim never uses world.World.save except [commands.run]
 

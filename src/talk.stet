@@ -1,30 +1,18 @@
-// Handles one connection. A change is confirmed only once it's on disk.
-import error
+// Handles one connection, from signing in to leaving.
 import net
 import server/listener
-import server/rules
 import server/slots
-import server/store
+import ./answers
 import ./commands
 import ./delivery { Delivery }
 import ./door
-import ./guide
-import ./household { Household }
 import ./names { Name }
-import ./protocol { Query }
-import ./queries { Reply }
-import ./refusal { Refusal }
+import ./queries
 import ./trouble
-import ./voyage { Weather }
 import ./wire
-import ./world { World, database }
+import ./world { World }
 
 const connections = slots.Limit { name: "connections", max_per_key: 8 }
-
-// How many lines are worked on at once. Each may hold a megabyte, and the rest wait with none. The
-// commands share their waits for the disk, so there are more of those.
-const max_queries = 4
-const max_commands = 32
 
 pub const options: listener.Options = listener.Options {
   idle_timeout: 5m,
@@ -69,42 +57,12 @@ fn play(edit connection: listener.Connection, family: Name, greeting: Str) {
     line = next_line(edit connection, edit letters)
 
     // A household's connections take turns, so only one can hold a reply that isn't being read.
-    is_staying = slots.run_when_free("family {family}", () => 1, forever, () => {
-      serve_line(edit connection, family, line)
-    })
+    presence = slots.run_when_free("family {family}", () => 1, forever, () => {
+      answers.answer(family, line, (part, is_last) => wire.reply(edit connection, part, is_last))
+    }) else return  // The task was canceled.
 
-    if is_staying != some(true) { return }
+    if presence is :leaving { return }
   }
-}
-
-// Returns false if the player is leaving.
-fn serve_line(edit connection: listener.Connection, family: Name, line: Str) -> Bool {
-  answer = answer_player(family, line) catch e {
-    match e {
-      Refusal(refusal) => Reply { text: trouble.refused(refusal) }
-      error.Error(failure) => Reply { text: trouble.unsaved(failure) }
-    }
-  }
-
-  is_staying = answer is not none
-  reply_in_parts(edit connection, answer else Reply { text: guide.farewell })
-  is_staying
-}
-
-// Each part is drawn only once the last has been sent.
-fn reply_in_parts(edit connection: listener.Connection, take part: Reply) {
-  while part.rest is some(rest) {
-    part.text.add("\n")
-    connection.send(part.text)
-    connection.flush()
-    part = in_turn("queries", max_queries, () => {
-      store.read_state(database.state(), world => queries.draw_part(world, rest))
-    }) catch failure {
-      Reply { text: trouble.unread(failure) }
-    }
-  }
-
-  wire.reply(edit connection, part.text)
 }
 
 // Waits for the player's next line, and meanwhile sends them each letter that comes.
@@ -115,46 +73,6 @@ fn next_line(edit connection: listener.Connection, edit letters: Delivery) -> Te
     next_letter = letters.watch() catch _ { fail listener.EndReason.aborted }
     if reader.read_until(edit connection, next_letter) is some(line) { return line }
   }
-}
-
-// Returns none if the player is leaving.
-fn answer_player(family: Name, line: Str) -> Reply? {
-  claim never uses Household.opens_with
-
-  match protocol.parse(line) {
-    :query(query) => answer_query(family, query)
-    :command(command) => {
-      weather = Weather.all[Random.below(Weather.all.size)]
-      text = in_turn(
-        "commands",
-        max_commands,
-        () => database.change(rules.no_caller(), (world, tx) => {
-          // The store keeps a small reserve of disk and memory, and it goes to waking jars.
-          if commands.wakes_a_jar(world, family, command, tx.now) { tx.allow_when_full() }
-          commands.run(edit world, family, command, tx.now, weather)
-        }),
-      )
-
-      Reply { text }
-    }
-    :quit => none
-  }
-}
-
-fn answer_query(family: Name, query: Query) -> Reply {
-  in_turn("queries", max_queries, () => {
-    now = Clock.now()
-    store.read_state(database.state(), world => queries.run(world, family, query, now))
-  }) catch error.Error(failure) {
-    Reply { text: trouble.unread(failure) }
-  }
-}
-
-// Waits until fewer than `at_once` of a queue's calls are running, and then does the work.
-fn in_turn<R, E>(queue: Str, at_once: Int, work: fn() -> R fails E | error.Error) -> R
-    fails E | error.Error {
-  slots.run_when_free(queue, () => at_once, forever, work)
-    else fail error.new(503, code: "canceled")
 }
 
 pub fn send_goodbye(socket: net.Conn, reason: listener.EndReason) {

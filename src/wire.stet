@@ -5,10 +5,10 @@ import server/saved_state
 pub const max_line_size = 1_024
 pub const time_to_finish_line = 5m
 
-// An empty line marks the end of each reply. It's flushed, since the next line may already be here
-// and wait for the disk.
-pub fn reply(edit connection: listener.Connection, take text: Text) {
-  text.add("\n\n")
+// Sends a reply, or some whole lines of one. An empty line marks its end. It's flushed, since the
+// next line may already be here and wait for the disk.
+pub fn reply(edit connection: listener.Connection, take text: Text, is_last: Bool = true) {
+  text.add(if is_last { "\n\n" } else { "\n" })
   connection.send(text)
   connection.flush()
 }

@@ -4,6 +4,8 @@ import system { FakeDisk, FakeEnv }
 import tasks
 import server/saved_state
 import server/saved_state_disk
+import ./delivery { Delivery }
+import ./door
 import ./playing
 import ./random_play { families }
 import ./recount
@@ -17,14 +19,9 @@ fn arrive(family: Name) {
 }
 
 fn send(family: Name, line: Str) -> Text {
-  answer = answer_player(family, line) catch e {
-    return match e {
-      Refusal(refusal) => trouble.refused(refusal)
-      error.Error(failure) => trouble.unsaved(failure)
-    }
-  }
-
-  answer?.text else guide.farewell
+  var parts = List<Text>()
+  _ = answer(family, line, (part, _) => parts.push(part))
+  parts.join("\n")
 }
 
 test "a dormant starter can be revived when the disk has no room left" {
@@ -84,6 +81,28 @@ test "a quay that can't be read isn't shown as empty, and the kitchen still work
   with saved_state.Store = edit opened {
     expect send("ann", "quay") == "! That couldn't be read. Try again soon."
     expect send("ann", "feed mother").starts_with("You feed mother")
+  }
+}
+
+test "a large tree that can't be read to its end says so on its last line" {
+  var tree = ""
+  with saved_state.Store = saved_state_disk.open_in(database, "data") {
+    for family in families { arrive(family) }
+    for number in 1..=70 {
+      for line in ["divide mother pinch 1", "give pinch to bo"] { _ = send("ann", line) }
+      for line in ["take {number} pinch", "blend pinch into mother"] { _ = send("bo", line) }
+    }
+
+    tree = send("bo", "tree mother")
+    expect playing.main_branches_in(tree).size == 71
+  }
+
+  var opened = saved_state_disk.open_in(database, "data")
+  opened.fail_reads("\u{46}")  // This byte is in the key of gift 70, which is in the second part.
+  with saved_state.Store = edit opened {
+    (first_part, last_line) = send("bo", "tree mother").cut_last('\n')
+    expect playing.main_branches_in(first_part).size == 60 and tree.starts_with(first_part)
+    expect last_line == some("! That couldn't be read. Try again soon.")
   }
 }
 
