@@ -11,7 +11,7 @@ pub data Branch { ancestor: Ancestor, parts: [Part; 10] }
 
 pub fn Branch.size(self) -> Int {
   // The claims about thanks are written with this function, so it needs a claim of its own.
-  claim result == @parts.sum()
+  claim result == Strain.all.sum(strain => @parts[Int(strain)])
 
   @parts.sum()
 }

@@ -88,18 +88,7 @@ pub fn run(
     }
   }
 
-  // A strain comes into a kitchen only as a gift, or with the flour of the port that it's in.
-  claim if succeeds and command is not :collect(..) {
-    every strain: Strain {
-      if world.shelf_has(family, strain) and not (old world).shelf_has(family, strain) {
-        command is :feed(..)
-          and (old world).households.row(family) is some(before)
-          and before.port.flour.carries(strain)
-      }
-    }
-  }
-
-  // The same for each jar: a strain in it was there before, or came from what the command put in.
+  // A strain in a jar was there before, or came from what the command put in.
   claim if succeeds {
     every jar: Name {
       every strain: Strain {
@@ -275,14 +264,7 @@ spec fn brings(world: World, family: Name, command: Command, jar: Name, strain: 
 }
 
 fn feed(edit household: Household, name: Name, days: FeedingDays) -> Text {
-  claim every strain: Strain {
-    if household.has(strain) {
-      (old household).has(strain) or (old household).port.flour.carries(strain)
-    }
-  }
-
-  claim household.gained_only_flour(old household, name)
-  claim household.differs_only_at(old household, name)
+  claim household.has_fed(old household, name)
 
   before = household.jar(name)
   for _ in 0..days { household.feed(name) }
@@ -291,7 +273,6 @@ fn feed(edit household: Household, name: Name, days: FeedingDays) -> Text {
 }
 
 fn dry(edit household: Household, name: Name) -> Text {
-  claim household.has_no_new_strain(old household)
   claim household.no_jar_gained_a_strain(old household)
   claim household.no_jar_lost_a_strain(old household)
   claim household.differs_only_at(old household, name)
@@ -306,7 +287,6 @@ fn dry(edit household: Household, name: Name) -> Text {
 }
 
 fn revive(edit household: Household, name: Name) -> Text {
-  claim household.has_no_new_strain(old household)
   claim household.no_jar_gained_a_strain(old household)
   claim succeeds == ((old household).labeled(name) is not none)
   claim if succeeds { household.has_revived(old household, name) }
@@ -321,7 +301,6 @@ fn revive(edit household: Household, name: Name) -> Text {
 }
 
 fn revive_dormant(edit household: Household) -> Text {
-  claim household.has_no_new_strain(old household)
   claim household.no_jar_gained_a_strain(old household)
   claim succeeds and every name: Name {
     household.labeled(name) == (old household).labeled(name).map(jar => jar.awake())
@@ -348,7 +327,6 @@ fn revive_dormant(edit household: Household) -> Text {
 }
 
 fn sail(edit household: Household, to: Port, weather: Weather) -> Text {
-  claim household.has_no_new_strain(old household)
   claim household.no_jar_gained_a_strain(old household)
   claim household.no_jar_lost_a_strain(old household)
 

@@ -38,7 +38,6 @@ pub fn serve(
   name: Name,
   now: Moment,
 ) -> Text {
-  claim household.has_no_new_strain(old household)
   claim household.no_jar_gained_a_strain(old household)
   claim household.differs_only_at(old household, name)
   claim if succeeds { has_judged(world, old world, family, old household, name) }

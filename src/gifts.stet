@@ -21,8 +21,7 @@ pub fn give(
   note: Note,
   now: Moment,
 ) -> Text {
-  claim household.has_no_new_strain(old household)
-  claim if succeeds { household.no_jar_gained_a_strain(old household) }
+  claim household.no_jar_gained_a_strain(old household)
   claim if succeeds { household.differs_only_at(old household, jar) }
   claim if succeeds {
     world.quays.keeps_cells(household, old world.quays, old household)

@@ -62,95 +62,12 @@ fn Household.check_room_for(self, name: Name) {
   if @jars.size >= shelf_size { fail Refusal.shelf_full(shelf_size) }
 }
 
-// The jar that has this name on it.
-pub spec fn Household.labeled(self, name: Name) -> Jar? {
-  if @jars.find_where(jar => jar.name == name) is some(at) { @jars[at] } else { none }
-}
-
-// How many cells of a strain there are in one jar. It's 0 if there's no such jar.
-pub spec fn Household.in_jar(self, name: Name, strain: Strain) -> Int {
-  if @labeled(name) is some(jar) { jar.culture.count(strain) } else { 0 }
-}
-
-// Whether this is `before`, with `portion` percent of each strain moved from one jar to another.
-// A cell that can't be shared stays behind, and every other jar is untouched.
-pub spec fn Household.has_moved(
-  self,
-  before: Household,
-  from: Name,
-  to: Name,
-  portion: Int,
-) -> Bool {
-  from != to
-    and every strain: Strain {
-      moved = before.in_jar(from, strain) * portion / 100
-      @in_jar(from, strain) == before.in_jar(from, strain) - moved
-        and @in_jar(to, strain) == before.in_jar(to, strain) + moved
-    }
-    and every other: Name {
-      if other != from and other != to { @labeled(other) == before.labeled(other) }
-    }
-}
-
-// How many cells of a strain there are on the whole shelf.
-pub spec fn Household.total(self, strain: Strain) -> Int {
-  @jars.sum(jar => jar.culture.count(strain))
-}
-
-pub spec fn Household.has(self, strain: Strain) -> Bool {
-  @jars.any(jar => jar.culture.has(strain))
-}
-
-pub spec fn Household.has_no_new_strain(self, before: Household) -> Bool {
-  every strain: Strain {
-    if @has(strain) { before.has(strain) }
-  }
-}
-
-pub spec fn Household.no_jar_gained_a_strain(self, before: Household) -> Bool {
-  every name: Name {
-    every strain: Strain {
-      if @in_jar(name, strain) > 0 { before.in_jar(name, strain) > 0 }
-    }
-  }
-}
-
-pub spec fn Household.no_jar_lost_a_strain(self, before: Household) -> Bool {
-  before.no_jar_gained_a_strain(self)
-}
-
-// Whether no jar gained a strain, except that the local flour brought its own to the jar that was
-// fed.
-pub spec fn Household.gained_only_flour(self, before: Household, fed: Name) -> Bool {
-  every name: Name {
-    every strain: Strain {
-      if @in_jar(name, strain) > 0 {
-        before.in_jar(name, strain) > 0 or (name == fed and before.port.flour.carries(strain))
-      }
-    }
-  }
-}
-
-// Whether every jar is as it was, apart from the one that has this name.
-pub spec fn Household.differs_only_at(self, before: Household, name: Name) -> Bool {
-  every other: Name {
-    if other != name { @labeled(other) == before.labeled(other) }
-  }
-}
-
 // ## The shelf
 
 pub fn Household.divide(edit self, name: Name, new_name: Name, portion: Portion) {
-  claim @has_no_new_strain(old self)
+  claim if succeeds { @has_moved(old self, name, new_name, portion) } else { @jars == old @jars }
+  claim if succeeds { @names() == (old self).names() + [new_name] }
   claim every strain: Strain { @total(strain) == (old self).total(strain) }
-  claim if succeeds { @has_moved(old self, name, new_name, portion) }
-
-  // The new jar has only strains that its parent had.
-  claim if succeeds {
-    @jars.size == old @jars.size + 1 and every strain: Strain {
-      if @jars[@jars.size - 1].culture.has(strain) { (old self).jar(name).culture.has(strain) }
-    }
-  }
 
   at = @position(name)
   @check_room_for(new_name)
@@ -160,11 +77,9 @@ pub fn Household.divide(edit self, name: Name, new_name: Name, portion: Portion)
 
 // Empties the jar called `poured` into the one called `name`.
 pub fn Household.blend(edit self, name: Name, poured: Name) {
-  claim @has_no_new_strain(old self)
+  claim if succeeds { @has_moved(old self, poured, name, 100) } else { @jars == old @jars }
+  claim if succeeds { @jars.size == old @jars.size - 1 }
   claim every strain: Strain { @total(strain) == (old self).total(strain) }
-  claim if succeeds {
-    @jars.size == old @jars.size - 1 and @has_moved(old self, poured, name, 100)
-  }
 
   (at, poured_at) = (@position(name), @position(poured))
   if at == poured_at { fail Refusal.same_jar }
@@ -175,12 +90,8 @@ pub fn Household.blend(edit self, name: Name, poured: Name) {
 
 // Moves part of the jar called `source` into the one called `name`.
 pub fn Household.spoon(edit self, name: Name, source: Name, portion: Portion) {
-  claim @has_no_new_strain(old self)
-  claim if succeeds {
-    every strain: Strain { @total(strain) == (old self).total(strain) }
-  }
-
-  claim if succeeds { @has_moved(old self, source, name, portion) }
+  claim if succeeds { @has_moved(old self, source, name, portion) } else { @jars == old @jars }
+  claim every strain: Strain { @total(strain) == (old self).total(strain) }
 
   (at, source_at) = (@position(name), @position(source))
   if at == source_at { fail Refusal.same_jar }
@@ -191,8 +102,7 @@ pub fn Household.spoon(edit self, name: Name, source: Name, portion: Portion) {
 }
 
 pub fn Household.rename(edit self, name: Name, new_name: Name) {
-  claim @has_no_new_strain(old self)
-  claim if succeeds { @has_moved(old self, name, new_name, 100) }
+  claim if succeeds { @has_moved(old self, name, new_name, 100) } else { @jars == old @jars }
 
   at = @position(name)
   @check_name_is_free(new_name)
@@ -216,10 +126,11 @@ pub fn Household.shelve(edit self, take jar: Jar, name: Name) {
 
 // Takes a jar off the shelf for good, unless it has the last of the family's heirloom.
 pub fn Household.part_with(edit self, name: Name) -> Jar {
-  claim @has_no_new_strain(old self)
   claim @differs_only_at(old self, name)
   claim if succeeds {
     (old self).labeled(name) == some(result) and @labeled(name) is none
+  } else {
+    @jars == old @jars
   }
 
   jar = @jar(name)
@@ -249,17 +160,7 @@ fn Household.check_heirloom_is_in(self, jars: [Jar], changed: Name) {
 
 // Feeds a jar on the local flour, which takes a day.
 pub fn Household.feed(edit self, name: Name) {
-  // No jar gains a strain, apart from those that the local flour brings to the jar that's fed.
-  claim @jars.size == old @jars.size
-  claim every at, jar in @jars {
-    every strain: Strain {
-      if jar.culture.has(strain) and not (old @jars)[at].culture.has(strain) {
-        jar.name == name and @port.flour.carries(strain)
-      }
-    }
-  }
-
-  claim @gained_only_flour(old self, name) and @differs_only_at(old self, name)
+  claim @has_fed(old self, name) and @names() == (old self).names()
 
   at = @position(name)
   @jars[at].feed(@port)
@@ -269,8 +170,7 @@ pub fn Household.feed(edit self, name: Name) {
 // Skims off a jar's commonest strain, unless that's the last of the family's heirloom. It takes a
 // day, and returns the strain.
 pub fn Household.skim(edit self, name: Name) -> Strain {
-  claim @has_no_new_strain(old self) and @no_jar_gained_a_strain(old self)
-  claim if succeeds { @has_skimmed(old self, name) }
+  claim if succeeds { @has_skimmed(old self, name) } else { @jars == old @jars }
 
   var jars = copy @jars
   strain = jars[@position(name)].skim()
@@ -280,24 +180,10 @@ pub fn Household.skim(edit self, name: Name) -> Strain {
   strain
 }
 
-// Whether this is `before` a day later, but for one lively jar's having lost its commonest strain.
-pub spec fn Household.has_skimmed(self, before: Household, name: Name) -> Bool {
-  @differs_only_at(before, name)
-    and @day == before.day + 1
-    and before.labeled(name) is some(was)
-    and @labeled(name) is some(jar)
-    and was.condition is :lively
-    and jar.condition is :lively
-    and every strain: Strain {
-      jar.culture.count(strain)
-        == if was.culture.is_led_by(strain) { 0 } else { was.culture.count(strain) }
-    }
-}
-
 // Dries a jar to flakes, which takes a day.
 pub fn Household.dry(edit self, name: Name) {
-  claim @has_same_strains_as(old self) and @no_jar_gained_a_strain(old self)
-  claim @differs_only_at(old self, name)
+  claim @no_jar_gained_a_strain(old self) and @no_jar_lost_a_strain(old self)
+  claim @differs_only_at(old self, name) and @names() == (old self).names()
 
   at = @position(name)
   @jars[at].dry()
@@ -307,32 +193,24 @@ pub fn Household.dry(edit self, name: Name) {
 // Soaking flakes takes a day. Waking a dormant jar takes none, so being away costs nothing.
 pub fn Household.revive(edit self, name: Name) {
   // Any jar on the shelf can be revived, whatever its condition and wherever it is.
-  claim succeeds == (old @jars).any(jar => jar.name == name)
-  claim if succeeds {
-    @jars.any(jar => jar.name == name and jar.condition is :lively)
-  }
-
-  claim @has_same_cultures_as(old self) and @no_jar_gained_a_strain(old self)
-  claim if succeeds { @has_revived(old self, name) }
+  claim succeeds == ((old self).labeled(name) is not none)
+  claim if succeeds { @has_revived(old self, name) } else { @jars == old @jars }
+  claim @names() == (old self).names()
 
   at = @position(name)
   if @jars[at].condition is :dried { @day += 1 }
   @jars[at].revive()
 }
 
-// Whether this is `before`, but for one jar's being lively.
-pub spec fn Household.has_revived(self, before: Household, name: Name) -> Bool {
-  @differs_only_at(before, name)
-    and before.labeled(name) is some(jar)
-    and @labeled(name) == some(jar.as_lively())
-}
-
 pub fn Household.sail(edit self, to: Port, weather: Weather) -> Voyage {
-  claim @has_same_strains_as(old self) and @no_jar_gained_a_strain(old self)
+  claim @no_jar_gained_a_strain(old self) and @no_jar_lost_a_strain(old self)
+  claim @names() == (old self).names()
 
   // The sea doesn't touch a jar that's dried or dormant.
-  claim every at, jar in old @jars {
-    if jar.condition is not :lively { @jars[at] == jar }
+  claim every name: Name {
+    if (old self).labeled(name) is some(jar) and jar.condition is not :lively {
+      @labeled(name) == some(jar)
+    }
   }
 
   if to == @port { fail Refusal.already_there(to) }
@@ -341,20 +219,6 @@ pub fn Household.sail(edit self, to: Port, weather: Weather) -> Voyage {
   @port = to
   @day += voyage.days()
   voyage
-}
-
-spec fn Household.has_same_strains_as(self, other: Household) -> Bool {
-  @jars.size == other.jars.size and every at, jar in @jars {
-    every strain: Strain {
-      jar.culture.has(strain) == other.jars[at].culture.has(strain)
-    }
-  }
-}
-
-spec fn Household.has_same_cultures_as(self, other: Household) -> Bool {
-  @jars.size == other.jars.size and every at, jar in @jars {
-    jar.name == other.jars[at].name and jar.culture == other.jars[at].culture
-  }
 }
 
 // ## Baking
@@ -384,7 +248,8 @@ pub fn Serving.wins(self) -> Bool { @likeness >= ribbon_likeness }
 
 // Bakes for this port's feast, which takes a day. The port keeps a jar that wins.
 pub fn Household.serve(edit self, name: Name) -> Serving {
-  claim @has_no_new_strain(old self) and @differs_only_at(old self, name)
+  claim @differs_only_at(old self, name)
+  claim if fails { @jars == old @jars }
   claim if succeeds {
     (old self).labeled(name) == some(result.jar)
       and result.wins() == feast.earns_ribbon(result.jar.culture, @port)
@@ -412,11 +277,9 @@ pub fn Household.is_absent(self, now: Moment) -> Bool { now - @last_active >= ab
 // Brings a saved household up to the present. No timer is needed, as nothing else happens with
 // time.
 pub fn Household.catch_up(edit self, now: Moment) {
-  claim @has_no_new_strain(old self)
-
   // However long it's been, no jar and no cell is lost.
-  claim @has_same_cultures_as(old self) and @day == old @day
-  claim every name: Name { @labeled(name)?.culture == (old self).labeled(name)?.culture }
+  claim @names() == (old self).names() and @day == old @day
+  claim every strain: Strain { @total(strain) == (old self).total(strain) }
   claim every name: Name {
     @labeled(name).map(jar => jar.awake()) == (old self).labeled(name).map(jar => jar.awake())
   }
@@ -432,3 +295,92 @@ pub fn Household.catch_up(edit self, now: Moment) {
 }
 
 pub fn Household.mark_active(edit self, now: Moment) { @last_active = now }
+
+// ## The terms that claims are written in
+
+// The jar that has this name on it.
+pub spec fn Household.labeled(self, name: Name) -> Jar? {
+  if @jars.find_where(jar => jar.name == name) is some(at) { @jars[at] } else { none }
+}
+
+// How many cells of a strain there are in one jar. It's 0 if there's no such jar.
+pub spec fn Household.in_jar(self, name: Name, strain: Strain) -> Int {
+  if @labeled(name) is some(jar) { jar.culture.count(strain) } else { 0 }
+}
+
+// How many cells of a strain there are on the whole shelf.
+pub spec fn Household.total(self, strain: Strain) -> Int {
+  @jars.sum(jar => jar.culture.count(strain))
+}
+
+// The jars' names, in their order on the shelf. Every other claim finds a jar by its name.
+spec fn Household.names(self) -> [Name] { @jars.map(jar => jar.name) }
+
+pub spec fn Household.no_jar_gained_a_strain(self, before: Household) -> Bool {
+  every name: Name {
+    every strain: Strain {
+      if @in_jar(name, strain) > 0 { before.in_jar(name, strain) > 0 }
+    }
+  }
+}
+
+pub spec fn Household.no_jar_lost_a_strain(self, before: Household) -> Bool {
+  before.no_jar_gained_a_strain(self)
+}
+
+// Whether every jar is as it was, apart from the one that has this name.
+pub spec fn Household.differs_only_at(self, before: Household, name: Name) -> Bool {
+  every other: Name {
+    if other != name { @labeled(other) == before.labeled(other) }
+  }
+}
+
+// Whether this is `before`, with `portion` percent of each strain moved from one jar to another.
+// A cell that can't be shared stays behind, and every other jar is untouched.
+pub spec fn Household.has_moved(
+  self,
+  before: Household,
+  from: Name,
+  to: Name,
+  portion: Int,
+) -> Bool {
+  from != to
+    and every strain: Strain {
+      moved = before.in_jar(from, strain) * portion / 100
+      @in_jar(from, strain) == before.in_jar(from, strain) - moved
+        and @in_jar(to, strain) == before.in_jar(to, strain) + moved
+    }
+    and every other: Name {
+      if other != from and other != to { @labeled(other) == before.labeled(other) }
+    }
+}
+
+// Whether this is `before`, but for one jar, which has gained no strain that the local flour lacks.
+pub spec fn Household.has_fed(self, before: Household, name: Name) -> Bool {
+  @differs_only_at(before, name) and every strain: Strain {
+    if @in_jar(name, strain) > 0 {
+      before.in_jar(name, strain) > 0 or before.port.flour.carries(strain)
+    }
+  }
+}
+
+// Whether this is `before` a day later, but for one lively jar's having lost its commonest strain.
+pub spec fn Household.has_skimmed(self, before: Household, name: Name) -> Bool {
+  @differs_only_at(before, name)
+    and @day == before.day + 1
+    and before.labeled(name) is some(was)
+    and @labeled(name) is some(jar)
+    and was.condition is :lively
+    and jar.condition is :lively
+    and every strain: Strain {
+      jar.culture.count(strain)
+        == if was.culture.is_led_by(strain) { 0 } else { was.culture.count(strain) }
+    }
+}
+
+// Whether this is `before`, but for one jar's being lively.
+pub spec fn Household.has_revived(self, before: Household, name: Name) -> Bool {
+  @differs_only_at(before, name)
+    and before.labeled(name) is some(jar)
+    and @labeled(name) == some(jar.as_lively())
+}

@@ -124,10 +124,6 @@ pub spec fn World.in_jar(self, family: Name, jar: Name, strain: Strain) -> Int {
   if @households.row(family) is some(household) { household.in_jar(jar, strain) } else { 0 }
 }
 
-pub spec fn World.shelf_has(self, family: Name, strain: Strain) -> Bool {
-  @households.row(family) is some(household) and household.has(strain)
-}
-
 pub fn World.save(edit self, family: Name, take household: Household) {
   @households.put(family, household)
 }
