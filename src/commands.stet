@@ -7,6 +7,7 @@ import ./kitchen
 import ./layout { paragraph }
 import ./names { Name, capitalized }
 import ./protocol { Command, FeedingDays }
+import ./quay { Parcel }
 import ./tasting
 import ./voyage { Weather }
 import ./world { World }
@@ -110,17 +111,16 @@ pub fn run(
 
   // Giving adds one parcel, which holds the jar that left the shelf. No gift is recorded yet.
   claim if succeeds and command is :give(name, receiver, note) {
-    number = (old world).quays.next_number()
-    (old world).quays.parcels.row(number) is none
-      and world.quays.parcels.differs_only_at((old world).quays.parcels, number)
-      and identical(world.quays.gifts, (old world).quays.gifts)
-      and identical(world.quays.tags, (old world).quays.tags)
-      and world.quays.parcels.row(number) is some(parcel)
-      and parcel.giver == family
-      and parcel.receiver == receiver
-      and parcel.note == note
-      and (old world).households.row(family)?.port == some(parcel.port)
-      and (old world).jar(family, name)?.culture == some(parcel.jar.culture)
+    (old world).households.row(family) is some(before)
+      and world.quays.parcels.row((old world).quays.next_number()) is some(parcel)
+      and world.quays.has_added(old world.quays, Parcel {
+        jar: parcel.jar,
+        giver: family,
+        receiver,
+        port: before.port,
+        note,
+      })
+      and before.labeled(name)?.culture == some(parcel.jar.culture)
       and world.jar(family, name) is none
   }
 
@@ -128,11 +128,8 @@ pub fn run(
   // for it. The jar arrives as it was left.
   claim if succeeds and command is :collect(number, name) {
     (old world).quays.parcels.row(number) is some(parcel)
-      and (old world).households.row(family)?.port == some(parcel.port)
-      and (parcel.receiver is none or parcel.receiver == some(family) or parcel.giver == family)
-      and world.quays.parcels.row(number) is none
-      and world.quays.parcels.differs_only_at((old world).quays.parcels, number)
-      and world.quays.has_recorded((old world).quays, number, parcel, family)
+      and (old world).households.row(family) is some(before)
+      and world.quays.has_handed_over(old world.quays, number, family, before.port)
       and every jar: Name {
         if gifts.is_shelved_as(jar, number, name) {
           (old world).jar(family, jar) is none

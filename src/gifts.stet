@@ -22,24 +22,17 @@ pub fn give(
   now: Moment,
 ) -> Text {
   claim household.no_jar_gained_a_strain(old household)
-  claim if succeeds { household.differs_only_at(old household, jar) }
   claim if succeeds {
-    world.quays.keeps_cells(household, old world.quays, old household)
-  }
-
-  claim if succeeds {
-    number = (old world).quays.next_number()
-    (old world).quays.parcels.row(number) is none
-      and world.quays.parcels.differs_only_at((old world).quays.parcels, number)
-      and identical(world.quays.gifts, (old world).quays.gifts)
-      and identical(world.quays.tags, (old world).quays.tags)
-      and world.quays.parcels.row(number) is some(parcel)
-      and parcel.giver == family
-      and parcel.receiver == receiver
-      and parcel.note == note
-      and parcel.port == old household.port
-      and (old household).labeled(jar).map(it => it.pruned()) == some(parcel.jar)
-      and household.labeled(jar) is none
+    (old household).labeled(jar) is some(given)
+      and world.quays.has_added(old world.quays, Parcel {
+        jar: given.pruned(),
+        giver: family,
+        receiver,
+        port: old household.port,
+        note,
+      })
+      and household.has_parted_with(old household, jar)
+      and world.quays.keeps_cells(household, old world.quays, old household)
   }
 
   // The letter that has the note goes to nobody but the receiver.
@@ -69,29 +62,16 @@ pub fn collect(
   now: Moment,
 ) -> Text {
   claim if succeeds {
-    world.quays.keeps_cells(household, old world.quays, old household)
-  }
-
-  claim if succeeds {
-    (old world).quays.parcels.row(number) is some(parcel) and every jar: Name {
-      if is_shelved_as(jar, number, chosen_name) {
-        (old household).labeled(jar) is none
-          and household.labeled(jar) is some(arrived)
-          and arrived.culture == parcel.jar.culture
-          and arrived.condition == parcel.jar.condition
-      } else {
-        household.labeled(jar) == (old household).labeled(jar)
-      }
-    }
-  }
-
-  claim if succeeds {
     (old world).quays.parcels.row(number) is some(parcel)
-      and parcel.port == old household.port
-      and (parcel.receiver is none or parcel.receiver == some(family) or parcel.giver == family)
-      and world.quays.parcels.row(number) is none
-      and world.quays.parcels.differs_only_at((old world).quays.parcels, number)
-      and world.quays.has_recorded((old world).quays, number, parcel, family)
+      and world.quays.has_handed_over(old world.quays, number, family, old household.port)
+      and world.quays.keeps_cells(household, old world.quays, old household)
+      and every jar: Name {
+        if is_shelved_as(jar, number, chosen_name) {
+          household.has_shelved(old household, jar, parcel.jar)
+        } else {
+          household.labeled(jar) == (old household).labeled(jar)
+        }
+      }
   }
 
   // A number that's too long for a name is far beyond any gift's.
@@ -141,9 +121,7 @@ pub fn announce_homecoming(
 pub fn listing(world: World, family: Name, household: Household, before: GiftNumber?) -> Text {
   // A parcel that's addressed to a family is shown only to them, and to its giver.
   claim before entry(_, parcel) {
-    if world.quays.has_true_ledger() {
-      parcel.receiver is none or parcel.receiver == some(family) or parcel.giver == family
-    }
+    if world.quays.has_true_ledger() { parcel.is_meant_for(family) }
   }
 
   quays = world.quays

@@ -111,13 +111,7 @@ pub fn Household.rename(edit self, name: Name, new_name: Name) {
 
 // Adds a jar that has come from elsewhere.
 pub fn Household.shelve(edit self, take jar: Jar, name: Name) {
-  claim @differs_only_at(old self, name)
-  claim if succeeds {
-    (old self).labeled(name) is none
-      and @labeled(name) is some(shelved)
-      and shelved.culture == (old jar).culture
-      and shelved.condition == (old jar).condition
-  }
+  claim if succeeds { @has_shelved(old self, name, old jar) } else { @jars == old @jars }
 
   @check_room_for(name)
   jar.name = name
@@ -126,12 +120,8 @@ pub fn Household.shelve(edit self, take jar: Jar, name: Name) {
 
 // Takes a jar off the shelf for good, unless it has the last of the family's heirloom.
 pub fn Household.part_with(edit self, name: Name) -> Jar {
-  claim @differs_only_at(old self, name)
-  claim if succeeds {
-    (old self).labeled(name) == some(result) and @labeled(name) is none
-  } else {
-    @jars == old @jars
-  }
+  claim if succeeds { @has_parted_with(old self, name) } else { @jars == old @jars }
+  claim if succeeds { (old self).labeled(name) == some(result) }
 
   jar = @jar(name)
   @jars = @jars_without(name)
@@ -353,6 +343,20 @@ pub spec fn Household.has_moved(
     and every other: Name {
       if other != from and other != to { @labeled(other) == before.labeled(other) }
     }
+}
+
+// Whether this is `before` and one more jar, unchanged, under a name that was free.
+pub spec fn Household.has_shelved(self, before: Household, name: Name, jar: Jar) -> Bool {
+  @differs_only_at(before, name)
+    and before.labeled(name) is none
+    and @labeled(name) is some(shelved)
+    and shelved.culture == jar.culture
+    and shelved.condition == jar.condition
+}
+
+// Whether this is `before`, less the jar that had this name.
+pub spec fn Household.has_parted_with(self, before: Household, name: Name) -> Bool {
+  @differs_only_at(before, name) and @labeled(name) is none
 }
 
 // Whether this is `before`, but for one jar, which has gained no strain that the local flour lacks.

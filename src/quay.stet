@@ -56,73 +56,6 @@ pub fn Quays.next_number(self) -> GiftNumber { @counter.get(0) else @first_numbe
 // Whether every parcel and gift is in the ledger, as it always is once the server is listening.
 pub fn Quays.is_ledger_complete(self) -> Bool { @ledger.next_entry() == @next_number() }
 
-// How many ancestors are listed in all that a family has given, whether it's collected or waiting.
-pub spec fn Quays.ancestors_given_by(self, family: Name) -> Int {
-  @parcels.sum(parcel => if parcel.giver == family { parcel.jar.descent.sources.size } else { 0 })
-    + @gifts.sum(gift => if gift.giver == family { gift.jar.descent.sources.size } else { 0 })
-}
-
-pub spec fn Quays.gifts_received_by(self, family: Name) -> Int {
-  @gifts.sum(gift => if gift.receiver == family { 1 } else { 0 })
-}
-
-// Whether the ledger says just what a recount of the parcels and gifts themselves would.
-pub spec fn Quays.has_true_ledger(self) -> Bool {
-  @is_ledger_complete()
-    and every family: Name {
-      @ledger.tally(family).ancestors_given == @ancestors_given_by(family)
-        and @ledger.tally(family).gifts_received == @gifts_received_by(family)
-    }
-    and every number: GiftNumber {
-      @ledger.labels.row(number) == @parcels.row(number).map(parcel => parcel.label())
-    }
-}
-
-pub proof fn new_quays_have_a_true_ledger() { claim Quays.new().has_true_ledger() }
-
-// How many cells of a strain are waiting on all the quays.
-pub spec fn Quays.total(self, strain: Strain) -> Int {
-  @parcels.sum(parcel => parcel.jar.culture.count(strain))
-}
-
-// Whether these quays and a household's shelf have between them exactly the cells that they had.
-pub spec fn Quays.keeps_cells(
-  self,
-  household: Household,
-  quays_before: Quays,
-  household_before: Household,
-) -> Bool {
-  every strain: Strain {
-    @total(strain) + household.total(strain)
-      == quays_before.total(strain) + household_before.total(strain)
-  }
-}
-
-// Whether the gifts are those of `before`, and a true record of the parcel that `family` has
-// collected. One that its giver took back isn't a gift.
-pub spec fn Quays.has_recorded(
-  self,
-  before: Quays,
-  number: GiftNumber,
-  parcel: Parcel,
-  family: Name,
-) -> Bool {
-  if parcel.giver == family {
-    return identical(@gifts, before.gifts) and identical(@tags, before.tags)
-  }
-
-  before.gifts.row(number) is none
-    and @gifts.differs_only_at(before.gifts, number)
-    and @gifts.row(number) is some(gift)
-    and gift.jar == parcel.jar
-    and gift.giver == parcel.giver
-    and gift.receiver == family
-    and gift.port == parcel.port
-    and gift.note == parcel.note
-    and @tags.differs_only_at(before.tags, number)
-    and @tags.row(number) == some(Tag { giver: parcel.giver, port: parcel.port, note: parcel.note })
-}
-
 // Moves a jar from a household's shelf to the quay of the port that it's in.
 pub fn Quays.leave(
   edit self,
@@ -132,24 +65,19 @@ pub fn Quays.leave(
   receiver: Name?,
   note: Note,
 ) -> GiftNumber {
-  // The parcel holds exactly what left the shelf, and no other parcel is disturbed.
+  // The parcel is the jar that was named, and no other jar or parcel is disturbed.
   claim if succeeds {
-    (old @parcels).row(result) is none
-      and @parcels.differs_only_at(old @parcels, result)
-      and @parcels.row(result) is some(parcel)
-      and parcel.giver == giver
-      and parcel.receiver == receiver
-      and every strain: Strain {
-        household.total(strain) + parcel.jar.culture.count(strain) == (old household).total(strain)
-      }
-  }
-
-  // It's the jar that was named, as it was, and no other jar is touched.
-  claim if succeeds {
-    @parcels.row(result) is some(parcel)
-      and (old household).labeled(jar_name).map(jar => jar.pruned()) == some(parcel.jar)
-      and household.labeled(jar_name) is none
-      and household.differs_only_at(old household, jar_name)
+    result == (old self).next_number()
+      and (old household).labeled(jar_name) is some(jar)
+      and @has_added(old self, Parcel {
+        jar: jar.pruned(),
+        giver,
+        receiver,
+        port: old household.port,
+        note,
+      })
+      and household.has_parted_with(old household, jar_name)
+      and @keeps_cells(household, old self, old household)
   }
 
   // It costs its giver exactly the main branches of the jar's tree.
@@ -202,45 +130,22 @@ pub fn Quays.collect(
   number: GiftNumber,
   jar_name: Name,
 ) -> Parcel {
-  // A parcel is collected once, and no other is disturbed.
+  // A parcel is collected once, by a family that it's meant for, and its jar arrives unchanged.
   claim if succeeds {
     (old @parcels).row(number) == some(result)
-      and @parcels.row(number) is none
-      and @parcels.differs_only_at(old @parcels, number)
-  }
-
-  // A parcel that's addressed to a family goes only to them, or back to its giver.
-  claim if succeeds and result.receiver is some(receiver) {
-    family == receiver or family == result.giver
+      and @has_handed_over(old self, number, family, old household.port)
+      and household.has_shelved(old household, jar_name, result.jar)
+      and @keeps_cells(household, old self, old household)
   }
 
   // Anyone else is refused just as if there were no such parcel.
-  claim if (old @parcels).row(number) is some(parcel)
-      and parcel.receiver is some(receiver)
-      and family != receiver
-      and family != parcel.giver {
+  claim if (old @parcels).row(number) is some(parcel) and not parcel.is_meant_for(family) {
     fails Refusal.no_such_parcel(number)
-  }
-
-  // The shelf gains exactly what the parcel held.
-  claim if succeeds {
-    every strain: Strain {
-      household.total(strain) == (old household).total(strain) + result.jar.culture.count(strain)
-    }
-  }
-
-  // The jar arrives unchanged, under a name that was free, and no other jar is touched.
-  claim if succeeds {
-    (old household).labeled(jar_name) is none
-      and household.labeled(jar_name) is some(arrived)
-      and arrived.culture == result.jar.culture
-      and arrived.condition == result.jar.condition
-      and household.differs_only_at(old household, jar_name)
   }
 
   // A parcel is never withheld from a family that it's meant for, if they have room for it.
   claim if (old @parcels).row(number) is some(parcel)
-      and (parcel.receiver is none or parcel.receiver == some(family) or parcel.giver == family)
+      and parcel.is_meant_for(family)
       and parcel.port == old household.port
       and old household.jars.size < 8
       and (old household).labeled(jar_name) is none
@@ -293,4 +198,106 @@ pub fn Quays.gift(self, number: GiftNumber) -> Gift {
 
 pub fn Quays.tag(self, number: GiftNumber) -> Tag {
   @tags.get(number) else panic("every gift has a tag")
+}
+
+// ## The terms that claims are written in
+
+// How many ancestors are listed in all that a family has given, whether it's collected or waiting.
+pub spec fn Quays.ancestors_given_by(self, family: Name) -> Int {
+  @parcels.sum(parcel => if parcel.giver == family { parcel.jar.descent.sources.size } else { 0 })
+    + @gifts.sum(gift => if gift.giver == family { gift.jar.descent.sources.size } else { 0 })
+}
+
+pub spec fn Quays.gifts_received_by(self, family: Name) -> Int {
+  @gifts.sum(gift => if gift.receiver == family { 1 } else { 0 })
+}
+
+// Whether the ledger says just what a recount of the parcels and gifts themselves would.
+pub spec fn Quays.has_true_ledger(self) -> Bool {
+  @is_ledger_complete()
+    and every family: Name {
+      @ledger.tally(family).ancestors_given == @ancestors_given_by(family)
+        and @ledger.tally(family).gifts_received == @gifts_received_by(family)
+    }
+    and every number: GiftNumber {
+      @ledger.labels.row(number) == @parcels.row(number).map(parcel => parcel.label())
+    }
+}
+
+pub proof fn new_quays_have_a_true_ledger() { claim Quays.new().has_true_ledger() }
+
+// How many cells of a strain are waiting on all the quays.
+pub spec fn Quays.total(self, strain: Strain) -> Int {
+  @parcels.sum(parcel => parcel.jar.culture.count(strain))
+}
+
+// Whether these quays and a household's shelf have between them exactly the cells that they had.
+pub spec fn Quays.keeps_cells(
+  self,
+  household: Household,
+  quays_before: Quays,
+  household_before: Household,
+) -> Bool {
+  every strain: Strain {
+    @total(strain) + household.total(strain)
+      == quays_before.total(strain) + household_before.total(strain)
+  }
+}
+
+// Whether these are the quays of `before` and one more parcel, which has the next number. No gift
+// is recorded yet.
+pub spec fn Quays.has_added(self, before: Quays, parcel: Parcel) -> Bool {
+  number = before.next_number()
+  before.parcels.row(number) is none
+    and @parcels.row(number) == some(parcel)
+    and @parcels.differs_only_at(before.parcels, number)
+    and identical(@gifts, before.gifts)
+    and identical(@tags, before.tags)
+}
+
+// This says what `may_go_to` should. Keep the two apart, so that one slip can't change both.
+pub spec fn Parcel.is_meant_for(self, family: Name) -> Bool {
+  if @receiver is some(receiver) { family == receiver or family == @giver } else { true }
+}
+
+// Whether these are the quays of `before`, less one parcel, which was waiting in this port and was
+// meant for the family that has collected it.
+pub spec fn Quays.has_handed_over(
+  self,
+  before: Quays,
+  number: GiftNumber,
+  family: Name,
+  port: Port,
+) -> Bool {
+  before.parcels.row(number) is some(parcel)
+    and parcel.port == port
+    and parcel.is_meant_for(family)
+    and @parcels.row(number) is none
+    and @parcels.differs_only_at(before.parcels, number)
+    and @has_recorded(before, number, parcel, family)
+}
+
+// Whether the gifts are those of `before`, and a true record of the parcel that `family` has
+// collected. One that its giver took back isn't a gift.
+spec fn Quays.has_recorded(
+  self,
+  before: Quays,
+  number: GiftNumber,
+  parcel: Parcel,
+  family: Name,
+) -> Bool {
+  if parcel.giver == family {
+    return identical(@gifts, before.gifts) and identical(@tags, before.tags)
+  }
+
+  before.gifts.row(number) is none
+    and @gifts.differs_only_at(before.gifts, number)
+    and @gifts.row(number) is some(gift)
+    and gift.jar == parcel.jar
+    and gift.giver == parcel.giver
+    and gift.receiver == family
+    and gift.port == parcel.port
+    and gift.note == parcel.note
+    and @tags.differs_only_at(before.tags, number)
+    and @tags.row(number) == some(Tag { giver: parcel.giver, port: parcel.port, note: parcel.note })
 }
