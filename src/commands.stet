@@ -6,13 +6,14 @@ import ./household { Household }
 import ./kitchen
 import ./layout { paragraph }
 import ./names { Name, capitalized }
+import ./promises
 import ./protocol { Command, FeedingDays }
-import ./quay { Parcel }
 import ./tasting
 import ./voyage { Weather }
 import ./world { World }
 
-// Returns the reply. `weather` is what a voyage would meet if it began now.
+// Returns the reply. `weather` is what a voyage would meet if it began now. The claims say what's
+// saved, in the terms of promises.stet.
 pub fn run(
   edit world: World,
   family: Name,
@@ -20,37 +21,38 @@ pub fn run(
   now: Moment,
   weather: Weather,
 ) -> Text {
-  // A player's command never changes another household.
+  // Every command. The 24 hours begin again with each, so what's woken stays awake.
   claim world.households.differs_only_at(old world.households, family)
+  claim if succeeds { world.households.row(family)?.last_active == some(now) }
+  claim if succeeds {
+    promises.spares_other_jars(world, old world, family, command)
+  }
 
-  // What's saved after dividing or blending has exactly as much of every strain as before.
+  claim if succeeds {
+    promises.has_a_source_for_each_strain(world, old world, family, command)
+  }
+
+  // Dividing, blending, spooning and renaming.
   claim if succeeds and command is :divide(..) | :blend(..) | :spoon(..) {
     every strain: Strain {
       world.on_shelf(family, strain) == (old world).on_shelf(family, strain)
     }
   }
 
-  // Those cells go from the one jar that's named to the other, and no third jar gains or loses any.
-  // Renaming a jar moves all of its cells to the new name.
-  claim if succeeds and pouring(command) is some((from, to, portion)) {
-    every jar: Name {
-      every strain: Strain {
-        moved = (old world).in_jar(family, from, strain) * portion / 100
-        world.in_jar(family, jar, strain) - (old world).in_jar(family, jar, strain)
-          == if jar == to { moved } else if jar == from { -moved } else { 0 }
-      }
-    }
+  claim if succeeds and promises.pouring(command) is some((from, to, portion)) {
+    promises.has_poured(world, old world, family, from, to, portion)
   }
 
-  // Skimming takes all of one jar's commonest strain, and a day. The jar stays lively with every
-  // cell of the other strains, and no other jar changes at all.
+  // Skimming, drying and voyages.
   claim if succeeds and command is :skim(name) {
-    (old world).households.row(family) is some(before)
-      and world.households.row(family) is some(after)
-      and after.has_skimmed(before, name)
+    promises.has_skimmed(world, old world, family, name)
   }
 
-  // Reviving a jar is never refused, however long it has been.
+  claim if succeeds and command is :dry(_) | :sail(_) {
+    promises.wipes_out_no_strain(world, old world, family)
+  }
+
+  // Reviving, which is never refused, however long it has been.
   claim if command is :revive(name) and (old world).households.row(family) is some(before) {
     succeeds == before.jars.any(jar => jar.name == name)
   }
@@ -59,99 +61,31 @@ pub fn run(
     world.jar(family, name)?.condition == some(:lively)
   }
 
-  // Nor is a plain `revive`, after which every jar is lively but those that had been dried.
   claim if command is :revive_dormant and (old world).households.row(family) is not none {
-    succeeds and every name: Name {
-      if (old world).jar(family, name) is some(left) {
-        world.jar(family, name)?.condition == some(left.awake().condition)
-      }
-    }
+    succeeds and promises.has_woken_dormant_jars(world, old world, family)
   }
 
-  // What's woken stays awake, since the 24 hours begin again with every command.
-  claim if succeeds { world.households.row(family)?.last_active == some(now) }
-
-  // Drying and voyages never wipe out a strain in any jar.
-  claim if succeeds and command is :dry(_) | :sail(_) {
-    every jar: Name {
-      every strain: Strain {
-        if (old world).in_jar(family, jar, strain) > 0 { world.in_jar(family, jar, strain) > 0 }
-      }
-    }
-  }
-
-  // A command leaves every cell of a jar that it isn't about. Reviving and baking leave them all.
-  claim if succeeds {
-    every name: Name {
-      if not may_change_cells(command, name) {
-        world.jar(family, name)?.culture == (old world).jar(family, name)?.culture
-      }
-    }
-  }
-
-  // A strain in a jar was there before, or came from what the command put in.
-  claim if succeeds {
-    every jar: Name {
-      every strain: Strain {
-        if world.in_jar(family, jar, strain) > 0 {
-          (old world).in_jar(family, jar, strain) > 0
-            or brings(old world, family, command, jar, strain)
-        }
-      }
-    }
-  }
-
-  // Giving and collecting save as many cells in all, on the shelf and the quays, as there were.
-  claim if succeeds and command is :give(..) | :collect(..) {
-    every strain: Strain {
-      world.on_shelf(family, strain) + world.quays.total(strain)
-        == (old world).on_shelf(family, strain) + (old world).quays.total(strain)
-    }
-  }
-
-  // Giving adds one parcel, which holds the jar that left the shelf. No gift is recorded yet.
-  claim if succeeds and command is :give(name, receiver, note) {
-    (old world).households.row(family) is some(before)
-      and world.quays.parcels.row((old world).quays.next_number()) is some(parcel)
-      and world.quays.has_added(old world.quays, Parcel {
-        jar: parcel.jar,
-        giver: family,
-        receiver,
-        port: before.port,
-        note,
-      })
-      and before.labeled(name)?.culture == some(parcel.jar.culture)
-      and world.jar(family, name) is none
-  }
-
-  // Collecting takes one parcel off the quay that the household is at, and only one that's meant
-  // for it. The jar arrives as it was left.
-  claim if succeeds and command is :collect(number, name) {
-    (old world).quays.parcels.row(number) is some(parcel)
-      and (old world).households.row(family) is some(before)
-      and world.quays.has_handed_over(old world.quays, number, family, before.port)
-      and every jar: Name {
-        if gifts.is_shelved_as(jar, number, name) {
-          (old world).jar(family, jar) is none
-            and world.jar(family, jar) is some(arrived)
-            and arrived.culture == parcel.jar.culture
-            and arrived.condition == parcel.jar.condition
-        }
-      }
-  }
-
-  // No other command touches a parcel, or the record of a gift.
+  // Gifts. No other command touches a parcel, or the record of a gift.
   claim if command is not :give(..) | :collect(..) { identical(world.quays, old world.quays) }
+  claim if succeeds and command is :give(..) | :collect(..) {
+    promises.keeps_cells_of_gifts(world, old world, family)
+  }
 
-  // A jar that's served wins this port's ribbon exactly when it earns it, and then each of its main
-  // givers is thanked once. Nothing else gives or takes a ribbon or thanks.
+  claim if succeeds and command is :give(name, receiver, note) {
+    promises.has_given(world, old world, family, name, receiver, note)
+  }
+
+  claim if succeeds and command is :collect(number, name) {
+    promises.has_collected(world, old world, family, number, name)
+  }
+
+  // Honors. Nothing takes a ribbon or thanks away, and nothing but serving gives one.
+  claim if succeeds { world.honors.keeps_all_of(old world.honors) }
+  claim if command is not :serve(_) { identical(world.honors, old world.honors) }
   claim if succeeds and command is :serve(name) {
     (old world).households.row(family) is some(before)
       and feasting.has_judged(world, old world, family, before, name)
   }
-
-  claim if command is not :serve(_) { identical(world.honors, old world.honors) }
-  claim if succeeds { world.honors.keeps_all_of(old world.honors) }
 
   var household = world.household(family, now)
   household.mark_active(now)
@@ -221,44 +155,9 @@ pub fn wakes_a_jar(world: World, family: Name, command: Command, now: Moment) ->
   }
 }
 
-// Which jar a command pours from, which it pours into, and how many percent.
-spec fn pouring(command: Command) -> (Name, Name, Int)? {
-  match command {
-    :divide(jar, new_jar, portion) => (jar, new_jar, portion)
-    :blend(jar, poured) => (poured, jar, 100)
-    :rename(jar, new_name) => (jar, new_name, 100)
-    :spoon(jar, source, portion) => (source, jar, portion)
-    else => none
-  }
-}
-
-spec fn may_change_cells(command: Command, name: Name) -> Bool {
-  match command {
-    :feed(jar, _) | :skim(jar) | :dry(jar) | :toss(jar) | :serve(jar) | :give(jar, _, _) =>
-      name == jar
-    :divide(jar, other, _) | :blend(jar, other) | :spoon(jar, other, _) | :rename(jar, other) =>
-      name == jar or name == other
-    :collect(number, chosen_name) => gifts.is_shelved_as(name, number, chosen_name)
-    :sail(_) => true
-    :revive(_) | :revive_dormant | :bake(_) | :wish(_) | :withdraw_wish => false
-  }
-}
-
-// Whether a command puts something that has this strain into this jar.
-spec fn brings(world: World, family: Name, command: Command, jar: Name, strain: Strain) -> Bool {
-  match command {
-    :feed(fed, _) => jar == fed
-      and world.households.row(family) is some(household)
-      and household.port.flour.carries(strain)
-    :divide(from, to, _) | :blend(to, from) | :spoon(to, from, _) | :rename(from, to) =>
-      jar == to and world.in_jar(family, from, strain) > 0
-    :collect(number, name) => gifts.is_shelved_as(jar, number, name)
-      and world.quays.parcels.row(number) is some(parcel)
-      and parcel.jar.culture.has(strain)
-    :dry(_) | :revive(_) | :revive_dormant | :sail(_) | :bake(_) | :give(..) | :toss(_) => false
-    :skim(_) | :serve(_) | :wish(_) | :withdraw_wish => false
-  }
-}
+// ## Commands with longer replies
+// Their claims add no rule. They carry those in household.stet past the code that writes the reply,
+// as steps in the proof of `run`.
 
 fn feed(edit household: Household, name: Name, days: FeedingDays) -> Text {
   claim household.has_fed(old household, name)
@@ -284,7 +183,6 @@ fn dry(edit household: Household, name: Name) -> Text {
 }
 
 fn revive(edit household: Household, name: Name) -> Text {
-  claim household.no_jar_gained_a_strain(old household)
   claim succeeds == ((old household).labeled(name) is not none)
   claim if succeeds { household.has_revived(old household, name) }
 
@@ -298,7 +196,6 @@ fn revive(edit household: Household, name: Name) -> Text {
 }
 
 fn revive_dormant(edit household: Household) -> Text {
-  claim household.no_jar_gained_a_strain(old household)
   claim succeeds and every name: Name {
     household.labeled(name) == (old household).labeled(name).map(jar => jar.awake())
   }

@@ -38,9 +38,12 @@ pub fn serve(
   name: Name,
   now: Moment,
 ) -> Text {
+  claim if succeeds { has_judged(world, old world, family, old household, name) }
+
+  // These say less than the claims that they follow from, and are steps in the proof of
+  // commands.run.
   claim household.no_jar_gained_a_strain(old household)
   claim household.differs_only_at(old household, name)
-  claim if succeeds { has_judged(world, old world, family, old household, name) }
   claim if succeeds { world.honors.keeps_all_of(old world.honors) }
 
   port = household.port

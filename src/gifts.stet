@@ -21,6 +21,7 @@ pub fn give(
   note: Note,
   now: Moment,
 ) -> Text {
+  // This covers a refusal too, which the next claim doesn't.
   claim household.no_jar_gained_a_strain(old household)
   claim if succeeds {
     (old household).labeled(jar) is some(given)
