@@ -28,8 +28,16 @@ pub fn run(
     promises.spares_other_jars(world, old world, family, command)
   }
 
+  // A strain in a jar was there before, or came from what the command put in.
   claim if succeeds {
-    promises.has_a_source_for_each_strain(world, old world, family, command)
+    every jar: Name {
+      every strain: Strain {
+        if world.in_jar(family, jar, strain) > 0 {
+          (old world).in_jar(family, jar, strain) > 0
+            or promises.brings(old world, family, command, jar, strain)
+        }
+      }
+    }
   }
 
   // Dividing, blending, spooning and renaming.

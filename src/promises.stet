@@ -30,24 +30,14 @@ spec fn may_change_cells(command: Command, name: Name) -> Bool {
   }
 }
 
-// A strain in a jar was there before, or came from what the command put in.
-pub spec fn has_a_source_for_each_strain(
+// Whether a command puts something that has this strain into this jar.
+pub spec fn brings(
   world: World,
-  before: World,
   family: Name,
   command: Command,
+  jar: Name,
+  strain: Strain,
 ) -> Bool {
-  every jar: Name {
-    every strain: Strain {
-      if world.in_jar(family, jar, strain) > 0 {
-        before.in_jar(family, jar, strain) > 0 or brings(before, family, command, jar, strain)
-      }
-    }
-  }
-}
-
-// Whether a command puts something that has this strain into this jar.
-spec fn brings(world: World, family: Name, command: Command, jar: Name, strain: Strain) -> Bool {
   match command {
     :feed(fed, _) => jar == fed
       and world.households.row(family) is some(household)

@@ -1,5 +1,6 @@
 #!/usr/bin/env python3
-# Rule 9: Ann plays on in 256 MB, while Bo tries 6,400 connections, is sent letters, and floods them.
+# Rule 9: in 256 MB, Ann plays on while Bo tries 6,400 connections, is sent letters, and floods
+# them all.
 import time
 
 from helpers.hogs import NOTE, barge_in, play_beside, push
