@@ -155,7 +155,7 @@ Some rules are proved of every change that's saved, whatever makes it, and are a
 | Memory | 1.5 MB | 0.6 MB for its shelf and letters, 0.15 MB for a tree that it isn't reading, and about 90 KB for each of 8 connections that it floods |
 | Disk | 18 MB | 4.5 MB of rows, and the older copies that the store hasn't yet merged or rewritten |
 
-The store itself needs about 80 MB for its caches and the work in hand, and holds up to 350 MB of the disk in reserve. It refuses most changes until it has that room. So 100 such households fit in 256 MB of memory and 2.2 GB of disk. In slow/a_full_world_fits_in_256_mb.py they've taken up to about 180 MB and 525 MB at the peaks that it measures.
+The store itself needs about 80 MB for its caches and the work in hand, and holds up to 350 MB of the disk in reserve. It refuses most changes until it has that room. So 100 such households fit in 256 MB of memory and 2.2 GB of disk. In slow/a_full_world_fits_in_256_mb.py they've taken up to about 180 MB and 535 MB at the peaks that it measures.
 
 A household may have 8 connections at once. The server, which players know as the harbor, holds 4 connections for each MB of the memory limit, so 1,024 in 256 MB, or fewer if the process runs short of files. Players and visitors who haven't signed in share those places, so 100 households with 8 connections each leave 224. When they're all taken, a visitor who has been silent for five seconds makes way for a newcomer, and otherwise the newcomer is told that the harbor is full. So a crowd of busy visitors can keep a player from connecting, but can't cut off one who has signed in.
 
